@@ -1,0 +1,21 @@
+// These break each rule in `State.rules` on purpose. The routes never do, so nothing else would
+// notice if a rule were weakened or removed.
+
+// Returns the name of the rule that stops `user` from making this edit, if one does.
+fn broken_rule(before: State, user: Str, make_edit: fn(edit State)) -> Text? {
+  role = if user == admin_name { admin_role } else { 0 }
+  var after = copy before, tx = saved_state.fake_tx(user, Moment.epoch(), role)
+  make_edit(edit after)
+  saved_state.run_rules(before, after, edit tx)
+  tx.broken_rule.map(rule => "{rule.text()}")
+}
+
+fn join_committee(edit state: State, name: Str) {
+  state.people.put(name, Person { is_on_committee: true, token_hash: none })
+}
+
+test "only the administrator manages people" {
+  expect broken_rule(State {}, "admin", state => join_committee(edit state, "cy")) is none
+  expect broken_rule(State {}, "cy", state => join_committee(edit state, "cy"))
+    == "only the administrator manages people"
+}
