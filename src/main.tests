@@ -46,3 +46,25 @@ test "a name is used once, and the administrator's is taken" with scenarios {
     expect admin().post("/people", profile("a/b")).status() == 400
   })
 }
+
+test "a token stops working once it's replaced or revoked" with scenarios {
+  with_server(() => {
+    first = add_person("ann")
+    second = with_token("ann", admin().post("/people/ann/token", "").text_at("token"))
+    expect first.get("/people").status() == 401
+    expect second.get("/people").status() == 403  // She's known, but isn't the administrator.
+
+    expect admin().delete("/people/ann/token").status() == 204
+    expect second.get("/people").status() == 401
+    expect admin().post("/people/bo/token", "").status() == 404
+  })
+}
+
+test "the administrator sees who is on the committee, and can change that" with scenarios {
+  with_server(() => {
+    _ = add_person("ann")
+    expect admin().put("/people/ann", `{"is_on_committee":true}`).status() == 204
+    expect admin().get("/people").body
+      == `{"people":[{"name":"ann","is_on_committee":true,"has_token":true}]}`
+  })
+}

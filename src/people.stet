@@ -9,7 +9,14 @@ import server/verbs { Verbs }
 import ./names { Code }
 import ./state { admin_name, admin_role, database, Person }
 
-pub fn add_routes(edit router: http.Router<Text>) { router.write("POST /people", add_person) }
+// A person is never removed, since the maps of past years name them. Revoke their token instead.
+pub fn add_routes(edit router: http.Router<Text>) {
+  router.read("GET /people", list_people)
+  router.write("POST /people", add_person)
+  router.write("PUT /people/:name", set_membership)
+  router.write("POST /people/:name/token", replace_token)
+  router.write("DELETE /people/:name/token", revoke_token)
+}
 
 pub fn sign_in(request: http.SignInRequest, admin_token: keys.Key) -> auth.SignIn<Text> {
   admin = auth.verify_key(admin_name, request.bearer(), admin_token) catch e {
@@ -37,5 +44,48 @@ fn add_person(admin: Staff<Text>, request: Request, new: Profile) -> Response {
     person = Person { is_on_committee: new.is_on_committee, token_hash: codec.hex(token.hash) }
     state.people.insert(new.name, person)
     Created(new).respond().with_token("token", token)
+  })
+}
+
+data Listed is Json { name: Text, is_on_committee: Bool, has_token: Bool }
+data People is Json { people: List<Listed> }
+
+fn list_people(_: Staff<Text>, request: Request) -> People {
+  database.read(request, state => {
+    people = state.people.all().to_list().map(((name, person)) => Listed {
+      name,
+      is_on_committee: person.is_on_committee,
+      has_token: person.token_hash is not none,
+    })
+
+    People { people }
+  })
+}
+
+data Membership is Json { is_on_committee: Bool }
+
+fn set_membership(admin: Staff<Text>, request: Request, name: Str, new: Membership) -> Response {
+  change_person(admin, request, name, person => person.is_on_committee = new.is_on_committee)
+}
+
+fn replace_token(admin: Staff<Text>, request: Request, name: Str) -> Response {
+  token = auth.new_token()
+  change_person(admin, request, name, person => person.token_hash = codec.hex(token.hash))
+    .with_token("token", token)
+}
+
+fn revoke_token(admin: Staff<Text>, request: Request, name: Str) -> Response {
+  change_person(admin, request, name, person => person.token_hash = none)
+}
+
+fn change_person(
+  admin: Staff<Text>,
+  request: Request,
+  name: Str,
+  change: pure fn(edit Person),
+) -> Response {
+  database.write(request, admin, (state, _) => {
+    if not state.people.update(name, change) { fail error.not_found() }
+    http.empty(204)
   })
 }
