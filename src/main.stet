@@ -11,9 +11,11 @@ import server/http
 import server/saved_state
 import ./people
 import ./state { admin_role, database }
+import ./years
 
 fn add_routes(edit router: http.Router<Text>) {
   people.add_routes(edit router)
+  years.add_routes(edit router)
   router.health("/healthz", () => true)
 }
 

@@ -1,6 +1,7 @@
 // These tests run the real server on a simulated network, disk and clock.
 import json
 import server/scenarios { TestClient, anonymous, as_user, kill, start }
+import ./samples { biology }
 
 const admin_token = "the-administrator's-token"
 
@@ -66,5 +67,64 @@ test "the administrator sees who is on the committee, and can change that" with 
     expect admin().put("/people/ann", `{"is_on_committee":true}`).status() == 204
     expect admin().get("/people").body
       == `{"people":[{"name":"ann","is_on_committee":true,"has_token":true}]}`
+  })
+}
+
+// ## Setting up a year
+
+data Department { ann: TestClient, bo: TestClient, cy: TestClient }
+
+// Sets up biology for 2027. Ann and Bo lead its courses, and Cy is on the committee.
+fn set_up_department() -> Department {
+  people = Department { ann: add_person("ann"), bo: add_person("bo"), cy: add_person("cy", true) }
+  expect admin().put("/years/2027/curriculum", json.encode(biology())).status() == 200
+  people
+}
+
+test "the administrator sets up a year, which everyone who is signed in can read" with scenarios {
+  with_server(() => {
+    Department { ann, cy, .. } = set_up_department()
+    body = json.encode(biology())
+    expect ann.get("/years/2027/curriculum").body == body
+    expect ann.get("/years").text_at("years.0.year") == "2027"
+    expect ann.get("/years/2028/curriculum").status() == 404
+    expect anonymous().get("/years/2027/curriculum").status() == 401
+
+    for other in [ann, cy] {
+      expect other.put("/years/2027/curriculum", body).status() == 403
+    }
+
+    expect admin().put("/years/2027/curriculum", body).int_at("revision") == 2
+  })
+}
+
+test "a mistake in a curriculum is refused, and its field is named" with scenarios {
+  with_server(() => {
+    _ = set_up_department()
+    mistakes = [
+      (`"code":"write"`, `"code":"design"`, "outcomes[1]"),
+      (`"mastered"`, `"expert"`, "outcomes[0].required_level"),
+      (`"code":"lab"`, `"code":"intro"`, "courses[1]"),
+      (`"lead":"bo"`, `"lead":"eve"`, "courses[3].lead"),
+      (`["intro"]`, `["intro","intro"]`, "required[1]"),
+      (`["intro"]`, `["maths"]`, "required[0]"),
+      (`["lab",`, `["maths",`, "electives[0].courses[0]"),
+      (`["lab",`, `["field",`, "electives[0].courses[1]"),
+      (`"pick":2`, `"pick":0`, "electives[0].pick"),
+      (
+        `"electives":[`,
+        `"electives":[{"code":"options","pick":1,"courses":["lab"]},`,
+        "electives[1]",
+      ),
+    ]
+
+    for (right, wrong, field) in mistakes {
+      reply = admin().put("/years/2028/curriculum", json.encode(biology()).replace(right, wrong))
+      expect reply.status() == 400 and reply.text_at("field") == field
+    }
+
+    no_outcomes = `{"outcomes":[],"courses":[],"required":[],"electives":[]}`
+    expect admin().put("/years/2028/curriculum", no_outcomes).text_at("field") == "outcomes"
+    expect admin().get("/years").int_at("years.size") == 1
   })
 }

@@ -1,5 +1,6 @@
 // These break each rule in `State.rules` on purpose. The routes never do, so nothing else would
 // notice if a rule were weakened or removed.
+import ./samples { biology }
 
 // Returns the name of the rule that stops `user` from making this edit, if one does.
 fn broken_rule(before: State, user: Str, make_edit: fn(edit State)) -> Text? {
@@ -18,4 +19,20 @@ test "only the administrator manages people" {
   expect broken_rule(State {}, "admin", state => join_committee(edit state, "cy")) is none
   expect broken_rule(State {}, "cy", state => join_committee(edit state, "cy"))
     == "only the administrator manages people"
+}
+
+fn set_up(edit state: State, year: Str) {
+  _ = state.revise(year)
+  state.curricula.put(year, biology())
+}
+
+test "only the administrator sets up a year" {
+  expect broken_rule(State {}, "admin", state => set_up(edit state, "2027")) is none
+  expect broken_rule(State {}, "ann", state => set_up(edit state, "2027"))
+    == "only the administrator sets up a year"
+}
+
+test "each change to a map gives it a new revision" {
+  expect broken_rule(State {}, "admin", state => state.curricula.put("2027", biology()))
+    == "each change to a map gives it a new revision"
 }

@@ -1,0 +1,66 @@
+// What the administrator sets up for a year: the outcomes, the courses, and how students choose.
+import error
+import json { Json }
+import ./names { Code, Title }
+
+pub table Level | rank: Int {
+  introduced    | 1
+  practiced     | 2
+  mastered      | 3
+}
+
+pub data Outcome { code: Code, title: Title, required_level: Level }
+pub data Course { code: Code, title: Title, lead: Code }
+
+pub const max_courses = 500
+
+pub type Codes = List<Code> where it.size <= max_courses
+pub type PickCount = Int where 1 <= it <= max_courses
+
+// A student takes exactly `pick` of these courses.
+pub data ElectiveGroup { code: Code, pick: PickCount, courses: Codes }
+
+// With no outcomes, a map would be approved without promising anything.
+pub type Outcomes = List<Outcome> where 1 <= it.size <= 100
+pub type Courses = List<Course> where it.size <= max_courses
+pub type ElectiveGroups = List<ElectiveGroup> where it.size <= 50
+
+pub data Curriculum is Json {
+  outcomes: Outcomes,
+  courses: Courses,
+  required: Codes,
+  electives: ElectiveGroups,
+}
+
+// Fails with a 400 that names the field, if a code is repeated or refers to no course.
+pub fn Curriculum.check_codes(self) {
+  check_distinct("outcomes", @outcomes.map(outcome => outcome.code))
+  check_distinct("electives", @electives.map(group => group.code))
+  courses = @courses.map(course => course.code)
+  check_distinct("courses", courses)
+
+  known = Set.of(courses)
+  check_course_list("required", @required, known)
+  for at, group in @electives {
+    check_course_list("electives[{at}].courses", group.courses, known)
+  }
+}
+
+fn check_course_list(field: Str, codes: [Code], known: Set<Code>) {
+  check_distinct(field, codes)
+  if codes.find_where(code => not known.has(code)) is some(at) {
+    fail bad_field("{field}[{at}]", "isn't one of this year's courses")
+  }
+}
+
+pub fn check_distinct(field: Str, codes: [Code]) {
+  var seen = Set<Code>()
+  for at, code in codes {
+    if seen.has(code) { fail bad_field("{field}[{at}]", "repeats an earlier code") }
+    seen.add(code)
+  }
+}
+
+pub fn bad_field(field: Str, take why: error.Sentence) -> error.Error {
+  error.with_field(error.bad_request(why), field)
+}

@@ -1,0 +1,48 @@
+// The routes for setting up each year, and for reading what was set up.
+import error
+import json { Json }
+import server/http { Request, Response, SignedIn, Staff }
+import server/verbs { Verbs }
+import ./curriculum { bad_field, Curriculum }
+import ./names { Code }
+import ./state { database, Status }
+
+pub fn add_routes(edit router: http.Router<Text>) {
+  router.read("GET /years", list_years)
+  router.read("GET /years/:year/curriculum", show_curriculum)
+  router.with(http.Options { max_body: 2_000_000 }, group => {
+    // allow(mass-assignment): the administrator sets every field of a curriculum.
+    group.write("PUT /years/:year/curriculum", set_curriculum)
+  })
+}
+
+// This is also the reply to each change of a year.
+pub data Summary { year: Text, revision: Int }
+pub Summary is Json { writes_null = true }
+
+pub fn summary(year: Str, status: Status) -> Summary { Summary { year, revision: status.revision } }
+
+data Years is Json { years: List<Summary> }
+
+fn list_years(_: SignedIn<Text>, request: Request) -> Years {
+  database.read(request, state => {
+    Years { years: state.years.all().to_list().map(((year, status)) => summary(year, status)) }
+  })
+}
+
+fn show_curriculum(_: SignedIn<Text>, request: Request, year: Code) -> Curriculum {
+  database.read(request, state => error.found(state.curricula.get(year)))
+}
+
+fn set_curriculum(admin: Staff<Text>, request: Request, year: Code, new: Curriculum) -> Response {
+  new.check_codes()
+  database.write(request, admin, (state, _) => {
+    if new.courses.find_where(course => not state.people.has(course.lead)) is some(at) {
+      fail bad_field("courses[{at}].lead", "isn't a known person")
+    }
+
+    status = state.revise(year)
+    state.curricula.put(year, new)
+    http.json_of(200, summary(year, status))
+  })
+}
