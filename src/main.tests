@@ -111,6 +111,8 @@ test "a mistake in a curriculum is refused, and its field is named" with scenari
       (`["lab",`, `["maths",`, "electives[0].courses[0]"),
       (`["lab",`, `["field",`, "electives[0].courses[1]"),
       (`"pick":2`, `"pick":0`, "electives[0].pick"),
+      (`"pick":2`, `"pick":4`, "electives"),
+      (`["intro"]`, `["lab","field"]`, "electives"),
       (
         `"electives":[`,
         `"electives":[{"code":"options","pick":1,"courses":["lab"]},`,
