@@ -9,6 +9,7 @@ import system
 import server/config
 import server/http
 import server/saved_state
+import ./courses
 import ./people
 import ./state { admin_role, database }
 import ./years
@@ -16,6 +17,7 @@ import ./years
 fn add_routes(edit router: http.Router<Text>) {
   people.add_routes(edit router)
   years.add_routes(edit router)
+  courses.add_routes(edit router)
   router.health("/healthz", () => true)
 }
 

@@ -130,3 +130,89 @@ test "a mistake in a curriculum is refused, and its field is named" with scenari
     expect admin().get("/years").int_at("years.size") == 1
   })
 }
+
+// ## Evidence
+
+const exam = `{"title":"Final exam","kind":"exam"}`
+
+fn citing(level: Str, assessments: [Text]) -> Text {
+  json.object().put("level", level).put("assessments", assessments).finish()
+}
+
+// Gives a course an exam, and claims that it shows mastery of an outcome.
+fn examine(lead: TestClient, course: Str, outcome: Str, year: Str = "2027") {
+  path = "/years/{year}/courses/{course}"
+  expect lead.put("{path}/assessments/exam", exam).status() == 200
+  expect lead.put("{path}/claims/{outcome}", citing("mastered", ["exam"])).status() == 200
+}
+
+test "only a course's lead gives or withdraws its evidence" with scenarios {
+  with_server(() => {
+    Department { ann, bo, cy } = set_up_department()
+    lab = "/years/2027/courses/lab"
+    examine(ann, "lab", "design")
+    for other in [bo, cy, admin()] {
+      expect other.get(lab).text_at("claims.design.level") == "mastered"
+      expect other.put("{lab}/assessments/quiz", exam).status() == 403
+      expect other.put("{lab}/claims/write", citing("mastered", ["exam"])).status() == 403
+      expect other.delete("{lab}/claims/design").status() == 403
+      expect other.delete("{lab}/assessments/exam").status() == 403
+    }
+
+    expect ann.delete("{lab}/assessments/exam").text_at("error") == "assessment_cited"
+    for path in ["{lab}/claims/design", "{lab}/assessments/exam"] {
+      expect ann.delete(path).status() == 200
+      expect ann.delete(path).status() == 404
+    }
+
+    expect ann.get(lab).body == `{"assessments":{},"claims":{}}`
+  })
+}
+
+test "a claim is for one of the year's outcomes, and cites the course's own assessments"
+    with scenarios {
+  with_server(() => {
+    Department { ann, .. } = set_up_department()
+    examine(ann, "lab", "design")
+    cited = citing("mastered", ["exam"])
+    expect ann.put("/years/2027/courses/field/claims/design", cited).text_at("field")
+      == "assessments[0]"
+    expect ann.put("/years/2027/courses/lab/claims/design", citing("mastered", ["exam", "exam"]))
+        .status()
+      == 400
+    expect ann.put("/years/2027/courses/lab/claims/juggle", cited).status() == 404
+    expect ann.put("/years/2027/courses/maths/claims/design", cited).status() == 404
+    expect ann.put("/years/2028/courses/lab/claims/design", cited).status() == 404
+    expect ann.get("/years/2027/courses/maths").status() == 404
+  })
+}
+
+test "a course has at most 50 assessments" with scenarios {
+  with_server(() => {
+    Department { ann, .. } = set_up_department()
+    path = "/years/2027/courses/lab/assessments"
+    for number in 1..=50 { expect ann.put("{path}/{number}", exam).status() == 200 }
+    expect ann.put("{path}/51", exam).text_at("error") == "too_many_assessments"
+    expect ann.put("{path}/50", exam).status() == 200
+  })
+}
+
+test "a new curriculum keeps the evidence, except for what it drops" with scenarios {
+  with_server(() => {
+    Department { ann, bo, .. } = set_up_department()
+    for outcome in ["design", "write"] { examine(ann, "lab", outcome) }
+    examine(ann, "field", "design")
+
+    original = json.encode(biology())
+    changed =
+      original.replace(`"write"`, `"speak"`).replace(`"field"`, `"museum"`).replace("ann", "bo")
+    expect admin().put("/years/2027/curriculum", changed).status() == 200
+    expect ann.delete("/years/2027/courses/lab/claims/design").status() == 403
+    expect bo.put("/years/2027/courses/lab/assessments/exam", exam).status() == 200
+
+    expect admin().put("/years/2027/curriculum", original).status() == 200
+    expect ann.get("/years/2027/courses/lab").json_at("claims")
+      == `{"design":{"level":"mastered","assessments":["exam"]}}`
+    expect ann.get("/years/2027/courses/field").body == `{"assessments":{},"claims":{}}`
+  })
+}

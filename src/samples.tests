@@ -1,5 +1,7 @@
 // Values that several modules' tests share.
-import ./curriculum { Course, Curriculum, ElectiveGroup, Outcome }
+import ./curriculum { Course, Curriculum, ElectiveGroup, Level, Outcome }
+import ./evidence { Assessment, Claim, Evidence }
+import ./names { Code }
 
 // Everyone takes "intro", and two of three options. Ann leads all but "essay", which is Bo's.
 pub fn biology() -> Curriculum {
@@ -17,4 +19,15 @@ pub fn biology() -> Curriculum {
     required: ["intro"],
     electives: [ElectiveGroup { code: "options", pick: 2, courses: ["lab", "field", "essay"] }],
   }
+}
+
+// A course that has an exam, and cites it for each of these outcomes.
+pub fn examining(outcomes: [Code], level: Level) -> Evidence {
+  var evidence = Evidence {}
+  evidence.assessments["exam"] = Assessment { title: "Final exam", kind: :exam }
+  for outcome in outcomes {
+    evidence.claims[outcome] = Claim { level, assessments: ["exam"] }
+  }
+
+  evidence
 }

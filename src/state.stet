@@ -3,6 +3,8 @@ import error
 import server/saved_state { Tx }
 import server/store
 import ./curriculum { Curriculum }
+import ./evidence { Evidence }
+import ./names { Code }
 
 // The administrator signs in with the token in ADMIN_TOKEN, and has no row in `people`.
 pub const admin_name = "admin"
@@ -28,18 +30,51 @@ pub type State {
   pub people: store.Table<Text, Person, store.InMemory, PersonIndexes> = store.Table(),
   pub years: store.Table<Text, Status> = store.Table(),
   pub curricula: store.Table<Text, Curriculum> = store.Table(),
+  pub evidence: store.Table<(Text, Text), Evidence> = store.Table(),  // by year and course
 }
 
 pub State is store.Tables
 
 pub const database = saved_state.Database<State>.new()
 
+// Returns none if the year has no such course.
+pub fn State.lead_of(self, year: Str, course: Str) -> Code? {
+  (try @curricula.get(year)).courses.first_where(each => each.code == course)?.lead
+}
+
+// A course has no row until its lead has said something.
+pub fn State.evidence_for(self, year: Str, course: Str) -> Evidence {
+  @evidence.get((year, course)) else Evidence {}
+}
+
 // Call this in every change to a year's map. The first call creates the year.
 pub fn State.revise(edit self, year: Str) -> Status {
-  status = Status { revision: (@years.get(year)?.revision else 0) + 1 }
+  status = Status { revision: @revision_of(year) + 1 }
   @years.put(year, status)
   status
 }
+
+// The evidence for a course or an outcome is dropped along with it, so that it can't come back if
+// its code is used for something else.
+pub fn State.set_curriculum(edit self, year: Str, new: Curriculum) -> Status {
+  status = @revise(year)
+  @curricula.put(year, new)
+  courses = Set.of<Text>(new.courses.map(course => course.code))
+  outcomes = Set.of(new.outcomes.map(outcome => outcome.code))
+  for (_, course) in @evidence.all().under(year).keys() {
+    var evidence = @evidence_for(year, course)
+    if not courses.has(course) {
+      @evidence.remove((year, course))
+    } else if evidence.claims.any((outcome, _) => not outcomes.has(outcome)) {
+      evidence.claims.retain((outcome, _) => outcomes.has(outcome))
+      @evidence.put((year, course), evidence)
+    }
+  }
+
+  status
+}
+
+fn State.revision_of(self, year: Str) -> Int { @years.get(year)?.revision else 0 }
 
 pub State is saved_state.Stored {
   // A token may be revoked while a request that used it is waiting for its turn to write.
@@ -49,7 +84,8 @@ pub State is saved_state.Stored {
   }
 
   fn rules(before: State, after: State, edit tx: Tx) {
-    State { people, years, curricula } = after  // A new table won't compile until it's listed here.
+    // A new table won't compile until it's listed here.
+    State { people, years: _, curricula, evidence } = after
     is_admin = tx.role == admin_role
 
     admin_manages_people = people.all_changes(before.people, (_, _, _) => is_admin)
@@ -58,11 +94,23 @@ pub State is saved_state.Stored {
     admin_sets_up = curricula.all_changes(before.curricula, (_, _, _) => is_admin)
     tx.guard_rule("only the administrator sets up a year", admin_sets_up)
 
-    is_revised = curricula.all_changes(before.curricula, (year, _, _) => {
-      years.get(year) is some(status)
-        and status.revision > (before.years.get(year)?.revision else 0)
+    // A new curriculum may drop evidence, but can't add any.
+    leads_speak = evidence.all_changes(before.evidence, ((year, course), _, _) => {
+      before.lead_of(year, course) == tx.user_id
+        or (is_admin
+          and after.evidence_for(year, course).is_part_of(before.evidence_for(year, course)))
     })
 
+    tx.guard_rule("only a course's lead speaks for it", leads_speak)
+
+    is_revised = curricula.all_changes(
+      before.curricula,
+      (year, _, _) => after.revision_of(year) > before.revision_of(year),
+    )
+      and evidence.all_changes(
+        before.evidence,
+        ((year, _), _, _) => after.revision_of(year) > before.revision_of(year),
+      )
     tx.guard_rule("each change to a map gives it a new revision", is_revised)
   }
 }

@@ -1,6 +1,6 @@
 // These break each rule in `State.rules` on purpose. The routes never do, so nothing else would
 // notice if a rule were weakened or removed.
-import ./samples { biology }
+import ./samples { biology, examining }
 
 // Returns the name of the rule that stops `user` from making this edit, if one does.
 fn broken_rule(before: State, user: Str, make_edit: fn(edit State)) -> Text? {
@@ -21,9 +21,19 @@ test "only the administrator manages people" {
     == "only the administrator manages people"
 }
 
-fn set_up(edit state: State, year: Str) {
-  _ = state.revise(year)
-  state.curricula.put(year, biology())
+fn set_up(edit state: State, year: Str) { _ = state.set_curriculum(year, biology()) }
+
+fn give_evidence(edit state: State, course: Str, evidence: Evidence) {
+  _ = state.revise("2027")
+  state.evidence.put(("2027", course), evidence)
+}
+
+// In this draft of 2027, "intro" has mastered "design".
+fn draft() -> State {
+  var state = State {}
+  set_up(edit state, "2027")
+  give_evidence(edit state, "intro", examining(["design"], :mastered))
+  state
 }
 
 test "only the administrator sets up a year" {
@@ -35,4 +45,18 @@ test "only the administrator sets up a year" {
 test "each change to a map gives it a new revision" {
   expect broken_rule(State {}, "admin", state => state.curricula.put("2027", biology()))
     == "each change to a map gives it a new revision"
+  expect broken_rule(draft(), "ann", state => state.evidence.remove(("2027", "intro")))
+    == "each change to a map gives it a new revision"
+}
+
+test "only a course's lead speaks for it" {
+  more = examining(["design", "write"], :mastered)
+  expect broken_rule(draft(), "ann", state => give_evidence(edit state, "intro", more)) is none
+  expect broken_rule(
+    draft(),
+    each("bo", "admin"),
+    state => give_evidence(edit state, "intro", more),
+  ) == "only a course's lead speaks for it"
+  expect broken_rule(draft(), "bo", state => give_evidence(edit state, "intro", Evidence {}))
+    == "only a course's lead speaks for it"
 }

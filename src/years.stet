@@ -48,8 +48,7 @@ fn set_curriculum(admin: Staff<Text>, request: Request, year: Code, new: Curricu
       fail bad_field("courses[{at}].lead", "isn't a known person")
     }
 
-    status = state.revise(year)
-    state.curricula.put(year, new)
+    status = state.set_curriculum(year, new)
     http.json_of(200, summary(year, status))
   })
 }

@@ -1,0 +1,93 @@
+// The routes by which a lead gives the evidence for their own course.
+import error
+import server/http { Request, Response, SignedIn }
+import server/verbs { Verbs }
+import ./curriculum { Curriculum }
+import ./evidence { Assessment, Claim, Evidence }
+import ./names { Code }
+import ./state { database }
+import ./years
+
+pub fn add_routes(edit router: http.Router<Text>) {
+  router.read("GET /years/:year/courses/:course", show_evidence)
+
+  // allow(mass-assignment): the lead sets every field of an assessment.
+  router.write("PUT /years/:year/courses/:course/assessments/:code", set_assessment)
+  router.write("DELETE /years/:year/courses/:course/assessments/:code", remove_assessment)
+
+  // allow(mass-assignment): the lead sets every field of a claim.
+  router.write("PUT /years/:year/courses/:course/claims/:outcome", set_claim)
+  router.write("DELETE /years/:year/courses/:course/claims/:outcome", remove_claim)
+}
+
+fn show_evidence(_: SignedIn<Text>, request: Request, year: Code, course: Code) -> Evidence {
+  database.read(request, state => {
+    if state.lead_of(year, course) is none { fail error.not_found() }
+    state.evidence_for(year, course)
+  })
+}
+
+fn set_assessment(
+  lead: SignedIn<Text>,
+  request: Request,
+  year: Code,
+  course: Code,
+  code: Code,
+  new: Assessment,
+) -> Response {
+  change_evidence(lead, request, year, course, (evidence, _) => evidence.set_assessment(code, new))
+}
+
+fn remove_assessment(
+  lead: SignedIn<Text>,
+  request: Request,
+  year: Code,
+  course: Code,
+  code: Code,
+) -> Response {
+  change_evidence(lead, request, year, course, (evidence, _) => evidence.remove_assessment(code))
+}
+
+fn set_claim(
+  lead: SignedIn<Text>,
+  request: Request,
+  year: Code,
+  course: Code,
+  outcome: Code,
+  new: Claim,
+) -> Response {
+  change_evidence(lead, request, year, course, (evidence, curriculum) => {
+    if not curriculum.outcomes.any(each => each.code == outcome) { fail error.not_found() }
+    evidence.set_claim(outcome, new)
+  })
+}
+
+fn remove_claim(
+  lead: SignedIn<Text>,
+  request: Request,
+  year: Code,
+  course: Code,
+  outcome: Code,
+) -> Response {
+  change_evidence(lead, request, year, course, (evidence, _) => evidence.remove_claim(outcome))
+}
+
+fn change_evidence(
+  caller: SignedIn<Text>,
+  request: Request,
+  year: Code,
+  course: Code,
+  change: pure fn(edit Evidence, Curriculum) fails error.Error,
+) -> Response {
+  database.write(request, caller, (state, tx) => {
+    if error.found(state.lead_of(year, course)) != tx.user_id {
+      fail error.forbidden("only the course's lead can do this", code: "not_lead")
+    }
+
+    status = state.revise(year)
+    var evidence = state.evidence_for(year, course)
+    change(edit evidence, error.found(state.curricula.get(year)))
+    state.evidence.put((year, course), evidence)
+    http.json_of(200, years.summary(year, status))
+  })
+}

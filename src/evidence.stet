@@ -1,0 +1,61 @@
+// What a course's lead says about it in one year: its assessments, and the outcomes that it
+// teaches.
+import error
+import json { Json }
+import ./curriculum { bad_field, check_distinct, Curriculum, Level }
+import ./names { Code, Title }
+
+pub type AssessmentKind = exam | coursework | practical | project | presentation | other
+pub data Assessment is Json { title: Title, kind: AssessmentKind }
+
+// A claim may be saved before it has any assessments, but counts for nothing until it does.
+pub type Citations = List<Code> where it.size <= 10
+pub data Claim is Json { level: Level, assessments: Citations }
+
+const max_assessments = 50
+
+// Assessments are found by their own codes, and claims by their outcomes' codes.
+pub data Evidence is Json {
+  assessments: Map<Code, Assessment> = Map(),
+  claims: Map<Code, Claim> = Map(),
+}
+
+pub fn Evidence.set_assessment(edit self, code: Code, assessment: Assessment) {
+  if @assessments.size >= max_assessments and not @assessments.has(code) {
+    fail error.conflict(
+      "a course can have {max_assessments} assessments",
+      code: "too_many_assessments",
+    )
+  }
+
+  @assessments[code] = assessment
+}
+
+pub fn Evidence.remove_assessment(edit self, code: Code) {
+  if not @assessments.has(code) { fail error.not_found() }
+  if @claims.any((_, claimed) => claimed.assessments.has(code)) {
+    fail error.conflict("a claim still cites this assessment", code: "assessment_cited")
+  }
+
+  @assessments.retain((other, _) => other != code)
+}
+
+pub fn Evidence.set_claim(edit self, outcome: Code, claimed: Claim) {
+  check_distinct("assessments", claimed.assessments)
+  if claimed.assessments.find_where(code => not @assessments.has(code)) is some(at) {
+    fail bad_field("assessments[{at}]", "isn't one of this course's assessments")
+  }
+
+  @claims[outcome] = claimed
+}
+
+pub fn Evidence.remove_claim(edit self, outcome: Code) {
+  if not @claims.has(outcome) { fail error.not_found() }
+  @claims.retain((other, _) => other != outcome)
+}
+
+// Whether this says nothing that `earlier` didn't.
+pub fn Evidence.is_part_of(self, earlier: Evidence) -> Bool {
+  @assessments.all((code, assessment) => earlier.assessments.get(code) == assessment)
+    and @claims.all((outcome, claimed) => earlier.claims.get(outcome) == claimed)
+}
