@@ -2,7 +2,7 @@
 // teaches.
 import error
 import json { Json }
-import ./curriculum { bad_field, check_distinct, Curriculum, Level }
+import ./curriculum { bad_field, check_distinct, Level }
 import ./names { Code, Title }
 
 pub type AssessmentKind = exam | coursework | practical | project | presentation | other

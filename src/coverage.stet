@@ -1,0 +1,165 @@
+// Whether every route to graduation reaches every outcome, and if not, which routes fall short.
+import json { Json }
+import ./curriculum { Curriculum, Level, Outcome }
+import ./evidence { Evidence }
+import ./graduation { courses_of, is_route, Route }
+import ./names { Code }
+
+// All that the committee reviews for one year. The evidence is found by its course.
+pub data YearMap { curriculum: Curriculum, evidence: Map<Code, Evidence> }
+
+// ## What it means to be covered
+
+// The course claims the outcome at this level, and cites one of its own assessments.
+spec fn shows(map: YearMap, course: Code, outcome: Code, level: Level) -> Bool {
+  map.evidence.get(course) is some(evidence)
+    and evidence.claims.get(outcome) is some(claimed)
+    and claimed.level == level
+    and any cited in claimed.assessments { evidence.assessments.has(cited) }
+}
+
+// Levels don't add up, so one course has to reach the required level by itself.
+spec fn teaches(map: YearMap, course: Code, outcome: Outcome) -> Bool {
+  shows(map, course, outcome.code, :mastered)
+    or (outcome.required_level != :mastered and shows(map, course, outcome.code, :practiced))
+    or (outcome.required_level == :introduced and shows(map, course, outcome.code, :introduced))
+}
+
+pub spec fn reaches(map: YearMap, route: Route, outcome: Outcome) -> Bool {
+  any course in courses_of(route) { teaches(map, course, outcome) }
+}
+
+pub spec fn covers(map: YearMap, outcome: Outcome) -> Bool {
+  every route: Route {
+    if is_route(map.curriculum, route) { reaches(map, route, outcome) }
+  }
+}
+
+pub spec fn is_covered(map: YearMap) -> Bool {
+  every outcome in map.curriculum.outcomes { covers(map, outcome) }
+}
+
+// ## Finding the gaps
+
+// `reached_level` is none if no course on the route has evidence for the outcome.
+pub data Miss { outcome: Outcome, reached_level: Level? }
+pub Miss is Json { writes_null = true }
+
+// A route that falls short, and all that it misses.
+pub data Gap is Json { route: Route, misses: List<Miss> }
+
+pub fn Gap.is_missing(self, outcome: Outcome) -> Bool {
+  @misses.any(miss => miss.outcome == outcome)
+}
+
+spec fn is_true_gap(map: YearMap, gap: Gap) -> Bool {
+  is_route(map.curriculum, gap.route)
+    and not gap.misses.is_empty()
+    and every miss in gap.misses {
+      map.curriculum.outcomes.has(miss.outcome) and not reaches(map, gap.route, miss.outcome)
+    }
+    and every outcome in map.curriculum.outcomes {
+      reaches(map, gap.route, outcome) or gap.is_missing(outcome)
+    }
+}
+
+// There may be far too many failing routes to list, so this returns enough of them to show each
+// outcome that isn't covered.
+pub fn find_gaps(map: YearMap) -> List<Gap> {
+  claim result.is_empty() == is_covered(map)
+  claim every gap in result { is_true_gap(map, gap) }
+  claim every outcome in map.curriculum.outcomes {
+    covers(map, outcome) == not result.any(gap => gap.is_missing(outcome))
+  }
+
+  var gaps = List<Gap>()
+  for at, outcome in map.curriculum.outcomes {
+    invariant every gap in gaps { is_true_gap(map, gap) }
+    invariant every done in map.curriculum.outcomes[..at] {
+      covers(map, done) or gaps.any(gap => gap.is_missing(done))
+    }
+
+    if gaps.any(gap => gap.is_missing(outcome)) { continue }
+    if route_missing(map, outcome) is some(route) {
+      gaps.push(Gap { route, misses: misses_of(map, route) })
+    }
+  }
+
+  gaps
+}
+
+fn route_missing(map: YearMap, outcome: Outcome) -> Route? {
+  claim if result is some(route) {
+    is_route(map.curriculum, route) and not reaches(map, route, outcome)
+  } else {
+    covers(map, outcome)
+  }
+
+  graduation.route_avoiding(map.curriculum, courses_teaching(map, outcome))
+}
+
+fn courses_teaching(map: YearMap, outcome: Outcome) -> Set<Code> {
+  claim every course: Code { result.has(course) == teaches(map, course, outcome) }
+
+  Set.of(
+    map.evidence.keys()
+      .filter(course => meets(shown_level(map, course, outcome.code), outcome.required_level))
+  )
+}
+
+fn misses_of(map: YearMap, route: Route) -> List<Miss> {
+  claim every miss in result {
+    map.curriculum.outcomes.has(miss.outcome) and not reaches(map, route, miss.outcome)
+  }
+
+  claim every outcome in map.curriculum.outcomes {
+    reaches(map, route, outcome) or result.any(miss => miss.outcome == outcome)
+  }
+
+  courses = route.courses()
+  var misses = List<Miss>()
+  for outcome in map.curriculum.outcomes {
+    reached_level = best_level(map, courses, outcome.code)
+    if not meets(reached_level, outcome.required_level) {
+      misses.push(Miss { outcome, reached_level })
+    }
+  }
+
+  misses
+}
+
+fn best_level(map: YearMap, courses: [Code], outcome: Code) -> Level? {
+  claim if result is some(best) {
+    any course in courses { shows(map, course, outcome, best) }
+  }
+
+  claim every course in courses {
+    every level: Level {
+      if shows(map, course, outcome, level) { meets(result, level) }
+    }
+  }
+
+  var best: Level? = none
+  for course in courses {
+    if shown_level(map, course, outcome) is some(level) and not meets(best, level) { best = level }
+  }
+
+  best
+}
+
+// Returns none if the course doesn't claim the outcome, or has no assessment to back its claim.
+fn shown_level(map: YearMap, course: Code, outcome: Code) -> Level? {
+  claim every level: Level { (result == level) == shows(map, course, outcome, level) }
+
+  evidence = try map.evidence.get(course)
+  claimed = try evidence.claims.get(outcome)
+  if claimed.assessments.any(cited => evidence.assessments.has(cited)) {
+    claimed.level
+  } else {
+    none
+  }
+}
+
+fn meets(level: Level?, required: Level) -> Bool {
+  level is some(reached) and reached.rank >= required.rank
+}
