@@ -11,6 +11,7 @@ import server/http
 import server/saved_state
 import ./courses
 import ./people
+import ./review
 import ./state { admin_role, database }
 import ./years
 
@@ -18,6 +19,7 @@ fn add_routes(edit router: http.Router<Text>) {
   people.add_routes(edit router)
   years.add_routes(edit router)
   courses.add_routes(edit router)
+  review.add_routes(edit router)
   router.health("/healthz", () => true)
 }
 

@@ -216,3 +216,34 @@ test "a new curriculum keeps the evidence, except for what it drops" with scenar
     expect ann.get("/years/2027/courses/field").body == `{"assessments":{},"claims":{}}`
   })
 }
+
+// ## Reviewing
+
+test "the committee sees the map, a route that falls short, and what it misses" with scenarios {
+  with_server(() => {
+    Department { ann, cy, .. } = set_up_department()
+    examine(ann, "intro", "write")
+    examine(ann, "lab", "design")
+    expect ann.put("/years/2027/courses/field/claims/design", citing("mastered", [])).status()
+      == 200
+
+    map = cy.get("/years/2027/map")
+    expect map.json_at("curriculum") == json.encode(biology())
+    expect map.text_at("evidence.lab.claims.design.assessments.0") == "exam"
+    expect map.int_at("status.revision") == 6
+
+    report = cy.get("/years/2027/coverage")
+    expect report.json_at("is_covered") == "false" and report.int_at("gaps.size") == 1
+    expect [0, 1].map(at => report.json_at("outcomes.{at}.is_covered")) == ["false", "true"]
+    expect report.json_at("gaps.0.route")
+      == `{"required":["intro"],"electives":[{"group":"options","courses":["field","essay"]}]}`
+    expect report.int_at("gaps.0.misses.size") == 1
+    expect report.text_at("gaps.0.misses.0.outcome.code") == "design"
+    expect report.json_at("gaps.0.misses.0.reached_level") == "null"
+
+    examine(ann, "field", "design")
+    covered = cy.get("/years/2027/coverage")
+    expect covered.json_at("is_covered") == "true" and covered.json_at("gaps") == "[]"
+    expect cy.get("/years/2028/coverage").status() == 404
+  })
+}

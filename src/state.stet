@@ -2,6 +2,7 @@
 import error
 import server/saved_state { Tx }
 import server/store
+import ./coverage { YearMap }
 import ./curriculum { Curriculum }
 import ./evidence { Evidence }
 import ./names { Code }
@@ -45,6 +46,30 @@ pub fn State.lead_of(self, year: Str, course: Str) -> Code? {
 // A course has no row until its lead has said something.
 pub fn State.evidence_for(self, year: Str, course: Str) -> Evidence {
   @evidence.get((year, course)) else Evidence {}
+}
+
+// Returns none if the year hasn't been set up.
+pub fn State.map_of(self, year: Str) -> YearMap? {
+  claim if result is some(map) { @has_map(year, map) } else { @curricula.row(year) is none }
+
+  curriculum = try @curricula.get(year)
+  var evidence = Map<Code, Evidence>()
+  for course in curriculum.courses {
+    if @evidence.get((year, course.code)) is some(given) { evidence[course.code] = given }
+  }
+
+  YearMap { curriculum, evidence }
+}
+
+// The map has this year's curriculum, and just this year's evidence for its courses.
+spec fn State.has_map(self, year: Str, map: YearMap) -> Bool {
+  @curricula.row(year) == map.curriculum and every code: Code {
+    if map.curriculum.courses.any(course => course.code == code) {
+      identical(map.evidence.get(code), @evidence.row((year, code)))
+    } else {
+      not map.evidence.has(code)
+    }
+  }
 }
 
 // Call this in every change to a year's map. The first call creates the year.
