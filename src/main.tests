@@ -1,6 +1,7 @@
 // These tests run the real server on a simulated network, disk and clock.
 import json
-import server/scenarios { TestClient, anonymous, as_user, kill, start }
+import tasks
+import server/scenarios { Reply, TestClient, anonymous, as_user, kill, start }
 import ./samples { biology }
 
 const admin_token = "the-administrator's-token"
@@ -245,5 +246,100 @@ test "the committee sees the map, a route that falls short, and what it misses" 
     covered = cy.get("/years/2027/coverage")
     expect covered.json_at("is_covered") == "true" and covered.json_at("gaps") == "[]"
     expect cy.get("/years/2028/coverage").status() == 404
+  })
+}
+
+// ## Approving
+
+fn revision_now(year: Str = "2027") -> Int {
+  admin().get("/years/{year}/map").int_at("status.revision")
+}
+
+fn approve(member: TestClient, revision: Int, year: Str = "2027") -> Reply {
+  member.post("/years/{year}/approval", json.object().put("revision", revision).finish())
+}
+
+// In this 2027, every route takes "intro", and at least one of "lab" and "field".
+fn set_up_covered_year() -> Department {
+  people = set_up_department()
+  examine(people.ann, "intro", "write")
+  for course in ["lab", "field"] { examine(people.ann, course, "design") }
+  people
+}
+
+test "approval is refused while one route falls short, and the refusal shows it" with scenarios {
+  with_server(() => {
+    Department { ann, cy, .. } = set_up_covered_year()
+    expect ann.put("/years/2027/courses/lab/claims/design", citing("practiced", ["exam"])).status()
+      == 200
+
+    refusal = approve(cy, revision_now())
+    expect refusal.status() == 409 and refusal.text_at("error") == "not_covered"
+    expect refusal.json_at("gaps.0.route.electives.0.courses") == `["lab","essay"]`
+    expect refusal.text_at("gaps.0.misses.0.outcome.code") == "design"
+    expect refusal.text_at("gaps.0.misses.0.reached_level") == "practiced"
+    expect cy.get("/years").json_at("years.0.approval") == "null"
+
+    examine(ann, "lab", "design")
+    expect approve(cy, revision_now()).text_at("approval.member") == "cy"
+  })
+}
+
+test "only a member of the committee approves, and only the revision that they saw" with scenarios {
+  with_server(() => {
+    Department { ann, bo, cy } = set_up_covered_year()
+    seen = revision_now()
+    for other in [ann, admin()] { expect approve(other, seen).status() == 403 }
+    expect approve(cy, seen, "2028").status() == 404
+
+    examine(bo, "essay", "write")
+    expect approve(cy, seen).text_at("error") == "map_changed"
+
+    expect admin().put("/people/cy", `{"is_on_committee":false}`).status() == 204
+    expect approve(cy, revision_now()).status() == 403
+  })
+}
+
+test "an approved map refuses every change" with scenarios {
+  with_server(() => {
+    Department { ann, cy, .. } = set_up_covered_year()
+    expect approve(cy, revision_now()).status() == 200
+    approved = cy.get("/years/2027/map").body
+
+    lab = "/years/2027/courses/lab"
+    refusals = [
+      admin().put("/years/2027/curriculum", json.encode(biology())),
+      ann.put("{lab}/assessments/quiz", exam),
+      ann.put("{lab}/claims/write", citing("mastered", ["exam"])),
+      ann.delete("{lab}/claims/design"),
+      ann.delete("{lab}/assessments/exam"),
+      approve(cy, revision_now()),
+    ]
+
+    for reply in refusals {
+      expect reply.status() == 409 and reply.text_at("error") == "year_approved"
+    }
+
+    expect cy.get("/years/2027/map").body == approved
+  })
+}
+
+test "when an approval races the withdrawal of a claim that it needs, just one succeeds"
+    with scenarios {
+  with_server(() => {
+    Department { ann, cy, .. } = set_up_covered_year()
+    seen = revision_now()
+    statuses = simulate(only: [], () => tasks.map_index(2, turn => {
+      if turn == 0 {
+        approve(cy, seen).status()
+      } else {
+        ann.delete("/years/2027/courses/lab/claims/design").status()
+      }
+    }))
+
+    expect statuses.sorted() == [200, 409]
+    report = cy.get("/years/2027/coverage")
+    expect (report.json_at("status.approval") != "null") == (statuses[0] == 200)
+    expect (report.json_at("is_covered") == "true") == (statuses[0] == 200)
   })
 }

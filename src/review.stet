@@ -1,7 +1,7 @@
-// The routes for reviewing a year's map. Each reply has the revision that it shows.
+// The routes for reviewing a year's map, and approving it.
 import error
 import json { Json }
-import server/http { Request, SignedIn }
+import server/http { Request, Response, SignedIn }
 import server/verbs { Verbs }
 import ./coverage { Gap }
 import ./curriculum { Curriculum, Outcome }
@@ -13,6 +13,7 @@ import ./years { Summary }
 pub fn add_routes(edit router: http.Router<Text>) {
   router.read("GET /years/:year/map", show_map)
   router.read("GET /years/:year/coverage", show_coverage)
+  router.write("POST /years/:year/approval", approve)
 }
 
 data MapReply is Json { status: Summary, curriculum: Curriculum, evidence: Map<Code, Evidence> }
@@ -45,5 +46,22 @@ fn show_coverage(_: SignedIn<Text>, request: Request, year: Code) -> CoverageRep
     })
 
     CoverageReply { status, is_covered: gaps.is_empty(), outcomes, gaps }
+  })
+}
+
+// The member names the revision that they reviewed, so that nobody approves an edit they haven't
+// seen.
+data Reviewed is Json { revision: Int }
+
+// This has the fields of the server's other errors, and the gaps too.
+data Refusal is Json { error: Text, message: Text, gaps: List<Gap> }
+
+fn approve(member: SignedIn<Text>, request: Request, year: Code, reviewed: Reviewed) -> Response {
+  database.write(request, member, (state, tx) => match state.approve(tx, year, reviewed.revision) {
+    :approved(status) => http.json_of(200, years.summary(year, status))
+    :refused(gaps) => {
+      message = "some routes to graduation miss an outcome"
+      http.json(409, json.encode(Refusal { error: "not_covered", message, gaps }))
+    }
   })
 }

@@ -1,8 +1,9 @@
 // The stored data, and the rules that every change to it has to pass.
 import error
+import json { Json }
 import server/saved_state { Tx }
 import server/store
-import ./coverage { YearMap }
+import ./coverage { Gap, YearMap }
 import ./curriculum { Curriculum }
 import ./evidence { Evidence }
 import ./names { Code }
@@ -22,8 +23,10 @@ pub PersonIndexes is store.Indexes<Text, Person> {
   }
 }
 
+pub data Approval is Json { member: Text, time: Moment }
+
 // `revision` goes up with each change to the year's map.
-pub data Status { revision: Int }
+pub data Status { revision: Int, approval: Approval? = none }
 
 // A year is the key of the other tables. Its status is kept apart from its curriculum, since it
 // changes far more often.
@@ -72,8 +75,22 @@ spec fn State.has_map(self, year: Str, map: YearMap) -> Bool {
   }
 }
 
+fn State.is_approved(self, year: Str) -> Bool {
+  claim result == (@years.row(year) is some(status) and status.approval is not none)
+
+  @years.get(year)?.approval is not none
+}
+
+fn State.is_on_committee(self, name: Str) -> Bool { @people.get(name)?.is_on_committee == true }
+
+fn already_approved() -> error.Error {
+  error.conflict("this year's map is approved, and can't change", code: "year_approved")
+}
+
 // Call this in every change to a year's map. The first call creates the year.
 pub fn State.revise(edit self, year: Str) -> Status {
+  if @is_approved(year) { fail already_approved() }
+
   status = Status { revision: @revision_of(year) + 1 }
   @years.put(year, status)
   status
@@ -99,6 +116,29 @@ pub fn State.set_curriculum(edit self, year: Str, new: Curriculum) -> Status {
   status
 }
 
+pub type Decision = approved(Status) | refused(List<Gap>)
+
+// Locks the map that the member reviewed, unless some route falls short.
+pub fn State.approve(edit self, tx: Tx, year: Str, reviewed_revision: Int) -> Decision {
+  if not @is_on_committee(tx.user_id) {
+    fail error.forbidden("only the committee can approve a map", code: "not_on_committee")
+  }
+
+  var status = error.found(@years.get(year))
+  if status.approval is not none { fail already_approved() }
+  if status.revision != reviewed_revision {
+    fail error.conflict("the map is now at revision {status.revision}", code: "map_changed")
+  }
+
+  map = @map_of(year) else panic("a year is created with its curriculum")
+  gaps = coverage.find_gaps(map)
+  if not gaps.is_empty() { return :refused(gaps) }
+
+  status.approval = Approval { member: tx.user_id, time: tx.now }
+  @years.put(year, status)
+  :approved(status)
+}
+
 fn State.revision_of(self, year: Str) -> Int { @years.get(year)?.revision else 0 }
 
 pub State is saved_state.Stored {
@@ -110,8 +150,16 @@ pub State is saved_state.Stored {
 
   fn rules(before: State, after: State, edit tx: Tx) {
     // A new table won't compile until it's listed here.
-    State { people, years: _, curricula, evidence } = after
+    State { people, years, curricula, evidence } = after
     is_admin = tx.role == admin_role
+
+    approved_is_fixed = years.all_changes(
+      before.years,
+      (year, _, _) => not before.is_approved(year),
+    )
+      and curricula.all_changes(before.curricula, (year, _, _) => not before.is_approved(year))
+      and evidence.all_changes(before.evidence, ((year, _), _, _) => not before.is_approved(year))
+    tx.guard_rule("an approved map never changes", approved_is_fixed)
 
     admin_manages_people = people.all_changes(before.people, (_, _, _) => is_admin)
     tx.guard_rule("only the administrator manages people", admin_manages_people)
@@ -137,5 +185,14 @@ pub State is saved_state.Stored {
         ((year, _), _, _) => after.revision_of(year) > before.revision_of(year),
       )
     tx.guard_rule("each change to a map gives it a new revision", is_revised)
+
+    committee_approves = years.all_changes(before.years, (year, _, status) => {
+      approval = status?.approval else return true
+      approval.member == tx.user_id
+        and before.is_on_committee(tx.user_id)
+        and after.revision_of(year) == before.revision_of(year)
+    })
+
+    tx.guard_rule("only the committee approves, and only the map as it stands", committee_approves)
   }
 }

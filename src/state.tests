@@ -60,3 +60,38 @@ test "only a course's lead speaks for it" {
   expect broken_rule(draft(), "bo", state => give_evidence(edit state, "intro", Evidence {}))
     == "only a course's lead speaks for it"
 }
+
+// Marks 2027 as approved, without the checks that `State.approve` makes.
+fn stamp(edit state: State, member: Str) {
+  approval = Approval { member, time: Moment.epoch() }
+  _ = state.years.update("2027", status => status.approval = approval)
+}
+
+test "only the committee approves, and only the map as it stands" {
+  rule = "only the committee approves, and only the map as it stands"
+  var before = draft()
+  give_evidence(edit before, "intro", examining(["design", "write"], :mastered))
+  for name in ["cy", "ann"] { join_committee(edit before, name) }
+  expect broken_rule(before, "cy", state => stamp(edit state, "cy")) is none
+  expect broken_rule(before, "cy", state => stamp(edit state, "ann")) == rule
+  for other in ["bo", "admin"] {
+    expect broken_rule(before, other, state => stamp(edit state, other)) == rule
+  }
+
+  expect broken_rule(before, "ann", state => {
+    give_evidence(edit state, "lab", Evidence {})
+    stamp(edit state, "ann")
+  }) == rule
+}
+
+test "an approved map never changes" {
+  rule = "an approved map never changes"
+  var before = draft()
+  stamp(edit before, "cy")
+  expect broken_rule(before, "admin", state => set_up(edit state, "2028")) is none
+  expect broken_rule(before, "admin", state => state.years.remove("2027")) == rule
+  expect broken_rule(before, "admin", state => state.years.put("2027", Status { revision: 9 }))
+    == rule
+  expect broken_rule(before, "admin", state => state.curricula.remove("2027")) == rule
+  expect broken_rule(before, "ann", state => state.evidence.remove(("2027", "intro"))) == rule
+}

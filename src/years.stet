@@ -6,7 +6,7 @@ import server/verbs { Verbs }
 import ./curriculum { bad_field, Curriculum }
 import ./graduation
 import ./names { Code }
-import ./state { database, Status }
+import ./state { Approval, database, Status }
 
 pub fn add_routes(edit router: http.Router<Text>) {
   router.read("GET /years", list_years)
@@ -18,10 +18,12 @@ pub fn add_routes(edit router: http.Router<Text>) {
 }
 
 // This is also the reply to each change of a year.
-pub data Summary { year: Text, revision: Int }
+pub data Summary { year: Text, revision: Int, approval: Approval? }
 pub Summary is Json { writes_null = true }
 
-pub fn summary(year: Str, status: Status) -> Summary { Summary { year, revision: status.revision } }
+pub fn summary(year: Str, status: Status) -> Summary {
+  Summary { year, revision: status.revision, approval: status.approval }
+}
 
 data Years is Json { years: List<Summary> }
 
