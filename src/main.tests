@@ -343,3 +343,46 @@ test "when an approval races the withdrawal of a claim that it needs, just one s
     expect (report.json_at("is_covered") == "true") == (statuses[0] == 200)
   })
 }
+
+// ## The next year
+
+const next_year = `{"year":"2028","copy_of":"2027"}`
+
+test "the next year starts as a copy, and editing it leaves the approved map alone" with scenarios {
+  with_server(() => {
+    Department { ann, bo, cy } = set_up_covered_year()
+    expect approve(cy, revision_now()).status() == 200
+    approved = ["map", "coverage"].map(page => cy.get("/years/2027/{page}").body)
+
+    expect admin().post("/years", next_year).json_at("approval") == "null"
+    for section in ["curriculum", "evidence"] {
+      expect cy.get("/years/2028/map").json_at(section)
+        == cy.get("/years/2027/map").json_at(section)
+    }
+
+    expect ann.delete("/years/2028/courses/lab/claims/design").status() == 200
+    expect ann.put("/years/2028/courses/lab/assessments/exam", exam.replace("Final", "Oral"))
+        .status()
+      == 200
+    changed = json.encode(biology()).replace(`"field"`, `"museum"`).replace("ann", "bo")
+    expect admin().put("/years/2028/curriculum", changed).status() == 200
+    expect approve(cy, revision_now("2028"), "2028").text_at("error") == "not_covered"
+    for course in ["lab", "museum"] { examine(bo, course, "design", "2028") }
+    expect approve(cy, revision_now("2028"), "2028").status() == 200
+
+    expect admin().delete("/people/ann/token").status() == 204
+    kill()
+    start([])
+    expect ["map", "coverage"].map(page => cy.get("/years/2027/{page}").body) == approved
+  })
+}
+
+test "only the administrator copies a year, and never over another" with scenarios {
+  with_server(() => {
+    Department { ann, .. } = set_up_covered_year()
+    expect ann.post("/years", next_year).status() == 403
+    expect admin().post("/years", `{"year":"2028","copy_of":"1999"}`).text_at("field") == "copy_of"
+    expect admin().post("/years", next_year).status() == 201
+    expect admin().post("/years", next_year).text_at("error") == "year_exists"
+  })
+}

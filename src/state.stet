@@ -4,7 +4,7 @@ import json { Json }
 import server/saved_state { Tx }
 import server/store
 import ./coverage { Gap, YearMap }
-import ./curriculum { Curriculum }
+import ./curriculum { bad_field, Curriculum }
 import ./evidence { Evidence }
 import ./names { Code }
 
@@ -116,6 +116,18 @@ pub fn State.set_curriculum(edit self, year: Str, new: Curriculum) -> Status {
   status
 }
 
+// Starts a year as a draft with its own copy of another's curriculum and evidence.
+pub fn State.copy_year(edit self, source: Str, year: Str) -> Status {
+  if @years.has(year) {
+    fail error.conflict("that year is already set up", code: "year_exists")
+  }
+
+  map = @map_of(source) else fail bad_field("copy_of", "isn't a known year")
+  status = @set_curriculum(year, map.curriculum)
+  for course, evidence in map.evidence { @evidence.put((year, course), evidence) }
+  status
+}
+
 pub type Decision = approved(Status) | refused(List<Gap>)
 
 // Locks the map that the member reviewed, unless some route falls short.
@@ -167,9 +179,10 @@ pub State is saved_state.Stored {
     admin_sets_up = curricula.all_changes(before.curricula, (_, _, _) => is_admin)
     tx.guard_rule("only the administrator sets up a year", admin_sets_up)
 
-    // A new curriculum may drop evidence, but can't add any.
+    // The administrator may carry evidence into a new year, and after that can only drop some.
     leads_speak = evidence.all_changes(before.evidence, ((year, course), _, _) => {
       before.lead_of(year, course) == tx.user_id
+        or (is_admin and not before.years.has(year))
         or (is_admin
           and after.evidence_for(year, course).is_part_of(before.evidence_for(year, course)))
     })

@@ -10,6 +10,7 @@ import ./state { Approval, database, Status }
 
 pub fn add_routes(edit router: http.Router<Text>) {
   router.read("GET /years", list_years)
+  router.write("POST /years", copy_year)
   router.read("GET /years/:year/curriculum", show_curriculum)
   router.with(http.Options { max_body: 2_000_000 }, group => {
     // allow(mass-assignment): the administrator sets every field of a curriculum.
@@ -52,5 +53,13 @@ fn set_curriculum(admin: Staff<Text>, request: Request, year: Code, new: Curricu
 
     status = state.set_curriculum(year, new)
     http.json_of(200, summary(year, status))
+  })
+}
+
+data NewYear is Json { year: Code, copy_of: Code }
+
+fn copy_year(admin: Staff<Text>, request: Request, new: NewYear) -> Response {
+  database.write(request, admin, (state, _) => {
+    http.json_of(201, summary(new.year, state.copy_year(new.copy_of, new.year)))
   })
 }
