@@ -13,7 +13,13 @@ import ./years { Summary }
 pub fn add_routes(edit router: http.Router<Text>) {
   router.read("GET /years/:year/map", show_map)
   router.read("GET /years/:year/coverage", show_coverage)
-  router.write("POST /years/:year/approval", approve)
+
+  // The routes are searched inside the change, so that the map that's checked is the one that's
+  // locked. The largest map can take over a second.
+  router.with(
+    http.Options { cpu: 10s },
+    group => group.write("POST /years/:year/approval", approve),
+  )
 }
 
 data MapReply is Json { status: Summary, curriculum: Curriculum, evidence: Map<Code, Evidence> }

@@ -181,10 +181,9 @@ pub State is saved_state.Stored {
 
     // The administrator may carry evidence into a new year, and after that can only drop some.
     leads_speak = evidence.all_changes(before.evidence, ((year, course), _, _) => {
-      before.lead_of(year, course) == tx.user_id
-        or (is_admin and not before.years.has(year))
-        or (is_admin
-          and after.evidence_for(year, course).is_part_of(before.evidence_for(year, course)))
+      if not is_admin { return before.lead_of(year, course) == tx.user_id }
+      not before.years.has(year)
+        or after.evidence_for(year, course).is_part_of(before.evidence_for(year, course))
     })
 
     tx.guard_rule("only a course's lead speaks for it", leads_speak)

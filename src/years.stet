@@ -10,9 +10,12 @@ import ./state { Approval, database, Status }
 
 pub fn add_routes(edit router: http.Router<Text>) {
   router.read("GET /years", list_years)
-  router.write("POST /years", copy_year)
   router.read("GET /years/:year/curriculum", show_curriculum)
-  router.with(http.Options { max_body: 2_000_000 }, group => {
+
+  // The largest curriculum is over 1 MB, and each of these may rewrite all of a year's evidence.
+  router.with(http.Options { max_body: 4_000_000, cpu: 10s }, group => {
+    group.write("POST /years", copy_year)
+
     // allow(mass-assignment): the administrator sets every field of a curriculum.
     group.write("PUT /years/:year/curriculum", set_curriculum)
   })

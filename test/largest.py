@@ -1,0 +1,117 @@
+#!/usr/bin/env python3
+"""Sends the largest curriculum through each route of the built server, and prints the times.
+
+It needs the program's path in PROGRAM and a free port in PORT. With --full, every course also gets
+all the evidence that it can hold, which takes minutes.
+"""
+import http.client
+import json
+import os
+import subprocess
+import sys
+import threading
+import time
+from concurrent.futures import ThreadPoolExecutor
+
+ADMIN = "the-administrators-token"
+TITLE = "t" * 500
+connections = threading.local()
+
+
+def codes(prefix, count):
+    return [f"{prefix}{number:031}" for number in range(count)]
+
+
+OUTCOMES, COURSES, GROUPS, EXAMS = codes("o", 100), codes("c", 500), codes("g", 50), codes("a", 50)
+
+
+def start():
+    environment = dict(os.environ, ADMIN_TOKEN=ADMIN)
+    server = subprocess.Popen([os.environ["PROGRAM"]], env=environment, stdout=subprocess.PIPE)
+    assert server.stdout.readline(), "the server didn't start"
+    connections.open = None
+    return server
+
+
+def call(token, method, path, body=None, status=200):
+    if getattr(connections, "open", None) is None:
+        connections.open = http.client.HTTPConnection("127.0.0.1", int(os.environ["PORT"]))
+    headers = {"authorization": f"Bearer {token}", "content-type": "application/json"}
+    connections.open.request(method, path, body and json.dumps(body), headers)
+    reply = connections.open.getresponse()
+    text = reply.read()
+    assert reply.status == status, (method, path, reply.status, text[:300])
+    return json.loads(text)
+
+
+def timed(token, method, path, body=None, status=200):
+    connections.open = None  # The server may have closed an idle one.
+    began = time.monotonic()
+    reply = call(token, method, path, body, status)
+    print(f"{time.monotonic() - began:6.2f} s  {status} {method} {path}", flush=True)
+    return reply
+
+
+def curriculum(groups):
+    return {
+        "outcomes": [{"code": code, "title": TITLE, "required_level": "mastered"} for code in OUTCOMES],
+        "courses": [{"code": code, "title": TITLE, "lead": "ann"} for code in COURSES],
+        "required": [],
+        "electives": [
+            {"code": code, "pick": pick, "courses": courses}
+            for code, (pick, courses) in zip(GROUPS, groups)
+        ],
+    }
+
+
+def give_evidence(lead, number, is_full):
+    """Each of the first 100 courses is the only one to master its outcome."""
+    path = f"/years/2027/courses/{COURSES[number]}"
+    exams = EXAMS if is_full else EXAMS[:1]
+    for exam in exams:
+        call(lead, "PUT", f"{path}/assessments/{exam}", {"title": TITLE, "kind": "exam"})
+    for at, outcome in enumerate(OUTCOMES):
+        if at == number or is_full:
+            level = "mastered" if at == number else "practiced"
+            call(lead, "PUT", f"{path}/claims/{outcome}", {"level": level, "assessments": exams[-10:]})
+
+
+def approve(member, year, status):
+    revision = timed(member, "GET", f"/years/{year}/coverage")["status"]["revision"]
+    return timed(member, "POST", f"/years/{year}/approval", {"revision": revision}, status)
+
+
+def check_routes():
+    ann = call(ADMIN, "POST", "/people", {"name": "ann", "is_on_committee": True}, 201)["token"]
+
+    # A student leaves out just one course, so each outcome needs a route of its own.
+    all_but_one = curriculum([(10, COURSES)] * 49 + [(9, COURSES)])
+    timed(ADMIN, "PUT", "/years/2027/curriculum", all_but_one)
+    is_full = "--full" in sys.argv
+    with ThreadPoolExecutor(8) as pool:
+        list(pool.map(lambda number: give_evidence(ann, number, is_full or number == 0), range(500)))
+    gaps = approve(ann, "2027", 409)["gaps"]
+    assert [[miss["outcome"]["code"] for miss in gap["misses"]] for gap in gaps] == [[code] for code in OUTCOMES]
+
+    # This is slow for the matching. Each place in the last group needs a search of all the others.
+    crowded = [(1, COURSES[:274])] * 48 + [(226, COURSES[48:]), (226, COURSES[:274])]
+    timed(ADMIN, "PUT", "/years/2027/curriculum", curriculum(crowded))
+    assert approve(ann, "2027", 200)["approval"]["member"] == "ann"
+
+    approved = timed(ann, "GET", "/years/2027/map")
+    timed(ADMIN, "POST", "/years", {"year": "2028", "copy_of": "2027"}, 201)
+    timed(ADMIN, "PUT", "/years/2028/curriculum", dict(all_but_one, outcomes=all_but_one["outcomes"][1:]))
+    return ann, approved
+
+
+server = start()
+try:
+    ann, approved = check_routes()
+    server.kill()
+    server.wait()
+    server = start()
+    assert timed(ann, "GET", "/years/2027/map") == approved, "the approved map has changed"
+    server.terminate()
+    assert server.wait(20) == 0, "the server didn't stop cleanly"
+finally:
+    server.kill()
