@@ -36,6 +36,10 @@ pub spec fn is_choice(group: ElectiveGroup, choice: Choice) -> Bool {
     and every code in choice.courses { group.courses.has(code) }
 }
 
+pub spec fn has_route(curriculum: Curriculum) -> Bool {
+  any route: Route { is_route(curriculum, route) }
+}
+
 pub spec fn takes_any(route: Route, courses: Set<Code>) -> Bool {
   any code in courses_of(route) { courses.has(code) }
 }

@@ -6,6 +6,7 @@ import server/store
 import ./coverage { Gap, YearMap }
 import ./curriculum { bad_field, Curriculum }
 import ./evidence { Evidence }
+import ./graduation
 import ./names { Code }
 
 // The administrator signs in with the token in ADMIN_TOKEN, and has no row in `people`.
@@ -75,13 +76,21 @@ spec fn State.has_map(self, year: Str, map: YearMap) -> Bool {
   }
 }
 
+spec fn State.is_covered(self, year: Str) -> Bool {
+  any map: YearMap { @has_map(year, map) and coverage.is_covered(map) }
+}
+
 fn State.is_approved(self, year: Str) -> Bool {
   claim result == (@years.row(year) is some(status) and status.approval is not none)
 
   @years.get(year)?.approval is not none
 }
 
-fn State.is_on_committee(self, name: Str) -> Bool { @people.get(name)?.is_on_committee == true }
+fn State.is_on_committee(self, name: Str) -> Bool {
+  claim result == (@people.row(name) is some(person) and person.is_on_committee)
+
+  @people.get(name)?.is_on_committee == true
+}
 
 fn already_approved() -> error.Error {
   error.conflict("this year's map is approved, and can't change", code: "year_approved")
@@ -100,6 +109,10 @@ pub fn State.revise(edit self, year: Str) -> Status {
 // its code is used for something else.
 pub fn State.set_curriculum(edit self, year: Str, new: Curriculum) -> Status {
   status = @revise(year)
+  if graduation.route_avoiding(new, Set()) is none {
+    fail bad_field("electives", "have too few courses for anyone to graduate")
+  }
+
   @curricula.put(year, new)
   courses = Set.of<Text>(new.courses.map(course => course.code))
   outcomes = Set.of(new.outcomes.map(outcome => outcome.code))
@@ -132,6 +145,8 @@ pub type Decision = approved(Status) | refused(List<Gap>)
 
 // Locks the map that the member reviewed, unless some route falls short.
 pub fn State.approve(edit self, tx: Tx, year: Str, reviewed_revision: Int) -> Decision {
+  claim if succeeds { (old self).revision_of(year) == reviewed_revision }
+
   if not @is_on_committee(tx.user_id) {
     fail error.forbidden("only the committee can approve a map", code: "not_on_committee")
   }
@@ -171,7 +186,8 @@ pub State is saved_state.Stored {
     )
       and curricula.all_changes(before.curricula, (year, _, _) => not before.is_approved(year))
       and evidence.all_changes(before.evidence, ((year, _), _, _) => not before.is_approved(year))
-    tx.guard_rule("an approved map never changes", approved_is_fixed)
+    kept_approved_is_fixed = tx.keeps_rule("an approved map never changes", approved_is_fixed)
+    proved require kept_approved_is_fixed
 
     admin_manages_people = people.all_changes(before.people, (_, _, _) => is_admin)
     tx.guard_rule("only the administrator manages people", admin_manages_people)
@@ -196,7 +212,8 @@ pub State is saved_state.Stored {
         before.evidence,
         ((year, _), _, _) => after.revision_of(year) > before.revision_of(year),
       )
-    tx.guard_rule("each change to a map gives it a new revision", is_revised)
+    kept_is_revised = tx.keeps_rule("each change to a map gives it a new revision", is_revised)
+    proved require kept_is_revised
 
     committee_approves = years.all_changes(before.years, (year, _, status) => {
       approval = status?.approval else return true
@@ -205,6 +222,24 @@ pub State is saved_state.Stored {
         and after.revision_of(year) == before.revision_of(year)
     })
 
-    tx.guard_rule("only the committee approves, and only the map as it stands", committee_approves)
+    kept_committee_approves = tx.keeps_rule(
+      "only the committee approves, and only the map as it stands",
+      committee_approves,
+    )
+    proved require kept_committee_approves
+
+    // These two speak of every route to graduation, so they're proved and never run.
+    if not tx.skips_proof {
+      proved require every year: Text {
+        if after.is_approved(year) and not before.is_approved(year) { after.is_covered(year) }
+      }
+
+      // With no route at all, any map would count as covered.
+      proved require every year: Text {
+        if curricula.row(year) is some(curriculum) and before.curricula.row(year) != curriculum {
+          graduation.has_route(curriculum)
+        }
+      }
+    }
   }
 }

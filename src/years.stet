@@ -4,7 +4,6 @@ import json { Json }
 import server/http { Request, Response, SignedIn, Staff }
 import server/verbs { Verbs }
 import ./curriculum { bad_field, Curriculum }
-import ./graduation
 import ./names { Code }
 import ./state { Approval, database, Status }
 
@@ -43,12 +42,6 @@ fn show_curriculum(_: SignedIn<Text>, request: Request, year: Code) -> Curriculu
 
 fn set_curriculum(admin: Staff<Text>, request: Request, year: Code, new: Curriculum) -> Response {
   new.check_codes()
-
-  // With no route at all, "every route covers the outcomes" would be true of any map.
-  if graduation.route_avoiding(new, Set()) is none {
-    fail bad_field("electives", "have too few courses for anyone to graduate")
-  }
-
   database.write(request, admin, (state, _) => {
     if new.courses.find_where(course => not state.people.has(course.lead)) is some(at) {
       fail bad_field("courses[{at}].lead", "isn't a known person")
