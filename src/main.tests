@@ -1,6 +1,8 @@
 // These tests run the real server on a simulated network, disk and clock.
 import json
 import tasks
+import server/access_test { Customer }
+import server/request_search
 import server/scenarios { Reply, TestClient, anonymous, as_user, kill, start }
 import ./samples { biology }
 
@@ -385,4 +387,61 @@ test "only the administrator copies a year, and never over another" with scenari
     expect admin().post("/years", next_year).status() == 201
     expect admin().post("/years", next_year).text_at("error") == "year_exists"
   })
+}
+
+// ## Faults, and requests that nobody thought of
+
+// This runs many times, with a crash, a power loss, a full disk or a failed sync at each write.
+test "whatever fails, what was acknowledged is kept, and a copy is whole or absent" with scenarios {
+  set_time_limit(5m)
+  with_server(() => {
+    Department { cy, .. } = set_up_covered_year()
+    seen = revision_now()
+    evidence = cy.get("/years/2027/map").json_at("evidence")
+    (approval, copied) = simulate(() => (approve(cy, seen), admin().post("/years", next_year)))
+
+    map = cy.get("/years/2027/map")
+    expect map.json_at("evidence") == evidence
+    if approval.end is :status(200) { expect map.text_at("status.approval.member") == "cy" }
+
+    next = cy.get("/years/2028/map")
+    if copied.end is :status(201) or next.status() != 404 {
+      expect next.json_at("evidence") == evidence
+    }
+  })
+}
+
+// Gives `name` a year that's approved and one that's a draft, and sends each route a request that
+// works, so that the next two tests can vary them.
+fn set_up_customer(name: Str) -> Customer {
+  (lead, member) = (add_person("{name}-lead"), add_person("{name}-member", true))
+  (year, draft) = ("{name}-2027", "{name}-2028")
+  curriculum = json.encode(biology()).replace(`"bo"`, `"ann"`).replace(`"ann"`, "\"{name}-lead\"")
+  expect admin().put("/years/{year}/curriculum", curriculum).status() == 200
+  for outcome in ["design", "write"] { examine(lead, "intro", outcome, year) }
+  expect approve(member, revision_now(year), year).status() == 200
+
+  copying = json.object().put("year", draft).put("copy_of", year).finish()
+  expect admin().post("/years", copying).status() == 201
+  examine(lead, "lab", "design", draft)
+  for part in ["claims/design", "assessments/exam"] {
+    expect lead.delete("/years/{draft}/courses/lab/{part}").status() == 200
+  }
+
+  Customer {
+    people: [lead, member],
+    staff: [admin()],
+    staff_only: ["/people/*", "POST /years", "PUT /years/:year/curriculum"],
+    refused: [(lead, "POST /years/:year/approval"), (member, "PUT DELETE /years/:year/courses/*")],
+  }
+}
+
+// The department shares all of its maps, so this is about roles and tokens.
+test "each route refuses the wrong roles, and tokens that were never issued" with scenarios {
+  set_time_limit(5m)
+  access_test.run(with_server, set_up_customer, [:shared("/*")])
+}
+
+test "no sequence of requests breaks a rule or panics" (seed: request_search.Seed) with scenarios {
+  request_search.run(with_server, seed, set_up_customer)
 }
