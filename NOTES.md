@@ -13,3 +13,17 @@
 5. The map that gets approved is the one that I reviewed.
 6. Only the administrator sets up a year, only a course's lead speaks for it, and only the committee approves.
 7. What I was told is saved is still there after a crash.
+
+## Other rules that a user would notice
+- There is one administrator, named `admin`, who can't claim or approve, but can issue anyone's token.
+- A person is never removed, and a name is never reused. Revoking their token ends their access.
+- A year is never deleted, and an approval is never withdrawn.
+- Years, names and codes are 1 to 32 ASCII letters, digits, `-`, `_` or `.`, don't begin with `.`, and are case-sensitive. A title has 1 to 500 bytes.
+- A curriculum needs at least one outcome, and each course has one lead, who has to have been added first.
+- A course that's neither required nor on a list may be set up, but is on no route.
+- Levels don't add up: any number of `practiced` courses don't make `mastered`.
+- A claim with no assessments is saved, so that a lead can finish it later. It can cite only its own course's assessments of the same year.
+- An assessment can't be removed while a claim cites it.
+- Leaving a course or an outcome out of a draft's new curriculum deletes its evidence for good. A course that gets a new lead keeps its evidence.
+- Evidence that's copied into a new year counts there without its lead confirming it.
+- The gaps are enough routes to show every uncovered outcome, and not every route that falls short.
