@@ -166,7 +166,11 @@ pub fn State.approve(edit self, tx: Tx, year: Str, reviewed_revision: Int) -> De
   :approved(status)
 }
 
-fn State.revision_of(self, year: Str) -> Int { @years.get(year)?.revision else 0 }
+fn State.revision_of(self, year: Str) -> Int {
+  claim if @years.row(year) is some(status) { result == status.revision } else { result == 0 }
+
+  @years.get(year)?.revision else 0
+}
 
 pub State is saved_state.Stored {
   // A token may be revoked while a request that used it is waiting for its turn to write.
