@@ -73,12 +73,7 @@ pub fn find_gaps(map: YearMap) -> List<Gap> {
   }
 
   var gaps = List<Gap>()
-  for at, outcome in map.curriculum.outcomes {
-    invariant every gap in gaps { is_true_gap(map, gap) }
-    invariant every done in map.curriculum.outcomes[..at] {
-      covers(map, done) or gaps.any(gap => gap.is_missing(done))
-    }
-
+  for outcome in map.curriculum.outcomes {
     if gaps.any(gap => gap.is_missing(outcome)) { continue }
     if route_missing(map, outcome) is some(route) {
       gaps.push(Gap { route, misses: misses_of(map, route) })

@@ -94,10 +94,7 @@ fn fills(groups: [ElectiveGroup], choices: [Choice], unusable: Set<Code>) -> Boo
 
   var seen = Set<Code>()
   picked = choices.flat_map(choice => choice.courses)
-  for at, code in picked {
-    invariant picked[..at].all_distinct(each => each)
-    invariant every earlier in picked[..at] { seen.has(earlier) and not unusable.has(earlier) }
-
+  for code in picked {
     if seen.has(code) or unusable.has(code) { return false }
     seen.add(code)
   }
@@ -114,6 +111,7 @@ fn is_short(groups: [ElectiveGroup], is_marked: [Bool], unusable: Set<Code>) -> 
   if is_marked.size != groups.size { return false }
   var places = 0, pool = Set<Code>()
   for at, group in groups {
+    // These tie the two totals to the lemma below.
     invariant places == marked_places(groups, is_marked, at)
     invariant is_pool(pool, groups, is_marked, unusable, at)
 

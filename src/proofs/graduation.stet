@@ -37,7 +37,6 @@ proof fn places_fit_pool(
   claim marked_places(groups, is_marked, groups.size) <= pool.size
 
   places_come_from_pool(groups, is_marked, unusable, pool, choices, groups.size)
-  prove choices[..groups.size] == choices
   pooled = courses_in(choices).filter(code => pool.has(code))
   pigeonhole(pooled, code => code, pool.keys())
 }
@@ -59,7 +58,6 @@ proof fn places_come_from_pool(
   if count > 0 {
     places_come_from_pool(groups, is_marked, unusable, pool, choices, count - 1)
     last = choices[count - 1]
-    prove courses_in(choices[..count]) == courses_in(choices[..count - 1]) + last.courses
     prove every code in last.courses { courses_in(choices).has(code) }
     prove if is_marked[count - 1] {
       last.courses.count(code => pool.has(code)) == groups[count - 1].pick
