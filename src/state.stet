@@ -172,6 +172,27 @@ fn State.revision_of(self, year: Str) -> Int {
   @years.get(year)?.revision else 0
 }
 
+// Between the two states, the year has either moved to a higher revision or kept its map.
+spec fn keeps_revisions(before: State, after: State, year: Str) -> Bool {
+  was = before.years.row(year) else return true
+  now = after.years.row(year) else return false
+  now.revision > was.revision
+    or (now.revision == was.revision and has_same_map(before, after, year))
+}
+
+spec fn has_same_map(before: State, after: State, year: Str) -> Bool {
+  identical(after.curricula.row(year), before.curricula.row(year)) and every course: Text {
+    identical(after.evidence.row((year, course)), before.evidence.row((year, course)))
+  }
+}
+
+// Each change keeps revisions, and by this so does any run of changes. So however long a member
+// takes over a review, the revision that they saw never comes to name another map.
+pub proof fn revisions_are_kept_over_time(first: State, second: State, third: State, year: Str) {
+  require keeps_revisions(first, second, year), keeps_revisions(second, third, year)
+  claim keeps_revisions(first, third, year)
+}
+
 pub State is saved_state.Stored {
   // A token may be revoked while a request that used it is waiting for its turn to write.
   fn check_caller(self, user: saved_state.AppUser, _now: Moment) {
@@ -219,6 +240,15 @@ pub State is saved_state.Stored {
     kept_is_revised = tx.keeps_rule("each change to a map gives it a new revision", is_revised)
     proved require kept_is_revised
 
+    // Otherwise a later change could reach the same revision again, with another map.
+    never_goes_back = years.all_changes(before.years, (_, old_status, new_status) => {
+      was = old_status else return true
+      new_status is some(status) and status.revision >= was.revision
+    })
+
+    kept_never_goes_back = tx.keeps_rule("a revision is never lowered or removed", never_goes_back)
+    proved require kept_never_goes_back
+
     committee_approves = years.all_changes(before.years, (year, _, status) => {
       approval = status?.approval else return true
       approval.member == tx.user_id
@@ -232,8 +262,10 @@ pub State is saved_state.Stored {
     )
     proved require kept_committee_approves
 
-    // These two speak of every route to graduation, so they're proved and never run.
+    // These speak of every year or every route to graduation, so they're proved and never run.
     if not tx.skips_proof {
+      proved require every year: Text { keeps_revisions(before, after, year) }
+
       proved require every year: Text {
         if after.is_approved(year) and not before.is_approved(year) { after.is_covered(year) }
       }

@@ -49,6 +49,14 @@ test "each change to a map gives it a new revision" {
     == "each change to a map gives it a new revision"
 }
 
+test "a revision is never lowered or removed" {
+  rule = "a revision is never lowered or removed"
+  expect broken_rule(draft(), "admin", state => set_up(edit state, "2027")) is none
+  expect broken_rule(draft(), "admin", state => state.years.put("2027", Status { revision: 1 }))
+    == rule
+  expect broken_rule(draft(), "admin", state => state.years.remove("2027")) == rule
+}
+
 test "only a course's lead speaks for it" {
   more = examining(["design", "write"], :mastered)
   expect broken_rule(draft(), "ann", state => give_evidence(edit state, "intro", more)) is none
