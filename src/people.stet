@@ -7,7 +7,7 @@ import server/auth
 import server/http { Created, Reply, Request, Response, Staff }
 import server/verbs { Verbs }
 import ./names { Code }
-import ./state { admin_name, admin_role, database, Person }
+import ./state { admin_name, admin_role, check_admin, database, Person }
 
 // A person is never removed, since the maps of past years name them. Revoke their token instead.
 pub fn add_routes(edit router: http.Router<Text>) {
@@ -36,7 +36,8 @@ data Profile is Json { name: Code, is_on_committee: Bool }
 
 fn add_person(admin: Staff<Text>, request: Request, new: Profile) -> Response {
   token = auth.new_token()
-  database.write(request, admin, (state, _) => {
+  database.write(request, admin, (state, tx) => {
+    check_admin(tx)
     if new.name == admin_name or state.people.has(new.name) {
       fail error.conflict("that name is taken", code: "name_taken")
     }
@@ -84,7 +85,8 @@ fn change_person(
   name: Str,
   change: pure fn(edit Person),
 ) -> Response {
-  database.write(request, admin, (state, _) => {
+  database.write(request, admin, (state, tx) => {
+    check_admin(tx)
     if not state.people.update(name, change) { fail error.not_found() }
     http.empty(204)
   })

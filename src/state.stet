@@ -42,6 +42,14 @@ pub State is store.Tables
 
 pub const database = saved_state.Database<State>.new()
 
+// Call this first in each of the administrator's changes. A `Staff` caller has already passed, but
+// that rests on a setting in `main`, which a proof doesn't see.
+pub fn check_admin(tx: Tx) {
+  claim succeeds == (tx.user_id == admin_name and tx.role == admin_role)
+
+  if tx.user_id != admin_name or tx.role != admin_role { fail error.forbidden() }
+}
+
 // Returns none if the year has no such course.
 pub fn State.lead_of(self, year: Str, course: Str) -> Code? {
   (try @curricula.get(year)).courses.first_where(each => each.code == course)?.lead
@@ -203,7 +211,7 @@ pub State is saved_state.Stored {
   fn rules(before: State, after: State, edit tx: Tx) {
     // A new table won't compile until it's listed here.
     State { people, years, curricula, evidence } = after
-    is_admin = tx.role == admin_role
+    is_admin = tx.user_id == admin_name and tx.role == admin_role
 
     approved_is_fixed = years.all_changes(
       before.years,
@@ -215,10 +223,22 @@ pub State is saved_state.Stored {
     proved require kept_approved_is_fixed
 
     admin_manages_people = people.all_changes(before.people, (_, _, _) => is_admin)
-    tx.guard_rule("only the administrator manages people", admin_manages_people)
+    kept_admin_manages_people =
+      tx.keeps_rule("only the administrator manages people", admin_manages_people)
+    proved require kept_admin_manages_people
+
+    // Whoever was given a name that had been used would lead its courses.
+    names_stay = people.all_changes(
+      before.people,
+      (name, was, person) => person is not none and (was is not none or name != admin_name),
+    )
+    kept_names_stay = tx.keeps_rule("a name always means the same person", names_stay)
+    proved require kept_names_stay
 
     admin_sets_up = curricula.all_changes(before.curricula, (_, _, _) => is_admin)
-    tx.guard_rule("only the administrator sets up a year", admin_sets_up)
+      and years.all_changes(before.years, (year, _, _) => is_admin or before.curricula.has(year))
+    kept_admin_sets_up = tx.keeps_rule("only the administrator sets up a year", admin_sets_up)
+    proved require kept_admin_sets_up
 
     // The administrator may carry evidence into a new year, and after that can only drop some.
     leads_speak = evidence.all_changes(before.evidence, ((year, course), _, _) => {

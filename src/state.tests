@@ -21,6 +21,24 @@ test "only the administrator manages people" {
     == "only the administrator manages people"
 }
 
+test "it takes both the administrator's name and their role" {
+  (name, role) = each(("admin", 0), ("cy", admin_role))
+  var after = State {}, tx = saved_state.fake_tx(name, Moment.epoch(), role)
+  expect check_admin(tx) fails error.Error { status: 403, .. }
+
+  join_committee(edit after, "cy")
+  saved_state.run_rules(State {}, after, edit tx)
+  expect tx.broken_rule?.text() == "only the administrator manages people"
+}
+
+test "a name always means the same person" {
+  rule = "a name always means the same person"
+  var before = State {}
+  join_committee(edit before, "cy")
+  expect broken_rule(before, "admin", state => state.people.remove("cy")) == rule
+  expect broken_rule(before, "admin", state => join_committee(edit state, "admin")) == rule
+}
+
 fn set_up(edit state: State, year: Str) { _ = state.set_curriculum(year, biology()) }
 
 fn give_evidence(edit state: State, course: Str, evidence: Evidence) {
@@ -39,6 +57,12 @@ fn draft() -> State {
 test "only the administrator sets up a year" {
   expect broken_rule(State {}, "admin", state => set_up(edit state, "2027")) is none
   expect broken_rule(State {}, "ann", state => set_up(edit state, "2027"))
+    == "only the administrator sets up a year"
+  expect broken_rule(draft(), "ann", state => {
+    _ = state.set_curriculum("2027", Curriculum { ..biology(), required: [] })
+  }) == "only the administrator sets up a year"
+
+  expect broken_rule(State {}, "ann", state => { _ = state.revise("2027") })
     == "only the administrator sets up a year"
 }
 

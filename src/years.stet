@@ -5,7 +5,7 @@ import server/http { Request, Response, SignedIn, Staff }
 import server/verbs { Verbs }
 import ./curriculum { bad_field, Curriculum }
 import ./names { Code }
-import ./state { Approval, database, Status }
+import ./state { Approval, check_admin, database, Status }
 
 pub fn add_routes(edit router: http.Router<Text>) {
   router.read("GET /years", list_years)
@@ -42,7 +42,8 @@ fn show_curriculum(_: SignedIn<Text>, request: Request, year: Code) -> Curriculu
 
 fn set_curriculum(admin: Staff<Text>, request: Request, year: Code, new: Curriculum) -> Response {
   new.check_codes()
-  database.write(request, admin, (state, _) => {
+  database.write(request, admin, (state, tx) => {
+    check_admin(tx)
     if new.courses.find_where(course => not state.people.has(course.lead)) is some(at) {
       fail bad_field("courses[{at}].lead", "isn't a known person")
     }
@@ -55,7 +56,8 @@ fn set_curriculum(admin: Staff<Text>, request: Request, year: Code, new: Curricu
 data NewYear is Json { year: Code, copy_of: Code }
 
 fn copy_year(admin: Staff<Text>, request: Request, new: NewYear) -> Response {
-  database.write(request, admin, (state, _) => {
+  database.write(request, admin, (state, tx) => {
+    check_admin(tx)
     http.json_of(201, summary(new.year, state.copy_year(new.copy_of, new.year)))
   })
 }
