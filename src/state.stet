@@ -52,6 +52,15 @@ pub fn check_admin(tx: Tx) {
 
 // Returns none if the year has no such course.
 pub fn State.lead_of(self, year: Str, course: Str) -> Code? {
+  claim if result is some(lead) {
+    @curricula.row(year) is some(curriculum)
+      and any each in curriculum.courses { each.code == course and each.lead == lead }
+  } else {
+    if @curricula.row(year) is some(curriculum) {
+      every each in curriculum.courses { each.code != course }
+    }
+  }
+
   (try @curricula.get(year)).courses.first_where(each => each.code == course)?.lead
 }
 
@@ -240,14 +249,21 @@ pub State is saved_state.Stored {
     kept_admin_sets_up = tx.keeps_rule("only the administrator sets up a year", admin_sets_up)
     proved require kept_admin_sets_up
 
-    // The administrator may carry evidence into a new year, and after that can only drop some.
-    leads_speak = evidence.all_changes(before.evidence, ((year, course), _, _) => {
-      if not is_admin { return before.lead_of(year, course) == tx.user_id }
-      not before.years.has(year)
-        or after.evidence_for(year, course).is_part_of(before.evidence_for(year, course))
-    })
+    leads_speak = evidence.all_changes(
+      before.evidence,
+      ((year, course), _, _) => is_admin or before.lead_of(year, course) == tx.user_id,
+    )
+    kept_leads_speak = tx.keeps_rule("only a course's lead speaks for it", leads_speak)
+    proved require kept_leads_speak
 
-    tx.guard_rule("only a course's lead speaks for it", leads_speak)
+    // The administrator may carry evidence into a new year, and after that can only drop some.
+    admin_adds_nothing = not is_admin
+      or evidence.all_changes(before.evidence, ((year, course), _, _) => {
+        not before.years.has(year)
+          or after.evidence_for(year, course).is_part_of(before.evidence_for(year, course))
+      })
+
+    tx.guard_rule("the administrator only copies or drops evidence", admin_adds_nothing)
 
     is_revised = curricula.all_changes(
       before.curricula,

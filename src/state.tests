@@ -84,13 +84,16 @@ test "a revision is never lowered or removed" {
 test "only a course's lead speaks for it" {
   more = examining(["design", "write"], :mastered)
   expect broken_rule(draft(), "ann", state => give_evidence(edit state, "intro", more)) is none
-  expect broken_rule(
-    draft(),
-    each("bo", "admin"),
-    state => give_evidence(edit state, "intro", more),
-  ) == "only a course's lead speaks for it"
+  expect broken_rule(draft(), "bo", state => give_evidence(edit state, "intro", more))
+    == "only a course's lead speaks for it"
   expect broken_rule(draft(), "bo", state => give_evidence(edit state, "intro", Evidence {}))
     == "only a course's lead speaks for it"
+}
+
+test "the administrator only copies or drops evidence" {
+  rule = "the administrator only copies or drops evidence"
+  more = examining(["design", "write"], :mastered)
+  expect broken_rule(draft(), "admin", state => give_evidence(edit state, "intro", more)) == rule
 }
 
 // Marks 2027 as approved, without the checks that `State.approve` makes.
