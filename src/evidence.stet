@@ -54,6 +54,20 @@ pub fn Evidence.remove_claim(edit self, outcome: Code) {
   @claims.retain((other, _) => other != outcome)
 }
 
+// Returns whether there were any to drop.
+pub fn Evidence.drop_claims_except(edit self, outcomes: Set<Code>) -> Bool {
+  claim identical(@assessments, old @assessments)
+  claim every code: Code {
+    @claims.get(code) == if outcomes.has(code) { (old @claims).get(code) } else { none }
+  }
+
+  claim result or identical(self, old self)
+
+  if @claims.all((outcome, _) => outcomes.has(outcome)) { return false }
+  @claims.retain((outcome, _) => outcomes.has(outcome))
+  true
+}
+
 // Whether this says nothing that `earlier` didn't.
 pub fn Evidence.is_part_of(self, earlier: Evidence) -> Bool {
   @assessments.all((code, assessment) => earlier.assessments.get(code) == assessment)

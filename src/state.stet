@@ -125,25 +125,69 @@ pub fn State.revise(edit self, year: Str) -> Status {
 // The evidence for a course or an outcome is dropped along with it, so that it can't come back if
 // its code is used for something else.
 pub fn State.set_curriculum(edit self, year: Str, new: Curriculum) -> Status {
+  claim succeeds == (not (old self).is_approved(year) and graduation.has_route(new))
+  claim if succeeds { @curricula.row(year) == new }
+  claim if succeeds {
+    every course: Text { @keeps_listed(old self, (year, course), new) }
+  }
+
   status = @revise(year)
   if graduation.route_avoiding(new, Set()) is none {
     fail bad_field("electives", "have too few courses for anyone to graduate")
   }
 
   @curricula.put(year, new)
-  courses = Set.of<Text>(new.courses.map(course => course.code))
-  outcomes = Set.of(new.outcomes.map(outcome => outcome.code))
-  for (_, course) in @evidence.all().under(year).keys() {
-    var evidence = @evidence_for(year, course)
-    if not courses.has(course) {
-      @evidence.remove((year, course))
-    } else if evidence.claims.any((outcome, _) => not outcomes.has(outcome)) {
-      evidence.claims.retain((outcome, _) => outcomes.has(outcome))
-      @evidence.put((year, course), evidence)
-    }
+  @drop_unlisted(year, new)
+  status
+}
+
+fn State.drop_unlisted(edit self, year: Str, curriculum: Curriculum) {
+  claim every course: Text { @keeps_listed(old self, (year, course), curriculum) }
+  claim every key: (Text, Text) {
+    key.0 == year or identical(@evidence.row(key), (old @evidence).row(key))
   }
 
-  status
+  courses = Set.of<Text>(curriculum.courses.map(course => course.code))
+  outcomes = Set.of(curriculum.outcomes.map(outcome => outcome.code))
+  keys = @evidence.all().under(year).keys()
+  for done, key in keys {
+    invariant every at in 0..done { @keeps_listed(old self, keys[at], curriculum) }
+    invariant every other: (Text, Text) {
+      keys[..done].has(other) or identical(@evidence.row(other), (old @evidence).row(other))
+    }
+
+    prove identical(@evidence.row(key), (old @evidence).row(key))
+    var evidence = @evidence_for(year, key.1)
+    if not courses.has(key.1) {
+      @evidence.remove(key)
+    } else if evidence.drop_claims_except(outcomes) {
+      @evidence.put(key, evidence)
+    }
+
+    prove @keeps_listed(old self, key, curriculum)
+  }
+}
+
+// Of the evidence that a course had `earlier`, it has just what the curriculum has a place for.
+spec fn State.keeps_listed(
+  self,
+  earlier: State,
+  key: (Text, Text),
+  curriculum: Curriculum,
+) -> Bool {
+  given = earlier.evidence.row(key) else return @evidence.row(key) is none
+  if not curriculum.courses.any(course => course.code == key.1) {
+    return @evidence.row(key) is none
+  }
+
+  kept = @evidence.row(key) else return false
+  identical(kept.assessments, given.assessments) and every code: Code {
+    if curriculum.outcomes.any(outcome => outcome.code == code) {
+      kept.claims.get(code) == given.claims.get(code)
+    } else {
+      not kept.claims.has(code)
+    }
+  }
 }
 
 // Starts a year as a draft with its own copy of another's curriculum and evidence.
