@@ -5,7 +5,7 @@ import server/verbs { Verbs }
 import ./curriculum { Curriculum }
 import ./evidence { Assessment, Claim, Evidence }
 import ./names { Code }
-import ./state { database }
+import ./state { admin_name, database }
 import ./years
 
 pub fn add_routes(edit router: http.Router<Text>) {
@@ -80,7 +80,7 @@ fn change_evidence(
   change: pure fn(edit Evidence, Curriculum) fails error.Error,
 ) -> Response {
   database.write(request, caller, (state, tx) => {
-    if error.found(state.lead_of(year, course)) != tx.user_id {
+    if error.found(state.lead_of(year, course)) != tx.user_id or tx.user_id == admin_name {
       fail error.forbidden("only the course's lead can do this", code: "not_lead")
     }
 

@@ -70,6 +70,11 @@ pub fn Evidence.drop_claims_except(edit self, outcomes: Set<Code>) -> Bool {
 
 // Whether this says nothing that `earlier` didn't.
 pub fn Evidence.is_part_of(self, earlier: Evidence) -> Bool {
+  claim result == (every code: Code {
+    (not @assessments.has(code) or @assessments.get(code) == earlier.assessments.get(code))
+      and (not @claims.has(code) or @claims.get(code) == earlier.claims.get(code))
+  })
+
   @assessments.all((code, assessment) => earlier.assessments.get(code) == assessment)
     and @claims.all((outcome, claimed) => earlier.claims.get(outcome) == claimed)
 }

@@ -192,13 +192,24 @@ spec fn State.keeps_listed(
 
 // Starts a year as a draft with its own copy of another's curriculum and evidence.
 pub fn State.copy_year(edit self, source: Str, year: Str) -> Status {
+  claim if succeeds { only_copies(old self, self, source) }
+
   if @years.has(year) {
     fail error.conflict("that year is already set up", code: "year_exists")
   }
 
   map = @map_of(source) else fail bad_field("copy_of", "isn't a known year")
   status = @set_curriculum(year, map.curriculum)
-  for course, evidence in map.evidence { @evidence.put((year, course), evidence) }
+  spec started = @evidence
+  for course, evidence in map.evidence {
+    invariant every key: (Text, Text) {
+      identical(@evidence.row(key), started.row(key))
+        or (key.0 == year and identical(@evidence.row(key), (old @evidence).row((source, key.1))))
+    }
+
+    @evidence.put((year, course), evidence)
+  }
+
   status
 }
 
@@ -254,6 +265,18 @@ pub proof fn revisions_are_kept_over_time(first: State, second: State, third: St
   claim keeps_revisions(first, third, year)
 }
 
+// Whether all that the change adds to the evidence is in a new year, and is what the same courses
+// have in the year `source`. With no source, it may add nothing.
+inline fn only_copies(before: State, after: State, source: Text?) -> Bool {
+  after.evidence.all_changes(before.evidence, ((year, course), was, now) => {
+    given = now else return true
+    if given.is_part_of(was else Evidence {}) { return true }
+    source is some(copied)
+      and not before.years.has(year)
+      and before.evidence.get((copied, course)) == given
+  })
+}
+
 pub State is saved_state.Stored {
   // A token may be revoked while a request that used it is waiting for its turn to write.
   fn check_caller(self, user: saved_state.AppUser, _now: Moment) {
@@ -300,14 +323,13 @@ pub State is saved_state.Stored {
     kept_leads_speak = tx.keeps_rule("only a course's lead speaks for it", leads_speak)
     proved require kept_leads_speak
 
-    // The administrator may carry evidence into a new year, and after that can only drop some.
+    // The source is usually the latest year, so that's tried first.
     admin_adds_nothing = not is_admin
-      or evidence.all_changes(before.evidence, ((year, course), _, _) => {
-        not before.years.has(year)
-          or after.evidence_for(year, course).is_part_of(before.evidence_for(year, course))
-      })
-
-    tx.guard_rule("the administrator only copies or drops evidence", admin_adds_nothing)
+      or only_copies(before, after, none)
+      or before.curricula.all().reversed().keys().any(source => only_copies(before, after, source))
+    kept_admin_adds_nothing =
+      tx.keeps_rule("the administrator only copies or drops evidence", admin_adds_nothing)
+    proved require kept_admin_adds_nothing
 
     is_revised = curricula.all_changes(
       before.curricula,

@@ -94,6 +94,33 @@ test "the administrator only copies or drops evidence" {
   rule = "the administrator only copies or drops evidence"
   more = examining(["design", "write"], :mastered)
   expect broken_rule(draft(), "admin", state => give_evidence(edit state, "intro", more)) == rule
+  less = examining([], :mastered)
+  expect broken_rule(draft(), "admin", state => give_evidence(edit state, "intro", less)) is none
+}
+
+test "a new year's evidence is what the same courses have in one other year" {
+  rule = "the administrator only copies or drops evidence"
+  (intro, lab) = (examining(["design"], :mastered), examining(["write"], :practiced))
+  var before = draft()
+  set_up(edit before, "2026")
+  before.evidence.put(("2026", "lab"), lab)
+
+  expect broken_rule(before, "admin", state => {
+    _ = state.copy_year(each("2026", "2027"), "2028")
+  }) is none
+
+  made_up: List<(Text, Evidence)> = each(
+    [("intro", examining(["design", "write"], :mastered))],
+    [("field", intro)],                // This is another course's.
+    [("intro", intro), ("lab", lab)],  // No one year had both.
+  )
+  expect broken_rule(before, "admin", state => {
+    set_up(edit state, "2028")
+    for (course, evidence) in made_up { state.evidence.put(("2028", course), evidence) }
+  }) == rule
+
+  // Once a year is set up, even a true copy would be speaking for the lead.
+  expect broken_rule(before, "admin", state => give_evidence(edit state, "lab", lab)) == rule
 }
 
 // Marks 2027 as approved, without the checks that `State.approve` makes.
