@@ -42,6 +42,19 @@ pub State is store.Tables
 
 pub const database = saved_state.Database<State>.new()
 
+// A year has both a status and a curriculum, and evidence only for that curriculum's courses. So no
+// evidence lies outside a map, where it would start to count if its course were added.
+spec fn State.is_valid(self) -> Bool {
+  every year: Text { (@years.row(year) is none) == (@curricula.row(year) is none) }
+    and every key: (Text, Text) {
+      @evidence.row(key) is none
+        or (@curricula.row(key.0) is some(curriculum)
+          and curriculum.courses.any(course => course.code == key.1))
+    }
+}
+
+pub proof fn new_state_is_valid() { claim State {}.is_valid() }
+
 // Call this first in each of the administrator's changes. A `Staff` caller has already passed, but
 // that rests on a setting in `main`, which a proof doesn't see.
 pub fn check_admin(tx: Tx) {
@@ -193,6 +206,11 @@ spec fn State.keeps_listed(
 // Starts a year as a draft with its own copy of another's curriculum and evidence.
 pub fn State.copy_year(edit self, source: Str, year: Str) -> Status {
   claim if succeeds { only_copies(old self, self, source) }
+  claim if succeeds and (old self).is_valid() {
+    identical(@curricula.row(year), (old @curricula).row(source)) and every course: Text {
+      identical(@evidence.row((year, course)), (old @evidence).row((source, course)))
+    }
+  }
 
   if @years.has(year) {
     fail error.conflict("that year is already set up", code: "year_exists")
@@ -366,6 +384,7 @@ pub State is saved_state.Stored {
 
     // These speak of every year or every route to graduation, so they're proved and never run.
     if not tx.skips_proof {
+      proved require if before.is_valid() { after.is_valid() }
       proved require every year: Text { keeps_revisions(before, after, year) }
 
       proved require every year: Text {
