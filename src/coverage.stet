@@ -29,6 +29,15 @@ pub spec fn reaches(map: YearMap, route: Route, outcome: Outcome) -> Bool {
   any course in courses_of(route) { teaches(map, course, outcome) }
 }
 
+// The highest level that any course on the route shows.
+spec fn level_on(map: YearMap, route: Route, outcome: Code) -> Level? {
+  courses = courses_of(route)
+  if any course in courses { shows(map, course, outcome, :mastered) } { return :mastered }
+  if any course in courses { shows(map, course, outcome, :practiced) } { return :practiced }
+  if any course in courses { shows(map, course, outcome, :introduced) } { return :introduced }
+  none
+}
+
 pub spec fn covers(map: YearMap, outcome: Outcome) -> Bool {
   every route: Route {
     if is_route(map.curriculum, route) { reaches(map, route, outcome) }
@@ -49,6 +58,8 @@ pub Miss is Json { writes_null = true }
 pub data Gap is Json { route: Route, misses: List<Miss> }
 
 pub fn Gap.is_missing(self, outcome: Outcome) -> Bool {
+  claim result == any miss in @misses { miss.outcome == outcome }
+
   @misses.any(miss => miss.outcome == outcome)
 }
 
@@ -57,6 +68,9 @@ spec fn is_true_gap(map: YearMap, gap: Gap) -> Bool {
     and not gap.misses.is_empty()
     and every miss in gap.misses {
       map.curriculum.outcomes.has(miss.outcome) and not reaches(map, gap.route, miss.outcome)
+    }
+    and every miss in gap.misses {
+      miss.reached_level == level_on(map, gap.route, miss.outcome.code)
     }
     and every outcome in map.curriculum.outcomes {
       reaches(map, gap.route, outcome) or gap.is_missing(outcome)
@@ -105,6 +119,10 @@ fn courses_teaching(map: YearMap, outcome: Outcome) -> Set<Code> {
 fn misses_of(map: YearMap, route: Route) -> List<Miss> {
   claim every miss in result {
     map.curriculum.outcomes.has(miss.outcome) and not reaches(map, route, miss.outcome)
+  }
+
+  claim every miss in result {
+    miss.reached_level == level_on(map, route, miss.outcome.code)
   }
 
   claim every outcome in map.curriculum.outcomes {
