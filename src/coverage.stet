@@ -77,14 +77,18 @@ spec fn is_true_gap(map: YearMap, gap: Gap) -> Bool {
     }
 }
 
+// Each gap is real, and between them they show just the outcomes that aren't covered.
+pub spec fn are_gaps_of(map: YearMap, gaps: [Gap]) -> Bool {
+  every gap in gaps { is_true_gap(map, gap) } and every outcome in map.curriculum.outcomes {
+    covers(map, outcome) == not gaps.any(gap => gap.is_missing(outcome))
+  }
+}
+
 // There may be far too many failing routes to list, so this returns enough of them to show each
 // outcome that isn't covered.
 pub fn find_gaps(map: YearMap) -> List<Gap> {
   claim result.is_empty() == is_covered(map)
-  claim every gap in result { is_true_gap(map, gap) }
-  claim every outcome in map.curriculum.outcomes {
-    covers(map, outcome) == not result.any(gap => gap.is_missing(outcome))
-  }
+  claim are_gaps_of(map, result)
 
   var gaps = List<Gap>()
   for outcome in map.curriculum.outcomes {

@@ -3,11 +3,11 @@ import error
 import json { Json }
 import server/http { Request, Response, SignedIn }
 import server/verbs { Verbs }
-import ./coverage { Gap }
+import ./coverage { Gap, YearMap }
 import ./curriculum { Curriculum, Outcome }
 import ./evidence { Evidence }
 import ./names { Code }
-import ./state { database }
+import ./state { database, State }
 import ./years { Summary }
 
 pub fn add_routes(edit router: http.Router<Text>) {
@@ -25,11 +25,25 @@ pub fn add_routes(edit router: http.Router<Text>) {
 data MapReply is Json { status: Summary, curriculum: Curriculum, evidence: Map<Code, Evidence> }
 
 fn show_map(_: SignedIn<Text>, request: Request, year: Code) -> MapReply {
-  database.read(request, state => {
-    status = years.summary(year, error.found(state.years.get(year)))
-    map = error.found(state.map_of(year))
-    MapReply { status, curriculum: map.curriculum, evidence: map.evidence }
-  })
+  database.read(request, state => map_reply(state, year))
+}
+
+// A member approves by revision, so it has to be that of the map which is shown beside it.
+fn map_reply(state: State, year: Str) -> MapReply {
+  claim if state.is_valid() { succeeds == (state.years.row(year) is not none) }
+  claim if succeeds {
+    is_status_of(state, year, result.status)
+      and state.has_map(year, YearMap { curriculum: result.curriculum, evidence: result.evidence })
+  }
+
+  status = years.summary(year, error.found(state.years.get(year)))
+  map = error.found(state.map_of(year))
+  MapReply { status, curriculum: map.curriculum, evidence: map.evidence }
+}
+
+spec fn is_status_of(state: State, year: Str, shown: Summary) -> Bool {
+  status = state.years.row(year) else return false
+  shown.year == year and shown.revision == status.revision and shown.approval == status.approval
 }
 
 data Verdict { outcome: Outcome, is_covered: Bool }
@@ -42,17 +56,34 @@ data CoverageReply is Json {
 }
 
 fn show_coverage(_: SignedIn<Text>, request: Request, year: Code) -> CoverageReply {
-  database.read(request, state => {
-    status = years.summary(year, error.found(state.years.get(year)))
-    map = error.found(state.map_of(year))
-    gaps = coverage.find_gaps(map)
-    outcomes = map.curriculum.outcomes.map(outcome => Verdict {
-      outcome,
-      is_covered: not gaps.any(gap => gap.is_missing(outcome)),
-    })
+  database.read(request, state => coverage_reply(state, year))
+}
 
-    CoverageReply { status, is_covered: gaps.is_empty(), outcomes, gaps }
+fn coverage_reply(state: State, year: Str) -> CoverageReply {
+  claim if state.is_valid() { succeeds == (state.years.row(year) is not none) }
+  claim if succeeds {
+    is_status_of(state, year, result.status)
+      and any map: YearMap { state.has_map(year, map) and is_report_on(map, result) }
+  }
+
+  status = years.summary(year, error.found(state.years.get(year)))
+  map = error.found(state.map_of(year))
+  gaps = coverage.find_gaps(map)
+  outcomes = map.curriculum.outcomes.map(outcome => Verdict {
+    outcome,
+    is_covered: not gaps.any(gap => gap.is_missing(outcome)),
   })
+
+  CoverageReply { status, is_covered: gaps.is_empty(), outcomes, gaps }
+}
+
+spec fn is_report_on(map: YearMap, reply: CoverageReply) -> Bool {
+  reply.is_covered == coverage.is_covered(map)
+    and coverage.are_gaps_of(map, reply.gaps)
+    and reply.outcomes.map(verdict => verdict.outcome) == map.curriculum.outcomes
+    and every verdict in reply.outcomes {
+      verdict.is_covered == coverage.covers(map, verdict.outcome)
+    }
 }
 
 // The member names the revision that they reviewed, so that nobody approves an edit they haven't

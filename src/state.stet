@@ -44,7 +44,7 @@ pub const database = saved_state.Database<State>.new()
 
 // A year has both a status and a curriculum, and evidence only for that curriculum's courses. So no
 // evidence lies outside a map, where it would start to count if its course were added.
-spec fn State.is_valid(self) -> Bool {
+pub spec fn State.is_valid(self) -> Bool {
   every year: Text { (@years.row(year) is none) == (@curricula.row(year) is none) }
     and every key: (Text, Text) {
       @evidence.row(key) is none
@@ -96,7 +96,7 @@ pub fn State.map_of(self, year: Str) -> YearMap? {
 }
 
 // The map has this year's curriculum, and just this year's evidence for its courses.
-spec fn State.has_map(self, year: Str, map: YearMap) -> Bool {
+pub spec fn State.has_map(self, year: Str, map: YearMap) -> Bool {
   @curricula.row(year) == map.curriculum and every code: Code {
     if map.curriculum.courses.any(course => course.code == code) {
       identical(map.evidence.get(code), @evidence.row((year, code)))
