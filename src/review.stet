@@ -94,6 +94,10 @@ data Reviewed is Json { revision: Int }
 data Refusal is Json { error: Text, message: Text, gaps: List<Gap> }
 
 fn approve(member: SignedIn<Text>, request: Request, year: Code, reviewed: Reviewed) -> Response {
+  claim before State.approve(_, _, decided, revision) {
+    decided == year and revision == reviewed.revision
+  }
+
   database.write(request, member, (state, tx) => match state.approve(tx, year, reviewed.revision) {
     :approved(status) => http.json_of(200, years.summary(year, status))
     :refused(gaps) => {

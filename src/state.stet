@@ -233,9 +233,33 @@ pub fn State.copy_year(edit self, source: Str, year: Str) -> Status {
 
 pub type Decision = approved(Status) | refused(List<Gap>)
 
+// The member is on the committee, and names the current revision of a draft.
+spec fn State.awaits_decision(self, member: Str, year: Str, revision: Int) -> Bool {
+  @people.row(member) is some(person)
+    and person.is_on_committee
+    and @years.row(year) is some(status)
+    and status.approval is none
+    and status.revision == revision
+}
+
 // Locks the map that the member reviewed, unless some route falls short.
 pub fn State.approve(edit self, tx: Tx, year: Str, reviewed_revision: Int) -> Decision {
-  claim if succeeds { (old self).revision_of(year) == reviewed_revision }
+  claim succeeds == (old self).awaits_decision(tx.user_id, year, reviewed_revision)
+  claim if succeeds { (result is :approved(_)) == (old self).is_covered(year) }
+  claim if succeeds and result is :approved(status) {
+    @years.row(year) == status
+      and status.revision == reviewed_revision
+      and status.approval == Approval { member: tx.user_id, time: tx.now }
+      and @years.differs_only_at(old @years, year)
+      and identical(self, State { ..old self, years: @years })
+  } else {
+    identical(self, old self)
+  }
+
+  claim if succeeds and result is :refused(gaps) {
+    not gaps.is_empty()
+      and any map: YearMap { @has_map(year, map) and coverage.are_gaps_of(map, gaps) }
+  }
 
   if not @is_on_committee(tx.user_id) {
     fail error.forbidden("only the committee can approve a map", code: "not_on_committee")
