@@ -3,7 +3,7 @@ import json
 import tasks
 import server/access_test { Customer }
 import server/request_search
-import server/scenarios { Reply, TestClient, anonymous, as_user, kill, start }
+import server/scenarios { Reply, TestClient, anonymous, as_user, kill, start, write }
 import ./samples { biology }
 
 const admin_token = "the-administrator's-token"
@@ -257,8 +257,10 @@ fn revision_now(year: Str = "2027") -> Int {
   admin().get("/years/{year}/map").int_at("status.revision")
 }
 
+fn reviewed(revision: Int) -> Text { json.object().put("revision", revision).finish() }
+
 fn approve(member: TestClient, revision: Int, year: Str = "2027") -> Reply {
-  member.post("/years/{year}/approval", json.object().put("revision", revision).finish())
+  member.post("/years/{year}/approval", reviewed(revision))
 }
 
 // In this 2027, every route takes "intro", and at least one of "lab" and "field".
@@ -386,6 +388,100 @@ test "only the administrator copies a year, and never over another" with scenari
     expect admin().post("/years", `{"year":"2028","copy_of":"1999"}`).text_at("field") == "copy_of"
     expect admin().post("/years", next_year).status() == 201
     expect admin().post("/years", next_year).text_at("error") == "year_exists"
+  })
+}
+
+// ## Permissions that end during a request
+
+// Sends a request's headers, which sign the caller in, and holds back its body until `meanwhile` is
+// done.
+fn send_slowly(token: Str, request_line: Str, body: Str, meanwhile: fn()) -> Reply {
+  headers = [
+    "{request_line} HTTP/1.1",
+    "host: localhost",
+    "authorization: Bearer {token}",
+    "content-type: application/json",
+    "content-length: {body.size}",
+  ]
+
+  expect write("slow", headers.join("\r\n") + "\r\n\r\n", 1s)[0].end is :gave_up
+  meanwhile()
+  write("slow", body, 1s)[0]
+}
+
+fn new_token(name: Str) -> Text { admin().post("/people/{name}/token", "").text_at("token") }
+
+test "a token that ends while its request is waiting saves nothing" with scenarios {
+  with_server(() => {
+    _ = set_up_covered_year()
+    before = admin().get("/years/2027/map").body
+    (name, request_line, body) = each(
+      ("ann", "PUT /years/2027/courses/lab/claims/write", citing("mastered", ["exam"])),
+      ("cy", "POST /years/2027/approval", reviewed(revision_now())),
+    )
+
+    reply = send_slowly(new_token(name), request_line, body, () => {
+      if each(false, true) {
+        _ = new_token(name)
+      } else {
+        expect admin().delete("/people/{name}/token").status() == 204
+      }
+    })
+
+    // A token that had already ended at sign-in would get another code.
+    expect reply.status() == 401 and reply.text_at("error") == "token_revoked"
+    expect admin().get("/years/2027/map").body == before
+    expect send_slowly(new_token(name), request_line, body, () => {}).status() == 200
+  })
+}
+
+test "nor does a lead or a member who is replaced while their request is waiting" with scenarios {
+  with_server(() => {
+    _ = set_up_covered_year()
+    approval = send_slowly(
+      new_token("cy"),
+      "POST /years/2027/approval",
+      reviewed(revision_now()),
+      () => {
+        expect admin().put("/people/cy", `{"is_on_committee":false}`).status() == 204
+      },
+    )
+
+    expect approval.text_at("error") == "not_on_committee"
+
+    led_by_bo = json.encode(biology()).replace("ann", "bo")
+    assessment = send_slowly(
+      new_token("ann"),
+      "PUT /years/2027/courses/lab/assessments/quiz",
+      exam,
+      () => {
+        expect admin().put("/years/2027/curriculum", led_by_bo).status() == 200
+      },
+    )
+
+    expect assessment.text_at("error") == "not_lead"
+  })
+}
+
+test "when a claim races the revoking of its token, it's saved first or not at all" with scenarios {
+  with_server(() => {
+    Department { ann, .. } = set_up_covered_year()
+    seen = revision_now()
+    (claimed, revision_when_revoked) = simulate(
+      only: [],
+      () => tasks.all(
+        () => ann.put("/years/2027/courses/lab/claims/write", citing("mastered", ["exam"]))
+          .status(),
+        () => {
+          expect admin().delete("/people/ann/token").status() == 204
+          revision_now()
+        },
+      ),
+    )
+
+    expect claimed is 200 | 401
+    expect revision_now() == if claimed == 200 { seen + 1 } else { seen }
+    expect revision_now() == revision_when_revoked
   })
 }
 

@@ -322,6 +322,8 @@ inline fn only_copies(before: State, after: State, source: Text?) -> Bool {
 pub State is saved_state.Stored {
   // A token may be revoked while a request that used it is waiting for its turn to write.
   fn check_caller(self, user: saved_state.AppUser, _now: Moment) {
+    claim succeeds == (user.key_hash is none or @people.row(user.id)?.token_hash == user.key_hash)
+
     hash = user.key_hash else return
     if @people.get(user.id)?.token_hash != hash { fail error.new(401, code: "token_revoked") }
   }
