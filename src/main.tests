@@ -3,7 +3,7 @@ import json
 import tasks
 import server/access_test { Customer }
 import server/request_search
-import server/scenarios { Reply, TestClient, anonymous, as_user, kill, start, write }
+import server/scenarios { Reply, TestClient, anonymous, as_user, kill, power_loss, start, write }
 import ./samples { biology }
 
 const admin_token = "the-administrator's-token"
@@ -137,6 +137,7 @@ test "a mistake in a curriculum is refused, and its field is named" with scenari
 // ## Evidence
 
 const exam = `{"title":"Final exam","kind":"exam"}`
+const no_evidence = `{"assessments":{},"claims":{}}`
 
 fn citing(level: Str, assessments: [Text]) -> Text {
   json.object().put("level", level).put("assessments", assessments).finish()
@@ -168,7 +169,7 @@ test "only a course's lead gives or withdraws its evidence" with scenarios {
       expect ann.delete(path).status() == 404
     }
 
-    expect ann.get(lab).body == `{"assessments":{},"claims":{}}`
+    expect ann.get(lab).body == no_evidence
   })
 }
 
@@ -216,7 +217,7 @@ test "a new curriculum keeps the evidence, except for what it drops" with scenar
     expect admin().put("/years/2027/curriculum", original).status() == 200
     expect ann.get("/years/2027/courses/lab").json_at("claims")
       == `{"design":{"level":"mastered","assessments":["exam"]}}`
-    expect ann.get("/years/2027/courses/field").body == `{"assessments":{},"claims":{}}`
+    expect ann.get("/years/2027/courses/field").body == no_evidence
   })
 }
 
@@ -487,7 +488,15 @@ test "when a claim races the revoking of its token, it's saved first or not at a
 
 // ## Faults, and requests that nobody thought of
 
-// This runs many times, with a crash, a power loss, a full disk or a failed sync at each write.
+// A failed sync may leave bytes that only look saved. This builds on them, and then cuts the power.
+fn write_and_lose_power() {
+  _ = add_person("di")
+  power_loss()
+  start([])
+}
+
+// Each of these runs many times, with a crash, a power loss, a full disk or a failed sync at each
+// write.
 test "whatever fails, what was acknowledged is kept, and a copy is whole or absent" with scenarios {
   set_time_limit(5m)
   with_server(() => {
@@ -503,6 +512,77 @@ test "whatever fails, what was acknowledged is kept, and a copy is whole or abse
     next = cy.get("/years/2028/map")
     if copied.end is :status(201) or next.status() != 404 {
       expect next.json_at("evidence") == evidence
+    }
+
+    write_and_lose_power()
+    expect cy.get("/years/2027/map").body == map.body
+    expect cy.get("/years/2028/map").status() == next.status()
+  })
+}
+
+test "whatever fails, a claim and its revision are saved together, and kept if acknowledged"
+    with scenarios {
+  set_time_limit(5m)
+  with_server(() => {
+    Department { ann, cy, .. } = set_up_covered_year()
+    before = cy.get("/years/2027/map")
+    claimed = citing("practiced", ["exam"])
+    reply = simulate(() => ann.put("/years/2027/courses/lab/claims/design", claimed))
+
+    map = cy.get("/years/2027/map")
+    if reply.end is :status(200) or map.body != before.body {
+      expect map.json_at("evidence.lab.claims.design") == claimed
+      expect map.int_at("status.revision") == before.int_at("status.revision") + 1
+    }
+
+    write_and_lose_power()
+    expect cy.get("/years/2027/map").body == map.body
+  })
+}
+
+test "whatever fails, a new curriculum drops its evidence all at once or not at all"
+    with scenarios {
+  set_time_limit(5m)
+  with_server(() => {
+    Department { ann, cy, .. } = set_up_covered_year()
+    before = cy.get("/years/2027/map")
+    changed = json.encode(biology()).replace(`"write"`, `"speak"`).replace(`"field"`, `"museum"`)
+    reply = simulate(() => admin().put("/years/2027/curriculum", changed))
+
+    map = cy.get("/years/2027/map")
+    is_saved = reply.end is :status(200) or map.body != before.body
+    if is_saved {
+      expect map.json_at("curriculum") == changed
+      expect map.int_at("status.revision") == before.int_at("status.revision") + 1
+      expect map.json_at("evidence.intro.claims") == `{}`
+      expect map.json_at("evidence.lab") == before.json_at("evidence.lab")
+    }
+
+    write_and_lose_power()
+    expect cy.get("/years/2027/map").body == map.body
+
+    // A map wouldn't show a row that was left behind for "field", until that course came back.
+    expect admin().put("/years/2027/curriculum", json.encode(biology())).status() == 200
+    expect ann.get("/years/2027/courses/field").body
+      == if is_saved { no_evidence } else { before.json_at("evidence.field") }
+  })
+}
+
+test "whatever fails, a token that was revoked or replaced never works again" with scenarios {
+  set_time_limit(5m)
+  with_server(() => {
+    (ann, bo) = (add_person("ann"), add_person("bo"))
+    (revoked, replaced) =
+      simulate(() => (admin().delete("/people/ann/token"), admin().post("/people/bo/token", "")))
+
+    statuses = [ann, bo].map(person => person.get("/years").status())
+    if revoked.end is :status(204) { expect statuses[0] == 401 }
+    if replaced.end is :status(200) { expect statuses[1] == 401 }
+
+    write_and_lose_power()
+    expect [ann, bo].map(person => person.get("/years").status()) == statuses
+    if replaced.end is :status(200) {
+      expect with_token("bo", replaced.text_at("token")).get("/years").status() == 200
     }
   })
 }
