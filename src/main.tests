@@ -1,9 +1,14 @@
 // These tests run the real server on a simulated network, disk and clock.
 import json
+import random
 import tasks
 import server/access_test { Customer }
 import server/request_search
 import server/scenarios { Reply, TestClient, anonymous, as_user, kill, power_loss, start, write }
+import ./curriculum { Level }
+import ./evidence { Evidence }
+import ./names { Code }
+import ./model
 import ./samples { biology }
 
 const admin_token = "the-administrator's-token"
@@ -483,6 +488,124 @@ test "when a claim races the revoking of its token, it's saved first or not at a
     expect claimed is 200 | 401
     expect revision_now() == if claimed == 200 { seen + 1 } else { seen }
     expect revision_now() == revision_when_revoked
+  })
+}
+
+// ## The server against a plain model
+
+fn year_code(year: model.Year) -> Str {
+  if year is :this_year { "2027" } else { "2028" }
+}
+
+fn pick<T: Copy>(edit rng: random.Rng, choices: [T]) -> T { choices[rng.below(choices.size)] }
+
+fn send_edit(
+  caller: TestClient,
+  year: model.Year,
+  course: model.Course,
+  change: model.Edit,
+) -> Reply {
+  path = "/years/{year_code(year)}/courses/{course.name}"
+  match change {
+    :add_exam => caller.put("{path}/assessments/exam", exam)
+    :remove_exam => caller.delete("{path}/assessments/exam")
+    :make_claim(outcome, made) => {
+      cited: List<Text> = if made.cites_exam { ["exam"] } else { [] }
+      caller.put("{path}/claims/{outcome.name}", citing(made.level.name, cited))
+    }
+    :withdraw(outcome) => caller.delete("{path}/claims/{outcome.name}")
+  }
+}
+
+// Sends one random request to both, and expects the same status.
+fn take_step(edit rng: random.Rng, edit expected: model.Department, people: Department) {
+  year = pick(edit rng, model.Year.all)
+  caller = pick<model.Caller>(edit rng, [:ann, :ann, :ann, :bo, :bo, :cy, :admin])
+  clients = [admin(), people.ann, people.bo, people.cy]
+  match rng.below(16) {
+    0 => {
+      plan = pick(edit rng, model.Plan.all)
+      expect admin()
+          .put("/years/{year_code(year)}/curriculum", json.encode(plan.curriculum()))
+          .status()
+        == expected.set_up(year, plan)
+    }
+    1 => expect admin().post("/years", next_year).status() == expected.copy_forward()
+    2 | 3 => {
+      member = pick<model.Caller>(edit rng, [:cy, :cy, caller])
+      revision = (expected.years.get(year)?.revision else 0) + pick(edit rng, [0, 0, 0, -1, 1])
+      expect approve(clients[Int(member)], revision, year_code(year)).status()
+        == expected.approve(member, year, revision)
+    }
+    else => {
+      (course, outcome) = (pick(edit rng, model.Course.all), pick(edit rng, model.Outcome.all))
+      made = model.Claim { level: pick(edit rng, Level.all), cites_exam: rng.below(3) > 0 }
+      change = pick<model.Edit>(edit rng, [
+        :add_exam,
+        :remove_exam,
+        :make_claim(outcome, made),
+        :make_claim(outcome, made),
+        :withdraw(outcome),
+      ])
+      expect send_edit(clients[Int(caller)], year, course, change).status()
+        == expected.change(caller, year, course, change)
+    }
+  }
+}
+
+fn expect_map(year: model.Year, expected: model.YearMap) {
+  map = admin().get("/years/{year_code(year)}/map")
+  expect map.int_at("status.revision") == expected.revision
+  expect (map.json_at("status.approval") != "null") == expected.is_approved
+  expect map.json_at("curriculum") == json.encode(expected.plan.curriculum())
+
+  evidence = json.decode<Map<Text, Evidence>>(map.json_at("evidence"))
+  for course in model.Course.all {
+    shown = evidence.get(course.name) else Evidence {}
+    expect shown.assessments.keys() == if expected.exams.has(course) { ["exam"] } else { [] }
+    for outcome in model.Outcome.all {
+      made = shown.claims.get(Code(outcome.name))
+        .map(each => model.Claim { level: each.level, cites_exam: each.assessments == ["exam"] })
+      expect made == expected.claims.get((course, outcome))
+    }
+  }
+
+  report = admin().get("/years/{year_code(year)}/coverage")
+  for at, outcome in expected.plan.outcomes() {
+    expect report.json_at("outcomes.{at}.is_covered") == "{expected.covers(outcome)}"
+  }
+}
+
+test "the server agrees with a plain model, and still does after a power loss" (seed: u64)
+    with scenarios {
+  set_time_limit(5m)
+  with_server(() => {
+    // It starts from a covered year, or few runs would get as far as an approval.
+    people = set_up_covered_year()
+    var rng = random.new(seed), expected = model.Department {}
+    _ = expected.set_up(:this_year, :full)
+    examined: List<(model.Course, model.Outcome)> = [
+      (:intro, :write),
+      (:lab, :design),
+      (:field, :design),
+    ]
+    for (course, outcome) in examined {
+      made = model.Claim { level: :mastered, cites_exam: true }
+      _ = expected.change(:ann, :this_year, course, :add_exam)
+      _ = expected.change(:ann, :this_year, course, :make_claim(outcome, made))
+    }
+
+    for step in 1..=40 {
+      take_step(edit rng, edit expected, people)
+      if step % 20 == 0 {
+        power_loss()
+        start([])
+      }
+
+      if step % 4 == 0 {
+        for year, map in expected.years { expect_map(year, map) }
+      }
+    }
   })
 }
 

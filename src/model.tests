@@ -1,0 +1,127 @@
+// A plain model of a department's maps, written from SPEC.md and NOTES.md. It calls none of the
+// server's code, and lists each curriculum's routes by hand. main.tests compares the two.
+import ./curriculum { Curriculum, ElectiveGroup, Level }
+import ./samples { biology }
+
+pub type Caller = admin | ann | bo | cy
+pub type Year = this_year | next_year
+pub type Course = intro | lab | field | essay
+pub type Outcome = design | write
+
+// `full` is biology. `reduced` leaves out "field" and "write", and hands "lab" to Bo.
+pub type Plan = full | reduced
+
+pub fn Plan.curriculum(self) -> Curriculum {
+  var curriculum = biology()
+  if self is :reduced {
+    curriculum.outcomes.retain(outcome => outcome.code != "write")
+    curriculum.courses.retain(course => course.code != "field")
+    curriculum.courses[1].lead = "bo"
+    curriculum.electives = [ElectiveGroup { code: "options", pick: 1, courses: ["lab", "essay"] }]
+  }
+
+  curriculum
+}
+
+table lead_of(plan: Plan, course: Course) -> Caller? {
+  _        | :essay => :bo
+  :reduced | :lab   => :bo
+  :reduced | :field => none
+  _        | _      => :ann
+}
+
+pub fn Plan.outcomes(self) -> List<Outcome> {
+  if self is :full { [:design, :write] } else { [:design] }
+}
+
+fn Plan.routes(self) -> List<List<Course>> {
+  match self {
+    :full => [[:intro, :lab, :field], [:intro, :lab, :essay], [:intro, :field, :essay]]
+    :reduced => [[:intro, :lab], [:intro, :essay]]
+  }
+}
+
+// A course has at most one assessment here, its exam.
+pub data Claim { level: Level, cites_exam: Bool }
+pub type Edit = add_exam | remove_exam | make_claim(Outcome, Claim) | withdraw(Outcome)
+
+pub data YearMap {
+  plan: Plan,
+  revision: Int = 0,
+  is_approved: Bool = false,
+  exams: Set<Course> = Set(),
+  claims: Map<(Course, Outcome), Claim> = Map(),
+}
+
+pub fn YearMap.covers(self, outcome: Outcome) -> Bool {
+  @plan.routes().all(route => route.any(course => {
+    made = @claims.get((course, outcome)) else return false
+    made.cites_exam
+      and (made.level is :mastered or (outcome is :write and made.level is :practiced))
+  }))
+}
+
+// Each of its methods returns the status that the server should reply with.
+pub data Department { years: Map<Year, YearMap> = Map() }
+
+pub fn Department.set_up(edit self, year: Year, plan: Plan) -> Int {
+  edit map = @years.get_or_insert(year, YearMap { plan })
+  if map.is_approved { return 409 }
+
+  map.plan = plan
+  map.exams.retain(course => lead_of(plan, course) is not none)
+  map.claims.retain(
+    ((course, outcome), _) => lead_of(plan, course) is not none and plan.outcomes().has(outcome)
+  )
+  map.revision += 1
+  200
+}
+
+pub fn Department.copy_forward(edit self) -> Int {
+  if @years.has(:next_year) { return 409 }
+  source = @years.get(:this_year) else return 400
+  @years[:next_year] = YearMap { ..source, revision: 1, is_approved: false }
+  201
+}
+
+pub fn Department.change(
+  edit self,
+  caller: Caller,
+  year: Year,
+  course: Course,
+  change: Edit,
+) -> Int {
+  edit map = @years.get(year) else return 404
+  lead = lead_of(map.plan, course) else return 404
+  if caller != lead { return 403 }
+  if map.is_approved { return 409 }
+
+  match change {
+    :add_exam => map.exams.add(course)
+    :remove_exam => {
+      if not map.exams.has(course) { return 404 }
+      if map.claims.any(((other, _), made) => other == course and made.cites_exam) { return 409 }
+      map.exams.retain(other => other != course)
+    }
+    :make_claim(outcome, made) => {
+      if not map.plan.outcomes().has(outcome) { return 404 }
+      if made.cites_exam and not map.exams.has(course) { return 400 }
+      map.claims[(course, outcome)] = made
+    }
+    :withdraw(outcome) => if map.claims.swap_remove((course, outcome)) is none { return 404 }
+  }
+
+  map.revision += 1
+  200
+}
+
+// Cy is the committee.
+pub fn Department.approve(edit self, caller: Caller, year: Year, revision: Int) -> Int {
+  if caller is not :cy { return 403 }
+  edit map = @years.get(year) else return 404
+  if map.is_approved or revision != map.revision { return 409 }
+  if not map.plan.outcomes().all(outcome => map.covers(outcome)) { return 409 }
+
+  map.is_approved = true
+  200
+}
