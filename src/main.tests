@@ -226,6 +226,22 @@ test "a new curriculum keeps the evidence, except for what it drops" with scenar
   })
 }
 
+test "edits that race are all kept, and each has its own revision" with scenarios {
+  with_server(() => {
+    Department { ann, bo, .. } = set_up_department()
+    edits = [(ann, "lab", "exam"), (ann, "lab", "quiz"), (bo, "essay", "exam")]
+    revisions = simulate(only: [], () => tasks.map(edits, ((lead, course, code)) => {
+      lead.put("/years/2027/courses/{course}/assessments/{code}", exam).int_at("revision")
+    }))
+
+    expect revisions.sorted() == [2, 3, 4]
+    map = ann.get("/years/2027/map")
+    for (_, course, code) in edits {
+      expect map.json_at("evidence.{course}.assessments.{code}") == exam
+    }
+  })
+}
+
 // ## Reviewing
 
 test "the committee sees the map, a route that falls short, and what it misses" with scenarios {
@@ -351,6 +367,20 @@ test "when an approval races the withdrawal of a claim that it needs, just one s
     report = cy.get("/years/2027/coverage")
     expect (report.json_at("status.approval") != "null") == (statuses[0] == 200)
     expect (report.json_at("is_covered") == "true") == (statuses[0] == 200)
+  })
+}
+
+test "when two members approve at once, the one who is told so is the one on record"
+    with scenarios {
+  with_server(() => {
+    members = [set_up_covered_year().cy, add_person("di", true)]
+    seen = revision_now()
+    statuses =
+      simulate(only: [], () => tasks.map(members, member => approve(member, seen).status()))
+
+    expect statuses.sorted() == [200, 409]
+    expect admin().get("/years").text_at("years.0.approval.member")
+      == if statuses[0] == 200 { "cy" } else { "di" }
   })
 }
 
