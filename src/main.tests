@@ -4,8 +4,12 @@ import random
 import tasks
 import server/access_test { Customer }
 import server/request_search
-import server/scenarios { Reply, TestClient, anonymous, as_user, kill, power_loss, start, write }
-import ./curriculum { Level }
+import server/scenarios {
+  Reply, TestClient, anonymous, as_user, checkpoint, count_writes_containing, kill, power_loss,
+  run_command, start, wait, write,
+}
+import server/two_worlds
+import ./curriculum { Course, Curriculum, Level, Outcome }
 import ./evidence { Evidence }
 import ./names { Code }
 import ./model
@@ -75,6 +79,58 @@ test "the administrator sees who is on the committee, and can change that" with 
     expect admin().put("/people/ann", `{"is_on_committee":true}`).status() == 204
     expect admin().get("/people").body
       == `{"people":[{"name":"ann","is_on_committee":true,"has_token":true}]}`
+  })
+}
+
+test "the server doesn't start without a long enough token for the administrator" with scenarios {
+  scenarios.run(main, autostart: false, () => {
+    ended = run_command(each("", "ADMIN_TOKEN=only-15-letters"))
+    expect ended.exit_code == 2 and ended.stderr.contains("ADMIN_TOKEN")
+  })
+}
+
+// ## Keeping tokens secret
+
+test "a token is shown once, and is never saved or logged" with scenarios {
+  with_server(() => {
+    since = checkpoint()
+    var tokens: List<Text> = [admin_token]
+    for (path, body) in [("/people", profile("ann-smith")), ("/people/ann-smith/token", copy "")] {
+      // The reply to a request with this header is usually saved, to be sent again.
+      retrying = admin().with_header("idempotency-key", "attempt-{tokens.size}")
+      tokens.push(retrying.post(path, body).text_at("token"))
+      expect retrying.post(path, body).status() == 409
+    }
+
+    expect tokens.map(token => with_token("anyone", token).get("/people").status())
+      == [200, 401, 403]
+    wait(10s)
+    expect count_writes_containing("ann-smith") > 0  // so the search would find a token too
+    for token in tokens {
+      expect count_writes_containing(token) == 0 and since.places_reached(token) == []
+    }
+  })
+}
+
+// Ann's token is revoked in one world, so a reply that showed its hash would differ too.
+test "no reply to anyone but the administrator depends on a person's token" with scenarios {
+  set_time_limit(5m)
+  two_worlds.run(with_server, worlds => {
+    // Each word of the scene is tried in each input of each route, so this has as few as it can.
+    _ = add_person("ann")
+    cy = add_person("cy", true)
+    curriculum = Curriculum {
+      outcomes: [Outcome { code: "ann", title: "ann", required_level: :mastered }],
+      courses: [Course { code: "ann", title: "ann", lead: "ann" }],
+      required: ["ann"],
+      electives: [],
+    }
+
+    expect admin().put("/years/ann/curriculum", json.encode(curriculum)).status() == 200
+    _ = worlds.secretly(owner: admin(), outsiders: [cy], () => admin().delete("/people/ann/token"))
+    expect cy.put("/years/ann/courses/ann/assessments/ann", exam).status() == 403
+    expect cy.post("/years", `{"year":"cy","copy_of":"ann"}`).status() == 403
+    expect approve(cy, 1, "ann").text_at("error") == "not_covered"
   })
 }
 
