@@ -20,7 +20,26 @@ pub data Evidence is Json {
   claims: Map<Code, Claim> = Map(),
 }
 
+// The map now has `value` for this code, and what it had before for every other.
+spec fn differs_only_in<V: Copy + Owned>(
+  now: Map<Code, V>,
+  was: Map<Code, V>,
+  code: Code,
+  value: V?,
+) -> Bool {
+  every other: Code {
+    identical(now.get(other), if other == code { value } else { was.get(other) })
+  }
+}
+
 pub fn Evidence.set_assessment(edit self, code: Code, assessment: Assessment) {
+  claim succeeds == (old @assessments.size < 50 or (old @assessments).has(code))
+  claim if succeeds {
+    differs_only_in(@assessments, old @assessments, code, assessment)
+  }
+
+  claim identical(@claims, old @claims)
+
   if @assessments.size >= max_assessments and not @assessments.has(code) {
     fail error.conflict(
       "a course can have {max_assessments} assessments",
@@ -32,6 +51,12 @@ pub fn Evidence.set_assessment(edit self, code: Code, assessment: Assessment) {
 }
 
 pub fn Evidence.remove_assessment(edit self, code: Code) {
+  claim succeeds
+    == ((old @assessments).has(code)
+      and every _, claimed in old @claims { not claimed.assessments.has(code) })
+  claim if succeeds { differs_only_in(@assessments, old @assessments, code, none) }
+  claim identical(@claims, old @claims)
+
   if not @assessments.has(code) { fail error.not_found() }
   if @claims.any((_, claimed) => claimed.assessments.has(code)) {
     fail error.conflict("a claim still cites this assessment", code: "assessment_cited")
@@ -41,6 +66,12 @@ pub fn Evidence.remove_assessment(edit self, code: Code) {
 }
 
 pub fn Evidence.set_claim(edit self, outcome: Code, claimed: Claim) {
+  claim succeeds
+    == (claimed.assessments.all_distinct(code => code)
+      and every code in claimed.assessments { @assessments.has(code) })
+  claim if succeeds { differs_only_in(@claims, old @claims, outcome, claimed) }
+  claim identical(@assessments, old @assessments)
+
   check_distinct("assessments", claimed.assessments)
   if claimed.assessments.find_where(code => not @assessments.has(code)) is some(at) {
     fail bad_field("assessments[{at}]", "isn't one of this course's assessments")
@@ -50,6 +81,10 @@ pub fn Evidence.set_claim(edit self, outcome: Code, claimed: Claim) {
 }
 
 pub fn Evidence.remove_claim(edit self, outcome: Code) {
+  claim succeeds == (old @claims).has(outcome)
+  claim if succeeds { differs_only_in(@claims, old @claims, outcome, none) }
+  claim identical(@assessments, old @assessments)
+
   if not @claims.has(outcome) { fail error.not_found() }
   @claims.retain((other, _) => other != outcome)
 }
