@@ -111,8 +111,10 @@ fn is_short(groups: [ElectiveGroup], is_marked: [Bool], unusable: Set<Code>) -> 
   if is_marked.size != groups.size { return false }
   var places = 0, pool = Set<Code>()
   for at, group in groups {
-    // These tie the two totals to the lemma below.
+    // This ties the count to the lemma below.
     invariant places == marked_places(groups, is_marked, at)
+
+    // And this ties the pool to it.
     invariant is_pool(pool, groups, is_marked, unusable, at)
 
     if not is_marked[at] { continue }

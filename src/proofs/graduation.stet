@@ -58,7 +58,6 @@ proof fn places_come_from_pool(
   if count > 0 {
     places_come_from_pool(groups, is_marked, unusable, pool, choices, count - 1)
     last = choices[count - 1]
-    prove every code in last.courses { courses_in(choices).has(code) }
     prove if is_marked[count - 1] {
       last.courses.count(code => pool.has(code)) == groups[count - 1].pick
     }
