@@ -69,29 +69,64 @@ code and a `message`, and names the `field` if one is at fault. Only `/healthz` 
 | | `GET /years/:year/coverage` | Shows the `status`, whether each outcome is covered, and the gaps |
 
 A year may have 100 outcomes, 500 courses and 50 elective groups. A course may have 50 assessments,
-and a claim may cite 10. With all of those at their limits, an approval takes about a second.
+and a claim may cite 10. With all of those at their limits, an approval takes 1 to 3 seconds.
 
 ## What's proved, and what isn't
 
-**Proved,** trusting the library that stores the rows:
-- No request can approve a year unless every route reaches every outcome, going by that year's
-  stored evidence. A claim that cites none of its course's assessments counts for nothing. No
-  curriculum is saved that has no route at all.
-- The search for gaps finds none exactly when the map is covered. Each gap is a permitted route with
-  just the outcomes that it misses, and every uncovered outcome is in some gap.
-- No request can change an approved year's curriculum, evidence or approval.
-- An approval is made by a member of the committee, for the revision that's current, and every
-  change to a map gives it a higher revision.
+The numbers are those of the rules in NOTES.md. The proofs trust the library that stores the rows.
 
-**Checked as it runs:**
-- The matching itself isn't proved. The first two proofs rest on a proved check of each of its
-  answers, which is made on every call. A wrong answer would fail the request, and approve nothing.
-- Before any change is saved, rules check that only the administrator manages people and sets up
-  years, and that only a course's lead gives it evidence. The administrator may only copy evidence
-  into a new year, or drop some.
+**Proved of every change that any request can make:**
+- (1, 2) A year is approved only if every route reaches every outcome, going by that year's stored
+  evidence. A claim that cites none of its course's assessments counts for nothing. No curriculum is
+  saved that has no route at all.
+- (4) An approved year's curriculum, evidence and approval never change.
+- (5) A year's revision never names two different maps. It rises with each change to the map, and is
+  never lowered or removed. An approval changes neither the map nor its revision.
+- (6) Only the administrator manages people and sets up years. No person is removed, or added under
+  the administrator's name. An approval is in the name of the caller, who is on the committee.
+- (6) Only a course's lead adds to its evidence, with one exception: the administrator may start a
+  new year with what the same courses have in one other year. Only the lead and the administrator
+  can remove any.
+- Each year has both a status and a curriculum, and has evidence only for its own courses. That's
+  true of a new store, and each change keeps it true, but nothing checks the rows that are there.
 
-**Only tested:** that the matching's answers pass their check, and that a gap's `reached_level` is
-right (both against a model that tries every route); signing in; that requests save what was sent,
-and replies show what was found; that a copy is faithful; and that what was acknowledged survives
-crashes and disk faults. test/largest.py runs the largest curriculum through the built server, and
-slow/fullest.sh does that with the most evidence too.
+**Proved of the function that does each job:**
+- (1, 5) A member who names the current revision of a draft gets it approved if it's covered, and
+  otherwise gets the gaps in that year's map. Any other request for approval fails. Unless the year
+  is approved, nothing changes.
+- (3) There are no gaps exactly when the map is covered. Each gap is a permitted route, with just
+  the outcomes that it misses and the highest level that it reaches in each. Every uncovered outcome
+  is in some gap.
+- (3, 5) The map and the coverage report are those of the revision that they name. The report lists
+  each outcome, and calls it covered exactly when every route reaches it.
+- A new curriculum keeps all the evidence for the courses and outcomes that it lists, and drops the
+  rest. It's refused if the year is approved or nobody could graduate.
+- A copy has just the curriculum and the evidence of its source.
+- Setting or removing an assessment or a claim changes that one, and nothing else in the course's
+  evidence.
+- The check at the start of a change refuses a person's token exactly when it's no longer theirs.
+
+**Where the proofs stop:**
+- They take the caller from sign-in. The administrator issues every token, and so could act as
+  anyone.
+- They end at the value that a function returns. Reading a request, passing it to that function, and
+  writing the status and the JSON are only tested, except that an approval is proved to be decided
+  for the year and the revision that were sent.
+- They say nothing of a request that panics, or that runs out of time or memory. It saves nothing.
+
+**Checked as it runs:** the matching itself isn't proved. All that's said above about routes rests
+on a proved check of each of its answers, which is made on every call. A wrong answer would fail the
+request, even for a covered map, and approve nothing.
+
+**Only tested:**
+- That the matching's answers pass their check, against a model that tries every route.
+- That requests save what was sent, and get the right status, against a plain model of the server.
+  That a curriculum with a repeated or unknown code is refused, by examples.
+- Signing in, and that a request saves nothing if its token is revoked while it waits to write.
+- That no token is saved or logged, and that what a member is sent doesn't depend on someone else's.
+- That edits, approvals and a revocation are right when they race.
+- (7) That what was acknowledged survives crashes, power losses and disk faults, and that a change
+  is saved whole or not at all. That's tried on an approval, a copy, a claim, a curriculum that
+  drops evidence, and a revoked or replaced token.
+- The limits. test/largest.py runs the largest curriculum through the built server, and
+  slow/fullest.sh does that with the most evidence too.
