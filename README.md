@@ -92,8 +92,8 @@ The numbers are those of the rules in NOTES.md. The proofs trust the library tha
 
 **Proved of the function that does each job:**
 - (1, 5) A member who names the current revision of a draft gets it approved if it's covered, and
-  otherwise gets the gaps in that year's map. Any other request for approval fails. Unless the year
-  is approved, nothing changes.
+  otherwise gets the gaps in that year's map. Any other request for approval fails. A refusal
+  changes nothing.
 - (3) There are no gaps exactly when the map is covered. Each gap is a permitted route, with just
   the outcomes that it misses and the highest level that it reaches in each. Every uncovered outcome
   is in some gap.
@@ -101,7 +101,8 @@ The numbers are those of the rules in NOTES.md. The proofs trust the library tha
   each outcome, and calls it covered exactly when every route reaches it.
 - A new curriculum keeps all the evidence for the courses and outcomes that it lists, and drops the
   rest. It's refused if the year is approved or nobody could graduate.
-- A copy has just the curriculum and the evidence of its source.
+- Any year that has a route can be copied to a new one. The copy has just the curriculum and the
+  evidence of its source, provided that no evidence was stored outside a year's own courses.
 - Setting or removing an assessment or a claim changes that one, and nothing else in the course's
   evidence.
 - The check at the start of a change refuses a person's token exactly when it's no longer theirs.
@@ -112,7 +113,7 @@ The numbers are those of the rules in NOTES.md. The proofs trust the library tha
 - They end at the value that a function returns. Reading a request, passing it to that function, and
   writing the status and the JSON are only tested, except that an approval is proved to be decided
   for the year and the revision that were sent.
-- They say nothing of a request that panics, or that runs out of time or memory. It saves nothing.
+- They say nothing of a request that panics, or that runs out of time or memory.
 
 **Checked as it runs:** the matching itself isn't proved. All that's said above about routes rests
 on a proved check of each of its answers, which is made on every call. A wrong answer would fail the

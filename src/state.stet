@@ -205,6 +205,10 @@ spec fn State.keeps_listed(
 
 // Starts a year as a draft with its own copy of another's curriculum and evidence.
 pub fn State.copy_year(edit self, source: Str, year: Str) -> Status {
+  claim succeeds
+    == ((old @years).row(year) is none
+      and (old @curricula).row(source) is some(curriculum)
+      and graduation.has_route(curriculum))
   claim if succeeds { only_copies(old self, self, source) }
   claim if succeeds and (old self).is_valid() {
     identical(@curricula.row(year), (old @curricula).row(source)) and every course: Text {
