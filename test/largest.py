@@ -14,7 +14,7 @@ import time
 from concurrent.futures import ThreadPoolExecutor
 
 ADMIN = "the-administrators-token"
-TITLE = "t" * 500
+TITLE = "\x01" * 500  # JSON takes six bytes for each of these, so no title makes a longer reply.
 connections = threading.local()
 
 
@@ -33,7 +33,7 @@ def start():
     return server
 
 
-def call(token, method, path, body=None, status=200):
+def send(token, method, path, body=None, status=200):
     if getattr(connections, "open", None) is None:
         connections.open = http.client.HTTPConnection("127.0.0.1", int(os.environ["PORT"]))
     headers = {"authorization": f"Bearer {token}", "content-type": "application/json"}
@@ -41,7 +41,11 @@ def call(token, method, path, body=None, status=200):
     reply = connections.open.getresponse()
     text = reply.read()
     assert reply.status == status, (method, path, reply.status, text[:300])
-    return json.loads(text)
+    return text
+
+
+def call(token, method, path, body=None, status=200):
+    return json.loads(send(token, method, path, body, status))
 
 
 def timed(token, method, path, body=None, status=200):
@@ -81,8 +85,23 @@ def approve(member, year, status):
     return timed(member, "POST", f"/years/{year}/approval", {"revision": revision}, status)
 
 
+def add_member(name):
+    return call(ADMIN, "POST", "/people", {"name": name, "is_on_committee": True}, 201)["token"]
+
+
+def read_together(members, path):
+    """All of the members read it at once, a few times over, and each gets what one alone would."""
+    connections.open = None
+    alone = send(members[0], "GET", path)
+    began = time.monotonic()
+    with ThreadPoolExecutor(len(members)) as pool:
+        assert all(pool.map(lambda member: send(member, "GET", path) == alone, members * 3))
+    print(f"{time.monotonic() - began:6.2f} s  200 GET {path}, {3 * len(members)} times", flush=True)
+
+
 def check_routes():
-    ann = call(ADMIN, "POST", "/people", {"name": "ann", "is_on_committee": True}, 201)["token"]
+    ann = add_member("ann")
+    committee = [add_member(name) for name in codes("m", 8)]
 
     # A student leaves out just one course, so each outcome needs a route of its own.
     all_but_one = curriculum([(10, COURSES)] * 49 + [(9, COURSES)])
@@ -92,6 +111,8 @@ def check_routes():
         list(pool.map(lambda number: give_evidence(ann, number, is_full or number == 0), range(500)))
     gaps = approve(ann, "2027", 409)["gaps"]
     assert [[miss["outcome"]["code"] for miss in gap["misses"]] for gap in gaps] == [[code] for code in OUTCOMES]
+    for page in ["curriculum", f"courses/{COURSES[0]}", "map", "coverage"]:
+        read_together(committee, f"/years/2027/{page}")
 
     # This is slow for the matching. Each place in the last group needs a search of all the others.
     crowded = [(1, COURSES[:274])] * 48 + [(226, COURSES[48:]), (226, COURSES[:274])]
