@@ -7,3 +7,6 @@ limits src/main.stet
   // `including` lets an operator link a subfolder to another disk, which they name in MORE_DATA.
   may edit ($DATA or data) including $MORE_DATA
   nobody may use saved_state.Tx.skip_proof
+  // So that no route leaves a large reply to be written outside its read, under the CPU limit.
+  only src/reads may use saved_state.Database.read
+  only src/reads, src/people may use saved_state.Database.state
