@@ -5,6 +5,7 @@ import server/verbs { Verbs }
 import ./curriculum { Curriculum }
 import ./evidence { Assessment, Claim, Evidence }
 import ./names { Code }
+import ./reads
 import ./state { admin_name, database }
 import ./years
 
@@ -20,8 +21,8 @@ pub fn add_routes(edit router: http.Router<Text>) {
   router.write("DELETE /years/:year/courses/:course/claims/:outcome", remove_claim)
 }
 
-fn show_evidence(_: SignedIn<Text>, request: Request, year: Code, course: Code) -> Evidence {
-  database.read(request, state => {
+fn show_evidence(_: SignedIn<Text>, request: Request, year: Code, course: Code) -> Response {
+  reads.reply(request, state => {
     if state.lead_of(year, course) is none { fail error.not_found() }
     state.evidence_for(year, course)
   })

@@ -7,6 +7,7 @@ import server/auth
 import server/http { Created, Reply, Request, Response, Staff }
 import server/verbs { Verbs }
 import ./names { Code }
+import ./reads
 import ./state { admin_name, admin_role, check_admin, database, Person }
 
 // A person is never removed, since the maps of past years name them. Revoke their token instead.
@@ -51,8 +52,8 @@ fn add_person(admin: Staff<Text>, request: Request, new: Profile) -> Response {
 data Listed is Json { name: Text, is_on_committee: Bool, has_token: Bool }
 data People is Json { people: List<Listed> }
 
-fn list_people(_: Staff<Text>, request: Request) -> People {
-  database.read(request, state => {
+fn list_people(_: Staff<Text>, request: Request) -> Response {
+  reads.reply(request, state => {
     people = state.people.all().to_list().map(((name, person)) => Listed {
       name,
       is_on_committee: person.is_on_committee,

@@ -7,6 +7,7 @@ import ./coverage { Gap, YearMap }
 import ./curriculum { Curriculum, Outcome }
 import ./evidence { Evidence }
 import ./names { Code }
+import ./reads
 import ./state { database, State }
 import ./years { Summary }
 
@@ -24,8 +25,8 @@ pub fn add_routes(edit router: http.Router<Text>) {
 
 data MapReply is Json { status: Summary, curriculum: Curriculum, evidence: Map<Code, Evidence> }
 
-fn show_map(_: SignedIn<Text>, request: Request, year: Code) -> MapReply {
-  database.read(request, state => map_reply(state, year))
+fn show_map(_: SignedIn<Text>, request: Request, year: Code) -> Response {
+  reads.reply(request, state => map_reply(state, year))
 }
 
 // A member approves by revision, so it has to be that of the map which is shown beside it.
@@ -55,8 +56,8 @@ data CoverageReply is Json {
   gaps: List<Gap>,
 }
 
-fn show_coverage(_: SignedIn<Text>, request: Request, year: Code) -> CoverageReply {
-  database.read(request, state => coverage_reply(state, year))
+fn show_coverage(_: SignedIn<Text>, request: Request, year: Code) -> Response {
+  reads.reply(request, state => coverage_reply(state, year))
 }
 
 fn coverage_reply(state: State, year: Str) -> CoverageReply {

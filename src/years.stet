@@ -5,6 +5,7 @@ import server/http { Request, Response, SignedIn, Staff }
 import server/verbs { Verbs }
 import ./curriculum { bad_field, Curriculum }
 import ./names { Code }
+import ./reads
 import ./state { Approval, check_admin, database, Status }
 
 pub fn add_routes(edit router: http.Router<Text>) {
@@ -30,14 +31,14 @@ pub fn summary(year: Str, status: Status) -> Summary {
 
 data Years is Json { years: List<Summary> }
 
-fn list_years(_: SignedIn<Text>, request: Request) -> Years {
-  database.read(request, state => {
+fn list_years(_: SignedIn<Text>, request: Request) -> Response {
+  reads.reply(request, state => {
     Years { years: state.years.all().to_list().map(((year, status)) => summary(year, status)) }
   })
 }
 
-fn show_curriculum(_: SignedIn<Text>, request: Request, year: Code) -> Curriculum {
-  database.read(request, state => error.found(state.curricula.get(year)))
+fn show_curriculum(_: SignedIn<Text>, request: Request, year: Code) -> Response {
+  reads.reply(request, state => error.found(state.curricula.get(year)))
 }
 
 fn set_curriculum(admin: Staff<Text>, request: Request, year: Code, new: Curriculum) -> Response {
