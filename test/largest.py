@@ -99,6 +99,15 @@ def read_together(members, path):
     print(f"{time.monotonic() - began:6.2f} s  200 GET {path}, {3 * len(members)} times", flush=True)
 
 
+def crowd(token, method, path, body=None, status=200):
+    """Sends this 60 times at once, which is more than a server of four cores keeps running if
+    they're slow. It would then turn other people's away too."""
+    began = time.monotonic()
+    with ThreadPoolExecutor(60) as pool:
+        list(pool.map(lambda _: send(token, method, path, body, status), range(60)))
+    print(f"{time.monotonic() - began:6.2f} s  {status} {method} {path}, 60 at once", flush=True)
+
+
 def check_routes():
     ann = add_member("ann")
     committee = [add_member(name) for name in codes("m", 8)]
@@ -113,6 +122,8 @@ def check_routes():
     assert [[miss["outcome"]["code"] for miss in gap["misses"]] for gap in gaps] == [[code] for code in OUTCOMES]
     for page in ["curriculum", f"courses/{COURSES[0]}", "map", "coverage"]:
         read_together(committee, f"/years/2027/{page}")
+    if is_full:
+        crowd(ann, "GET", "/years/2027/coverage")
 
     # This is slow for the matching. Each place in the last group needs a search of all the others.
     crowded = [(1, COURSES[:274])] * 48 + [(226, COURSES[48:]), (226, COURSES[:274])]
