@@ -7,6 +7,7 @@ all the evidence that it can hold, which takes minutes.
 import http.client
 import json
 import os
+import random
 import subprocess
 import sys
 import threading
@@ -108,6 +109,17 @@ def crowd(token, method, path, body=None, status=200):
     print(f"{time.monotonic() - began:6.2f} s  {status} {method} {path}, 60 at once", flush=True)
 
 
+def check_crowds(member, year):
+    """Draws curricula that leave from a few gaps to many, and crowds both ways to search them."""
+    draw = random.Random(1)
+    for left_out in [1, 2, 5, 50]:
+        cuts = [0] + sorted(draw.sample(range(1, 500 - left_out), draw.randint(1, 49))) + [500 - left_out]
+        groups = [(end - begin, draw.sample(COURSES, 500)) for begin, end in zip(cuts, cuts[1:])]
+        saved = timed(ADMIN, "PUT", f"/years/{year}/curriculum", curriculum(groups))
+        crowd(member, "POST", f"/years/{year}/approval", {"revision": saved["revision"]}, 409)
+        crowd(member, "GET", f"/years/{year}/coverage")
+
+
 def check_routes():
     ann = add_member("ann")
     committee = [add_member(name) for name in codes("m", 8)]
@@ -124,6 +136,7 @@ def check_routes():
         read_together(committee, f"/years/2027/{page}")
     if is_full:
         crowd(ann, "GET", "/years/2027/coverage")
+        check_crowds(ann, "2027")
 
     # This is slow for the matching. Each place in the last group needs a search of all the others.
     crowded = [(1, COURSES[:274])] * 48 + [(226, COURSES[48:]), (226, COURSES[:274])]
