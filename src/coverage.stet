@@ -31,7 +31,10 @@ pub spec fn reaches(map: YearMap, route: Route, outcome: Outcome) -> Bool {
 
 // The highest level that any course on the route shows.
 spec fn level_on(map: YearMap, route: Route, outcome: Code) -> Level? {
-  courses = courses_of(route)
+  highest_level(map, courses_of(route), outcome)
+}
+
+spec fn highest_level(map: YearMap, courses: [Code], outcome: Code) -> Level? {
   if any course in courses { shows(map, course, outcome, :mastered) } { return :mastered }
   if any course in courses { shows(map, course, outcome, :practiced) } { return :practiced }
   if any course in courses { shows(map, course, outcome, :introduced) } { return :introduced }
@@ -90,11 +93,12 @@ pub fn find_gaps(map: YearMap) -> List<Gap> {
   claim result.is_empty() == is_covered(map)
   claim are_gaps_of(map, result)
 
+  levels = tabulate(map)
   var gaps = List<Gap>()
   for outcome in map.curriculum.outcomes {
     if gaps.any(gap => gap.is_missing(outcome)) { continue }
     if route_missing(map, outcome) is some(route) {
-      gaps.push(Gap { route, misses: misses_of(map, route) })
+      gaps.push(Gap { route, misses: misses_of(map, levels, route) })
     }
   }
 
@@ -120,7 +124,41 @@ fn courses_teaching(map: YearMap, outcome: Outcome) -> Set<Code> {
   )
 }
 
-fn misses_of(map: YearMap, route: Route) -> List<Miss> {
+// For each course that has evidence, the level that it shows in each of the outcomes, in order.
+// Every gap needs most of these, so they're looked up just once.
+type LevelTable = Map<Code, List<Level?>>
+
+spec fn is_table_of(map: YearMap, levels: LevelTable) -> Bool {
+  every course: Code {
+    if levels.get(course) is some(row) {
+      is_row_of(map, course, row)
+    } else {
+      not map.evidence.has(course)
+    }
+  }
+}
+
+spec fn is_row_of(map: YearMap, course: Code, row: [Level?]) -> Bool {
+  row.size == map.curriculum.outcomes.size and every at, outcome in map.curriculum.outcomes {
+    every level: Level {
+      (row[at] == level) == shows(map, course, outcome.code, level)
+    }
+  }
+}
+
+fn tabulate(map: YearMap) -> LevelTable {
+  claim is_table_of(map, result)
+
+  var levels = LevelTable()
+  for course, _ in map.evidence {
+    levels[course] = map.curriculum.outcomes.map(outcome => shown_level(map, course, outcome.code))
+  }
+
+  levels
+}
+
+fn misses_of(map: YearMap, levels: LevelTable, route: Route) -> List<Miss> {
+  proved require is_table_of(map, levels)
   claim every miss in result {
     map.curriculum.outcomes.has(miss.outcome) and not reaches(map, route, miss.outcome)
   }
@@ -133,10 +171,10 @@ fn misses_of(map: YearMap, route: Route) -> List<Miss> {
     reaches(map, route, outcome) or result.any(miss => miss.outcome == outcome)
   }
 
-  courses = route.courses()
+  reached = best_levels(map, levels, route.courses())
   var misses = List<Miss>()
-  for outcome in map.curriculum.outcomes {
-    reached_level = best_level(map, courses, outcome.code)
+  for at, outcome in map.curriculum.outcomes {
+    reached_level = reached[at]
     if not meets(reached_level, outcome.required_level) {
       misses.push(Miss { outcome, reached_level })
     }
@@ -145,23 +183,30 @@ fn misses_of(map: YearMap, route: Route) -> List<Miss> {
   misses
 }
 
-fn best_level(map: YearMap, courses: [Code], outcome: Code) -> Level? {
-  claim if result is some(best) {
-    any course in courses { shows(map, course, outcome, best) }
-  }
+// The highest level that any of the courses shows in each of the outcomes, in order.
+fn best_levels(map: YearMap, levels: LevelTable, courses: [Code]) -> List<Level?> {
+  proved require is_table_of(map, levels)
+  claim are_best(map, courses, result)
 
-  claim every course in courses {
-    every level: Level {
-      if shows(map, course, outcome, level) { meets(result, level) }
-    }
-  }
+  var best = List.filled<Level?>(map.curriculum.outcomes.size, none)
+  for done, course in courses {
+    invariant are_best(map, courses[..done], best)
 
-  var best: Level? = none
-  for course in courses {
-    if shown_level(map, course, outcome) is some(level) and not meets(best, level) { best = level }
+    row = levels.get(course) else continue
+    best = List.filled_by(best.size, at => higher(best[at], row[at]))
   }
 
   best
+}
+
+spec fn are_best(map: YearMap, courses: [Code], best: [Level?]) -> Bool {
+  best.size == map.curriculum.outcomes.size and every at, outcome in map.curriculum.outcomes {
+    best[at] == highest_level(map, courses, outcome.code)
+  }
+}
+
+fn higher(one: Level?, other: Level?) -> Level? {
+  if other is some(level) and not meets(one, level) { other } else { one }
 }
 
 // Returns none if the course doesn't claim the outcome, or has no assessment to back its claim.
