@@ -14,8 +14,9 @@ matching, so the answer is exact however many there are, even if the groups' lis
     export ADMIN_TOKEN=$(head -c 24 /dev/urandom | base64)
     tmp/main &
 
-`ADMIN_TOKEN` is the administrator's token, of at least 16 bytes. The server listens on `HOST` and
-`PORT` (127.0.0.1:8080), and keeps its data in the folder `DATA` (data/). In the same shell:
+`ADMIN_TOKEN` is the administrator's token, of at least 16 bytes. One that ends in a space or a
+newline can't be used to sign in. The server listens on `HOST` and `PORT` (127.0.0.1:8080), and
+keeps its data in the folder `DATA` (data/). In the same shell:
 
     call() { curl -s -H "Authorization: Bearer $1" -X "$2" "127.0.0.1:8080$3" ${4:+--json} ${4:+"$4"}; echo; }
     token() { sed 's/.*"token":"\([^"]*\)".*/\1/'; }
@@ -69,7 +70,9 @@ code and a `message`, and names the `field` if one is at fault. Only `/healthz` 
 | | `GET /years/:year/coverage` | Shows the `status`, whether each outcome is covered, and the gaps |
 
 A year may have 100 outcomes, 500 courses and 50 elective groups. A course may have 50 assessments,
-and a claim may cite 10. With all of those at their limits, an approval takes 1 to 3 seconds.
+and a claim may cite 10. With all of those at their limits, a coverage report or an approval takes
+about 0.2 seconds, or over a second for the hardest elective lists that we could make. Other writes
+wait for an approval.
 
 ## What's proved, and what isn't
 
@@ -110,9 +113,14 @@ The numbers are those of the rules in NOTES.md. The proofs trust the library tha
 **Where the proofs stop:**
 - They take the caller from sign-in. The administrator issues every token, and so could act as
   anyone.
-- They end at the value that a function returns. Reading a request, passing it to that function, and
-  writing the status and the JSON are only tested, except that an approval is proved to be decided
-  for the year and the revision that were sent.
+- They end at the value that a function returns. Reading a request, passing it to that function,
+  loading and saving the evidence that a lead edits, and writing the status and the JSON are only
+  tested, except that an approval is proved to be decided for the year and the revision that were
+  sent.
+- They know an outcome or a course by its code. The administrator can change a draft's titles, and
+  its leads' claims then count for the new wording.
+- They don't cover restoring a backup. That undoes later approvals and revocations, and uses
+  revisions again, so members have to review afresh.
 - They say nothing of a request that panics, or that runs out of time or memory.
 
 **Checked as it runs:** the matching itself isn't proved. All that's said above about routes rests
@@ -130,4 +138,4 @@ request, even for a covered map, and approve nothing.
   is saved whole or not at all. That's tried on an approval, a copy, a claim, a curriculum that
   drops evidence, and a revoked or replaced token.
 - The limits. test/largest.py runs the largest curriculum through the built server, and
-  slow/fullest.sh does that with the most evidence too.
+  slow/fullest.sh does that with the most evidence too, and with 60 reports or approvals at once.

@@ -16,7 +16,7 @@ pub fn add_routes(edit router: http.Router<Text>) {
   router.read("GET /years/:year/coverage", show_coverage)
 
   // The routes are searched inside the change, so that the map that's checked is the one that's
-  // locked. The largest map can take over a second.
+  // locked. The hardest map can take over a second.
   router.with(
     http.Options { cpu: 10s },
     group => group.write("POST /years/:year/approval", approve),
