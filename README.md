@@ -3,10 +3,12 @@
 An HTTP service where course leads map assessments to a degree's learning outcomes, and a committee
 can lock the year's map only when every route to graduation covers them.
 
-A **route** is all the required courses, plus the set number from each elective group. The levels
-are `introduced`, `practiced` and `mastered`. A route reaches an outcome if one of its courses
-claims it at the required level or above, and cites an assessment. Routes are checked by bipartite
-matching, so the answer is exact however many there are, even if the groups' lists overlap.
+A **route** is all the required courses, plus the set number from each elective group. A course
+fills one place on a route, however many lists it's on, so a student can't count it twice. The
+levels are `introduced`, `practiced` and `mastered`. A route reaches an outcome if one of its
+courses claims it at the required level or above, and cites an assessment. Routes are checked by
+bipartite matching, so the answer is exact however many there are, even if the groups' lists
+overlap.
 
 ## Running it
 
