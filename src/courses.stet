@@ -85,10 +85,15 @@ fn change_evidence(
       fail error.forbidden("only the course's lead can do this", code: "not_lead")
     }
 
-    status = state.revise(year)
-    var evidence = state.evidence_for(year, course)
+    var status = state.draft_status(year)
+    saved = state.evidence_for(year, course)
+    var evidence = saved
     change(edit evidence, error.found(state.curricula.get(year)))
-    state.evidence.put((year, course), evidence)
+    if evidence != saved {
+      status = state.revise(year)
+      state.evidence.put((year, course), evidence)
+    }
+
     http.json_of(200, years.summary(year, status))
   })
 }

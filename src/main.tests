@@ -158,7 +158,8 @@ test "the administrator sets up a year, which everyone who is signed in can read
       expect other.put("/years/2027/curriculum", body).status() == 403
     }
 
-    expect admin().put("/years/2027/curriculum", body).int_at("revision") == 2
+    expect admin().put("/years/2027/curriculum", body.replace("Essay", "Thesis")).int_at("revision")
+      == 2
   })
 }
 
@@ -391,8 +392,12 @@ test "an approved map refuses every change" with scenarios {
     lab = "/years/2027/courses/lab"
     refusals = [
       admin().put("/years/2027/curriculum", json.encode(biology())),
+      admin().put("/years/2027/curriculum", json.encode(biology()).replace("Essay", "Thesis")),
+      ann.put("{lab}/assessments/exam", exam),
       ann.put("{lab}/assessments/quiz", exam),
+      ann.put("{lab}/claims/design", citing("mastered", ["exam"])),
       ann.put("{lab}/claims/write", citing("mastered", ["exam"])),
+      ann.put("{lab}/claims/write", citing("mastered", ["nope"])),
       ann.delete("{lab}/claims/design"),
       ann.delete("{lab}/assessments/exam"),
       approve(cy, revision_now()),
@@ -437,6 +442,55 @@ test "when two members approve at once, the one who is told so is the one on rec
     expect statuses.sorted() == [200, 409]
     expect admin().get("/years").text_at("years.0.approval.member")
       == if statuses[0] == 200 { "cy" } else { "di" }
+  })
+}
+
+// ## Saves that change nothing
+
+test "a save that changes nothing keeps the revision, so a review still stands" with scenarios {
+  with_server(() => {
+    Department { ann, bo, cy } = set_up_covered_year()
+    seen = cy.get("/years/2027/map")
+    lab = "/years/2027/courses/lab"
+    replies = [
+      ann.put("{lab}/assessments/exam", exam),
+      ann.put("{lab}/claims/design", citing("mastered", ["exam"])),
+      admin().put("/years/2027/curriculum", json.pretty(json.encode(biology()))),
+    ]
+
+    for reply in replies {
+      expect reply.status() == 200 and reply.body == seen.json_at("status")
+    }
+
+    expect bo.put("{lab}/assessments/exam", exam).text_at("error") == "not_lead"
+    expect cy.get("/years/2027/map").body == seen.body
+    expect approve(cy, seen.int_at("status.revision")).status() == 200
+  })
+}
+
+test "a list in another order is a change, and so is changing it back" with scenarios {
+  with_server(() => {
+    Department { ann, .. } = set_up_covered_year()
+    lab = "/years/2027/courses/lab"
+    expect ann.put("{lab}/assessments/quiz", exam).int_at("revision") == 8
+    orders: List<List<Text>> = [["exam", "quiz"], ["quiz", "exam"], ["exam", "quiz"]]
+    for at, cited in orders {
+      claimed = citing("mastered", cited)
+      expect ann.put("{lab}/claims/design", claimed).int_at("revision") == 9 + at
+      expect ann.get(lab).json_at("claims.design") == claimed
+    }
+
+    var reordered = biology()
+    match each(0..3) {
+      0 => reordered.outcomes.reverse()
+      1 => reordered.courses.reverse()
+      else => reordered.electives[0].courses.reverse()
+    }
+
+    for at, body in [json.encode(reordered), json.encode(biology())] {
+      expect admin().put("/years/2027/curriculum", body).int_at("revision") == 12 + at
+      expect ann.get("/years/2027/curriculum").body == body
+    }
   })
 }
 
@@ -746,6 +800,29 @@ test "whatever fails, a claim and its revision are saved together, and kept if a
 
     write_and_lose_power()
     expect cy.get("/years/2027/map").body == map.body
+  })
+}
+
+// The second save has nothing to write, but mustn't be acknowledged until the first is on the disk.
+test "whatever fails, a claim that's sent twice at once is one change, and kept if acknowledged"
+    with scenarios {
+  set_time_limit(5m)
+  with_server(() => {
+    Department { ann, cy, .. } = set_up_covered_year()
+    seen = revision_now()
+    claimed = citing("practiced", ["exam"])
+    replies = simulate(() => tasks.map_index(2, _ => {
+      ann.put("/years/2027/courses/lab/claims/design", claimed)
+    }))
+
+    power_loss()
+    start([])
+    map = cy.get("/years/2027/map")
+    is_saved = map.json_at("evidence.lab.claims.design") == claimed
+    expect map.int_at("status.revision") == if is_saved { seen + 1 } else { seen }
+    for reply in replies {
+      if reply.end is :status(200) { expect is_saved and reply.int_at("revision") == seen + 1 }
+    }
   })
 }
 

@@ -65,8 +65,10 @@ pub fn YearMap.covers(self, outcome: Outcome) -> Bool {
 pub data Department { years: Map<Year, YearMap> = Map() }
 
 pub fn Department.set_up(edit self, year: Year, plan: Plan) -> Int {
+  is_new = not @years.has(year)
   edit map = @years.get_or_insert(year, YearMap { plan })
   if map.is_approved { return 409 }
+  if not is_new and map.plan == plan { return 200 }
 
   map.plan = plan
   map.exams.retain(course => lead_of(plan, course) is not none)
@@ -97,7 +99,10 @@ pub fn Department.change(
   if map.is_approved { return 409 }
 
   match change {
-    :add_exam => map.exams.add(course)
+    :add_exam => {
+      if map.exams.has(course) { return 200 }
+      map.exams.add(course)
+    }
     :remove_exam => {
       if not map.exams.has(course) { return 404 }
       if map.claims.any(((other, _), made) => other == course and made.cites_exam) { return 409 }
@@ -106,6 +111,7 @@ pub fn Department.change(
     :make_claim(outcome, made) => {
       if not map.plan.outcomes().has(outcome) { return 404 }
       if made.cites_exam and not map.exams.has(course) { return 400 }
+      if map.claims.get((course, outcome)) == made { return 200 }
       map.claims[(course, outcome)] = made
     }
     :withdraw(outcome) => if map.claims.swap_remove((course, outcome)) is none { return 404 }

@@ -26,7 +26,7 @@ pub PersonIndexes is store.Indexes<Text, Person> {
 
 pub data Approval is Json { member: Text, time: Moment }
 
-// `revision` goes up with each change to the year's map.
+// `revision` goes up with each change to the year's map, and only then.
 pub data Status { revision: Int, approval: Approval? = none }
 
 // A year is the key of the other tables. Its status is kept apart from its curriculum, since it
@@ -126,11 +126,16 @@ fn already_approved() -> error.Error {
   error.conflict("this year's map is approved, and can't change", code: "year_approved")
 }
 
-// Call this in every change to a year's map. The first call creates the year.
-pub fn State.revise(edit self, year: Str) -> Status {
+// Fails if the year is approved. Call this in every save, even one that would change nothing.
+pub fn State.draft_status(self, year: Str) -> Status {
   if @is_approved(year) { fail already_approved() }
 
-  status = Status { revision: @revision_of(year) + 1 }
+  Status { revision: @revision_of(year) }
+}
+
+// Call this in every change to a year's map, and in no other. The first call creates the year.
+pub fn State.revise(edit self, year: Str) -> Status {
+  status = Status { revision: @draft_status(year).revision + 1 }
   @years.put(year, status)
   status
 }
@@ -141,17 +146,26 @@ pub fn State.set_curriculum(edit self, year: Str, new: Curriculum) -> Status {
   claim succeeds == (not (old self).is_approved(year) and graduation.has_route(new))
   claim if succeeds { @curricula.row(year) == new }
   claim if succeeds {
-    every course: Text { @keeps_listed(old self, (year, course), new) }
+    if (old @curricula).row(year) == new {
+      identical(self, old self)
+    } else {
+      every course: Text { @keeps_listed(old self, (year, course), new) }
+    }
   }
 
-  status = @revise(year)
-  if graduation.route_avoiding(new, Set()) is none {
-    fail bad_field("electives", "have too few courses for anyone to graduate")
-  }
+  status = @draft_status(year)
+  check_has_route(new)
+  if @curricula.get(year) == new { return status }
 
   @curricula.put(year, new)
   @drop_unlisted(year, new)
-  status
+  @revise(year)
+}
+
+fn check_has_route(curriculum: Curriculum) {
+  if graduation.route_avoiding(curriculum, Set()) is none {
+    fail bad_field("electives", "have too few courses for anyone to graduate")
+  }
 }
 
 fn State.drop_unlisted(edit self, year: Str, curriculum: Curriculum) {
@@ -221,7 +235,9 @@ pub fn State.copy_year(edit self, source: Str, year: Str) -> Status {
   }
 
   map = @map_of(source) else fail bad_field("copy_of", "isn't a known year")
-  status = @set_curriculum(year, map.curriculum)
+  check_has_route(map.curriculum)
+  status = @revise(year)
+  @curricula.put(year, map.curriculum)
   spec started = @evidence
   for course, evidence in map.evidence {
     invariant every key: (Text, Text) {
@@ -323,6 +339,15 @@ inline fn only_copies(before: State, after: State, source: Text?) -> Bool {
   })
 }
 
+// Whether the change leaves the year's curriculum and evidence as they were. Saving an empty row
+// for a course that had none says nothing new.
+inline fn leaves_map_alone(before: State, after: State, year: Str) -> Bool {
+  after.curricula.all_changes(before.curricula, (changed, _, _) => changed != year)
+    and after.evidence.all_changes(before.evidence, ((changed, _), was, now) => {
+      changed != year or (was else Evidence {}) == (now else Evidence {})
+    })
+}
+
 pub State is saved_state.Stored {
   // A token may be revoked while a request that used it is waiting for its turn to write.
   fn check_caller(self, user: saved_state.AppUser, _now: Moment) {
@@ -411,6 +436,15 @@ pub State is saved_state.Stored {
       committee_approves,
     )
     proved require kept_committee_approves
+
+    // Otherwise a member would have to review a map again for nothing.
+    needs_change = years.all_changes(before.years, (year, _, _) => {
+      after.revision_of(year) == before.revision_of(year)
+        or not leaves_map_alone(before, after, year)
+    })
+
+    kept_needs_change = tx.keeps_rule("a revision rises only when its map changes", needs_change)
+    proved require kept_needs_change
 
     // These speak of every year or every route to graduation, so they're proved and never run.
     if not tx.skips_proof {

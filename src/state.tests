@@ -73,9 +73,31 @@ test "each change to a map gives it a new revision" {
     == "each change to a map gives it a new revision"
 }
 
+test "a revision rises only when its map changes" {
+  rule = "a revision rises only when its map changes"
+  same = examining(["design"], :mastered)
+  expect broken_rule(draft(), "ann", state => { _ = state.revise("2027") }) == rule
+  expect broken_rule(draft(), "ann", state => give_evidence(edit state, "intro", same)) == rule
+  expect broken_rule(draft(), "ann", state => give_evidence(edit state, "lab", Evidence {})) == rule
+  expect broken_rule(draft(), "ann", state => give_evidence(edit state, "lab", same)) is none
+  expect broken_rule(draft(), "admin", state => {
+    state.curricula.put("2027", biology())
+    _ = state.revise("2027")
+  }) == rule
+
+  // A change to another year's map doesn't count.
+  expect broken_rule(draft(), "admin", state => {
+    _ = state.copy_year("2027", "2028")
+    _ = state.revise("2027")
+  }) == rule
+}
+
 test "a revision is never lowered or removed" {
   rule = "a revision is never lowered or removed"
-  expect broken_rule(draft(), "admin", state => set_up(edit state, "2027")) is none
+  expect broken_rule(draft(), "admin", state => {
+    _ = state.set_curriculum("2027", Curriculum { ..biology(), required: [] })
+  }) is none
+
   expect broken_rule(draft(), "admin", state => state.years.put("2027", Status { revision: 1 }))
     == rule
   expect broken_rule(draft(), "admin", state => state.years.remove("2027")) == rule
