@@ -52,8 +52,9 @@ Close the gap, approve the map, and start the next year from it:
 
 ## The API
 
-Each change to a year replies with its `year`, `revision` and `approval`. An error has an `error`
-code and a `message`, and names the `field` if one is at fault. Only `/healthz` needs no token.
+Each save to a year replies with its `year`, `revision` and `approval`. One that changes nothing
+keeps the revision. An error has an `error` code and a `message`, and names the `field` if one is at
+fault. Only `/healthz` needs no token.
 
 | Who | Request | What it does |
 |-|-|-|
@@ -70,6 +71,15 @@ code and a `message`, and names the `field` if one is at fault. Only `/healthz` 
 | | `GET /years/:year/courses/:course` | Shows one course's assessments and claims |
 | | `GET /years/:year/map` | Shows the `status`, the curriculum and all of the evidence |
 | | `GET /years/:year/coverage` | Shows the `status`, whether each outcome is covered, and the gaps |
+
+A curriculum that leaves out a course or an outcome deletes its evidence, but only if you say so.
+Otherwise nothing changes, and the 409 lists everything at stake:
+
+    {"error": "would_drop_evidence", "message": "this would delete evidence that `drop` doesn't name",
+     "drop": {"courses": ["field"], "outcomes": ["design"]}}
+
+To go ahead, send the curriculum again with that `drop` as one more field. It isn't saved as part of
+the curriculum. If a lead has put more at stake in the meantime, you're refused again.
 
 A year may have 100 outcomes, 500 courses and 50 elective groups. A course may have 50 assessments,
 and a claim may cite 10. With all of those at their limits, a coverage report or an approval takes

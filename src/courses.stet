@@ -58,7 +58,7 @@ fn set_claim(
   new: Claim,
 ) -> Response {
   change_evidence(lead, request, year, course, (evidence, curriculum) => {
-    if not curriculum.outcomes.any(each => each.code == outcome) { fail error.not_found() }
+    if not curriculum.has_outcome(outcome) { fail error.not_found() }
     evidence.set_claim(outcome, new)
   })
 }

@@ -32,6 +32,19 @@ pub data Curriculum is Json {
   electives: ElectiveGroups,
 }
 
+// The courses and outcomes whose evidence a new curriculum would delete, or is allowed to.
+pub data Drop is Json { courses: List<Code>, outcomes: List<Code> }
+
+pub fn Drop.nothing() -> Drop { Drop { courses: [], outcomes: [] } }
+
+pub fn Drop.names_all_of(self, other: Drop) -> Bool {
+  (courses, outcomes) = (Set.of(@courses), Set.of(@outcomes))
+  other.courses.all(code => courses.has(code)) and other.outcomes.all(code => outcomes.has(code))
+}
+
+pub fn Curriculum.has_course(self, code: Code) -> Bool { @courses.any(each => each.code == code) }
+pub fn Curriculum.has_outcome(self, code: Code) -> Bool { @outcomes.any(each => each.code == code) }
+
 // Fails with a 400 that names the field, if a code is repeated or refers to no course.
 pub fn Curriculum.check_codes(self) {
   check_distinct("outcomes", @outcomes.map(outcome => outcome.code))

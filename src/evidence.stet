@@ -20,6 +20,8 @@ pub data Evidence is Json {
   claims: Map<Code, Claim> = Map(),
 }
 
+pub fn Evidence.is_empty(self) -> Bool { @assessments.is_empty() and @claims.is_empty() }
+
 // The map now has `value` for this code, and what it had before for every other.
 spec fn differs_only_in<V: Copy + Owned>(
   now: Map<Code, V>,

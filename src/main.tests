@@ -263,6 +263,13 @@ test "a course has at most 50 assessments" with scenarios {
   })
 }
 
+fn drop_of(courses: [Text], outcomes: [Text]) -> Text {
+  json.object().put("courses", courses).put("outcomes", outcomes).finish()
+}
+
+// Adds a `drop` to a curriculum. Both are JSON.
+fn dropping(curriculum: Str, drop: Str) -> Text { "{curriculum.trim_suffix("}")},\"drop\":{drop}}" }
+
 test "a new curriculum keeps the evidence, except for what it drops" with scenarios {
   with_server(() => {
     Department { ann, bo, .. } = set_up_department()
@@ -272,7 +279,8 @@ test "a new curriculum keeps the evidence, except for what it drops" with scenar
     original = json.encode(biology())
     changed =
       original.replace(`"write"`, `"speak"`).replace(`"field"`, `"museum"`).replace("ann", "bo")
-    expect admin().put("/years/2027/curriculum", changed).status() == 200
+    drop = drop_of(["field"], ["write"])
+    expect admin().put("/years/2027/curriculum", dropping(changed, drop)).status() == 200
     expect ann.delete("/years/2027/courses/lab/claims/design").status() == 403
     expect bo.put("/years/2027/courses/lab/assessments/exam", exam).status() == 200
 
@@ -295,6 +303,88 @@ test "edits that race are all kept, and each has its own revision" with scenario
     map = ann.get("/years/2027/map")
     for (_, course, code) in edits {
       expect map.json_at("evidence.{course}.assessments.{code}") == exam
+    }
+  })
+}
+
+// ## Evidence that a curriculum would delete
+
+test "a refusal lists all that's at stake, in the saved order, and can be sent back"
+    with scenarios {
+  with_server(() => {
+    Department { ann, bo, .. } = set_up_department()
+    expect bo.put("/years/2027/courses/essay/claims/write", citing("mastered", [])).status() == 200
+    expect ann.put("/years/2027/courses/field/assessments/exam", exam).status() == 200
+    examine(ann, "lab", "design")
+    before = ann.get("/years/2027/map").body
+
+    var renamed = json.encode(biology())
+    for code in ["design", "write", "intro", "lab", "field", "essay"] {
+      renamed = renamed.replace("\"{code}\"", "\"new-{code}\"")
+    }
+
+    at_stake = drop_of(["lab", "field", "essay"], ["design", "write"])
+    too_little = [
+      renamed,
+      dropping(renamed, drop_of([], [])),
+      dropping(renamed, drop_of(["essay", "lab", "lab"], ["write", "design"])),
+      dropping(renamed, drop_of(["lab", "field", "essay"], ["design", "Write"])),
+      dropping(renamed, drop_of(["design", "write"], ["lab", "field", "essay"])),
+    ]
+
+    for body in too_little {
+      refusal = admin().put("/years/2027/curriculum", body)
+      expect refusal.status() == 409 and refusal.text_at("error") == "would_drop_evidence"
+      expect refusal.json_at("drop") == at_stake and refusal.text_at("message") != ""
+      expect ann.get("/years/2027/map").body == before
+    }
+
+    expect admin().put("/years/2027/curriculum", dropping(renamed, at_stake)).status() == 200
+    expect ann.get("/years/2027/curriculum").body == renamed
+    expect ann.get("/years/2027/map").json_at("evidence") == `{}`
+  })
+}
+
+test "other codes in `drop`, and any number of repeats, delete nothing" with scenarios {
+  with_server(() => {
+    Department { ann, .. } = set_up_covered_year()
+    before = ann.get("/years/2027/map")
+    changed = json.encode(biology()).replace(`"field"`, `"museum"`)
+    drop = drop_of(List.filled<Text>(600, "lab") + ["field", "field", "nope"], ["write", "design"])
+    expect admin().put("/years/2027/curriculum", dropping(changed, drop)).status() == 200
+    for course in ["intro", "lab"] {
+      expect ann.get("/years/2027/courses/{course}").body == before.json_at("evidence.{course}")
+    }
+
+    expect admin().put("/years/2028/curriculum", dropping(changed, drop)).int_at("revision") == 1
+  })
+}
+
+test "every other refusal comes before `would_drop_evidence`" with scenarios {
+  with_server(() => {
+    Department { ann, cy, .. } = set_up_covered_year()
+    path = "/years/2027/curriculum"
+    slip = json.encode(biology()).replace(`"design"`, `"Design"`)
+    no_route = slip.replace(`"pick":2`, `"pick":4`)
+    expect ann.put(path, slip).status() == 403
+    mistakes: List<(Text, Text)> = [
+      (no_route, "electives"),
+      (slip.replace(`"bo"`, `"eve"`), "courses[3].lead"),
+      (slip.replace(`["intro"]`, `["maths"]`), "required[0]"),
+      (dropping(slip, "null"), "drop"),
+      (dropping(slip, `{"outcomes":["design"]}`), "drop.courses"),
+      (dropping(slip, `{"courses":[]}`), "drop.outcomes"),
+      (dropping(slip, drop_of([], ["design", "a b"])), "drop.outcomes[1]"),
+    ]
+
+    for (body, field) in mistakes {
+      reply = admin().put(path, body)
+      expect reply.status() == 400 and reply.text_at("field") == field
+    }
+
+    expect approve(cy, revision_now()).status() == 200
+    for body in [slip, no_route, dropping(slip, drop_of([], ["design"]))] {
+      expect admin().put(path, body).text_at("error") == "year_approved"
     }
   })
 }
@@ -515,7 +605,8 @@ test "the next year starts as a copy, and editing it leaves the approved map alo
         .status()
       == 200
     changed = json.encode(biology()).replace(`"field"`, `"museum"`).replace("ann", "bo")
-    expect admin().put("/years/2028/curriculum", changed).status() == 200
+    drop = drop_of(["field"], [])
+    expect admin().put("/years/2028/curriculum", dropping(changed, drop)).status() == 200
     expect approve(cy, revision_now("2028"), "2028").text_at("error") == "not_covered"
     for course in ["lab", "museum"] { examine(bo, course, "design", "2028") }
     expect approve(cy, revision_now("2028"), "2028").status() == 200
@@ -657,19 +748,40 @@ fn send_edit(
   }
 }
 
+fn drop_json(drop: model.Drop) -> Text {
+  drop_of(drop.courses.map(course => course.name), drop.outcomes.map(outcome => outcome.name))
+}
+
+// Sends a random curriculum to both, with a random `drop` or none.
+fn send_plan(edit rng: random.Rng, edit expected: model.Department, year: model.Year) {
+  plan = pick(edit rng, model.Plan.all)
+  var body = json.encode(plan.curriculum()), drop = model.Drop {}
+  if rng.below(4) > 0 {
+    for course in model.Course.all {
+      if rng.below(4) > 0 { drop.courses.push(course) }
+    }
+
+    for outcome in model.Outcome.all {
+      if rng.below(4) > 0 { drop.outcomes.push(outcome) }
+    }
+
+    body = dropping(body, drop_json(drop))
+  }
+
+  reply = admin().put("/years/{year_code(year)}/curriculum", body)
+  expect reply.status() == expected.set_up(year, plan, drop)
+  if reply.status() == 409 and expected.years.get(year) is some(map) and not map.is_approved {
+    expect reply.json_at("drop") == drop_json(map.at_stake(plan))
+  }
+}
+
 // Sends one random request to both, and expects the same status.
 fn take_step(edit rng: random.Rng, edit expected: model.Department, people: Department) {
   year = pick(edit rng, model.Year.all)
   caller = pick<model.Caller>(edit rng, [:ann, :ann, :ann, :bo, :bo, :cy, :admin])
   clients = [admin(), people.ann, people.bo, people.cy]
-  match rng.below(16) {
-    0 => {
-      plan = pick(edit rng, model.Plan.all)
-      expect admin()
-          .put("/years/{year_code(year)}/curriculum", json.encode(plan.curriculum()))
-          .status()
-        == expected.set_up(year, plan)
-    }
+  match rng.below(17) {
+    0 | 4 => send_plan(edit rng, edit expected, year)
     1 => expect admin().post("/years", next_year).status() == expected.copy_forward()
     2 | 3 => {
       member = pick<model.Caller>(edit rng, [:cy, :cy, caller])
@@ -833,7 +945,8 @@ test "whatever fails, a new curriculum drops its evidence all at once or not at 
     Department { ann, cy, .. } = set_up_covered_year()
     before = cy.get("/years/2027/map")
     changed = json.encode(biology()).replace(`"write"`, `"speak"`).replace(`"field"`, `"museum"`)
-    reply = simulate(() => admin().put("/years/2027/curriculum", changed))
+    drop = drop_of(["field"], ["write"])
+    reply = simulate(() => admin().put("/years/2027/curriculum", dropping(changed, drop)))
 
     map = cy.get("/years/2027/map")
     is_saved = reply.end is :status(200) or map.body != before.body

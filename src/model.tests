@@ -61,14 +61,32 @@ pub fn YearMap.covers(self, outcome: Outcome) -> Bool {
   }))
 }
 
+pub data Drop { courses: List<Course> = [], outcomes: List<Outcome> = [] }
+
+pub fn YearMap.at_stake(self, plan: Plan) -> Drop {
+  claimed = @claims.keys()
+  Drop {
+    courses: Course.all.filter(course => {
+      lead_of(plan, course) is none and (@exams.has(course) or claimed.any(key => key.0 == course))
+    }),
+    outcomes: Outcome.all.filter(outcome => {
+      not plan.outcomes().has(outcome) and claimed.any(key => key.1 == outcome)
+    }),
+  }
+}
+
 // Each of its methods returns the status that the server should reply with.
 pub data Department { years: Map<Year, YearMap> = Map() }
 
-pub fn Department.set_up(edit self, year: Year, plan: Plan) -> Int {
+pub fn Department.set_up(edit self, year: Year, plan: Plan, drop: Drop = Drop {}) -> Int {
   is_new = not @years.has(year)
   edit map = @years.get_or_insert(year, YearMap { plan })
   if map.is_approved { return 409 }
   if not is_new and map.plan == plan { return 200 }
+
+  at_stake = map.at_stake(plan)
+  if at_stake.courses.any(course => not drop.courses.has(course)) { return 409 }
+  if at_stake.outcomes.any(outcome => not drop.outcomes.has(outcome)) { return 409 }
 
   map.plan = plan
   map.exams.retain(course => lead_of(plan, course) is not none)

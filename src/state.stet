@@ -4,7 +4,7 @@ import json { Json }
 import server/saved_state { Tx }
 import server/store
 import ./coverage { Gap, YearMap }
-import ./curriculum { bad_field, Curriculum }
+import ./curriculum { bad_field, Curriculum, Drop }
 import ./evidence { Evidence }
 import ./graduation
 import ./names { Code }
@@ -140,26 +140,51 @@ pub fn State.revise(edit self, year: Str) -> Status {
   status
 }
 
+pub type Saving = saved(Status) | would_drop(Drop)
+
 // The evidence for a course or an outcome is dropped along with it, so that it can't come back if
-// its code is used for something else.
-pub fn State.set_curriculum(edit self, year: Str, new: Curriculum) -> Status {
+// its code is used for something else. Nothing is saved unless `drop` names all of those.
+pub fn State.set_curriculum(edit self, year: Str, new: Curriculum, drop: Drop) -> Saving {
   claim succeeds == (not (old self).is_approved(year) and graduation.has_route(new))
-  claim if succeeds { @curricula.row(year) == new }
-  claim if succeeds {
-    if (old @curricula).row(year) == new {
-      identical(self, old self)
-    } else {
-      every course: Text { @keeps_listed(old self, (year, course), new) }
-    }
+  claim if succeeds and result is :saved(_) { @curricula.row(year) == new }
+  claim if succeeds and result is :saved(_) and (old @curricula).row(year) != new {
+    every course: Text { @keeps_listed(old self, (year, course), new) }
+  } else {
+    identical(self, old self)
   }
 
   status = @draft_status(year)
   check_has_route(new)
-  if @curricula.get(year) == new { return status }
+  if @curricula.get(year) == new { return :saved(status) }
+
+  at_stake = @at_stake(year, new)
+  if not drop.names_all_of(at_stake) { return :would_drop(at_stake) }
 
   @curricula.put(year, new)
   @drop_unlisted(year, new)
-  @revise(year)
+  :saved(@revise(year))
+}
+
+// What `new` leaves out that has evidence, in the order of the year's saved curriculum.
+fn State.at_stake(self, year: Str, new: Curriculum) -> Drop {
+  saved = @curricula.get(year) else return Drop.nothing()
+  courses = saved.courses.map(course => course.code)
+  outcomes = saved.outcomes.map(outcome => outcome.code)
+  Drop {
+    courses: courses.filter(course => not new.has_course(course) and @has_evidence(year, course)),
+    outcomes: outcomes.filter(outcome => {
+      not new.has_outcome(outcome) and courses.any(course => @has_claim(year, course, outcome))
+    }),
+  }
+}
+
+// A course keeps its row after its lead has withdrawn everything.
+fn State.has_evidence(self, year: Str, course: Str) -> Bool {
+  @evidence.read((year, course), given => not given.is_empty()) == true
+}
+
+fn State.has_claim(self, year: Str, course: Str, outcome: Code) -> Bool {
+  @evidence.read((year, course), given => given.claims.has(outcome)) == true
 }
 
 fn check_has_route(curriculum: Curriculum) {

@@ -39,7 +39,9 @@ test "a name always means the same person" {
   expect broken_rule(before, "admin", state => join_committee(edit state, "admin")) == rule
 }
 
-fn set_up(edit state: State, year: Str) { _ = state.set_curriculum(year, biology()) }
+fn set_up(edit state: State, year: Str) {
+  _ = state.set_curriculum(year, biology(), Drop.nothing())
+}
 
 fn give_evidence(edit state: State, course: Str, evidence: Evidence) {
   _ = state.revise("2027")
@@ -59,7 +61,7 @@ test "only the administrator sets up a year" {
   expect broken_rule(State {}, "ann", state => set_up(edit state, "2027"))
     == "only the administrator sets up a year"
   expect broken_rule(draft(), "ann", state => {
-    _ = state.set_curriculum("2027", Curriculum { ..biology(), required: [] })
+    _ = state.set_curriculum("2027", Curriculum { ..biology(), required: [] }, Drop.nothing())
   }) == "only the administrator sets up a year"
 
   expect broken_rule(State {}, "ann", state => { _ = state.revise("2027") })
@@ -95,7 +97,7 @@ test "a revision rises only when its map changes" {
 test "a revision is never lowered or removed" {
   rule = "a revision is never lowered or removed"
   expect broken_rule(draft(), "admin", state => {
-    _ = state.set_curriculum("2027", Curriculum { ..biology(), required: [] })
+    _ = state.set_curriculum("2027", Curriculum { ..biology(), required: [] }, Drop.nothing())
   }) is none
 
   expect broken_rule(draft(), "admin", state => state.years.put("2027", Status { revision: 1 }))

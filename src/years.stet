@@ -3,7 +3,7 @@ import error
 import json { Json }
 import server/http { Request, Response, SignedIn, Staff }
 import server/verbs { Verbs }
-import ./curriculum { bad_field, Curriculum }
+import ./curriculum { bad_field, Codes, Courses, Curriculum, Drop, ElectiveGroups, Outcomes }
 import ./names { Code }
 import ./reads
 import ./state { Approval, check_admin, database, Status }
@@ -41,7 +41,21 @@ fn show_curriculum(_: SignedIn<Text>, request: Request, year: Code) -> Response 
   reads.reply(request, state => error.found(state.curricula.get(year)))
 }
 
-fn set_curriculum(admin: Staff<Text>, request: Request, year: Code, new: Curriculum) -> Response {
+// A curriculum's fields, and beside them the evidence that it may delete.
+data Proposal is Json {
+  outcomes: Outcomes,
+  courses: Courses,
+  required: Codes,
+  electives: ElectiveGroups,
+  drop: Drop = Drop.nothing(),
+}
+
+// This has the fields of the server's other errors, and a `drop` that can be sent back.
+data Refusal is Json { error: Text, message: Text, drop: Drop }
+
+fn set_curriculum(admin: Staff<Text>, request: Request, year: Code, sent: Proposal) -> Response {
+  Proposal { outcomes, courses, required, electives, drop } = sent
+  new = Curriculum { outcomes, courses, required, electives }
   new.check_codes()
   database.write(request, admin, (state, tx) => {
     check_admin(tx)
@@ -49,8 +63,17 @@ fn set_curriculum(admin: Staff<Text>, request: Request, year: Code, new: Curricu
       fail bad_field("courses[{at}].lead", "isn't a known person")
     }
 
-    status = state.set_curriculum(year, new)
-    http.json_of(200, summary(year, status))
+    match state.set_curriculum(year, new, drop) {
+      :saved(status) => http.json_of(200, summary(year, status))
+      :would_drop(at_stake) => {
+        message = "this would delete evidence that `drop` doesn't name"
+        http.json(409, json.encode(Refusal {
+          error: "would_drop_evidence",
+          message,
+          drop: at_stake,
+        }))
+      }
+    }
   })
 }
 

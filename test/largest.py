@@ -120,6 +120,22 @@ def check_crowds(member, year):
         crowd(member, "GET", f"/years/{year}/coverage")
 
 
+def check_dropping(year, whole):
+    """Leaves out one outcome, and then every course and outcome that's left."""
+    path = f"/years/{year}/curriculum"
+    fewer = dict(whole, outcomes=whole["outcomes"][1:], drop={"courses": [], "outcomes": OUTCOMES[:1]})
+    assert timed(ADMIN, "PUT", path, fewer) == timed(ADMIN, "PUT", path, fewer)
+
+    renamed = json.loads(json.dumps(whole).replace('"c0', '"C0').replace('"o0', '"O0'))
+    drop = timed(ADMIN, "PUT", path, renamed, 409)["drop"]
+    assert drop == {"courses": COURSES, "outcomes": OUTCOMES[1:]}
+
+    # Codes that name nothing fill the rest of the largest body.
+    drop["courses"] = [f"{number:x}" for number in range(135_000)] + drop["courses"]
+    timed(ADMIN, "PUT", path, dict(renamed, drop=drop))
+    assert call(ADMIN, "GET", f"/years/{year}/map")["evidence"] == {}
+
+
 def check_routes():
     ann = add_member("ann")
     committee = [add_member(name) for name in codes("m", 8)]
@@ -145,7 +161,7 @@ def check_routes():
 
     approved = timed(ann, "GET", "/years/2027/map")
     timed(ADMIN, "POST", "/years", {"year": "2028", "copy_of": "2027"}, 201)
-    timed(ADMIN, "PUT", "/years/2028/curriculum", dict(all_but_one, outcomes=all_but_one["outcomes"][1:]))
+    check_dropping("2028", all_but_one)
     return ann, approved
 
 
