@@ -9,7 +9,7 @@ import server/scenarios {
   run_command, start, wait, write,
 }
 import server/two_worlds
-import ./curriculum { Course, Curriculum, Level, Outcome }
+import ./curriculum { Course, Curriculum, ElectiveGroup, Level, Outcome }
 import ./evidence { Evidence }
 import ./names { Code }
 import ./model
@@ -389,6 +389,32 @@ test "every other refusal comes before `would_drop_evidence`" with scenarios {
   })
 }
 
+test "when a claim races a curriculum that has no place for it, just one is saved" with scenarios {
+  with_server(() => {
+    Department { ann, .. } = set_up_department()
+    (left_out, at_stake) =
+      each((`"field"`, drop_of(["field"], [])), (`"design"`, drop_of([], ["design"])))
+    changed = json.encode(biology()).replace(left_out, `"other"`)
+    (claimed, replaced) = simulate(
+      only: [],
+      () => tasks.all(
+        () => ann.put("/years/2027/courses/field/claims/design", citing("mastered", [])),
+        () => admin().put("/years/2027/curriculum", changed),
+      ),
+    )
+
+    map = ann.get("/years/2027/map")
+    expect map.int_at("status.revision") == 2
+    if claimed.status() == 200 {
+      expect replaced.status() == 409 and replaced.json_at("drop") == at_stake
+      expect map.text_at("evidence.field.claims.design.level") == "mastered"
+    } else {
+      expect claimed.status() == 404 and replaced.status() == 200
+      expect map.json_at("curriculum") == changed and map.json_at("evidence") == `{}`
+    }
+  })
+}
+
 // ## Reviewing
 
 test "the committee sees the map, a route that falls short, and what it misses" with scenarios {
@@ -625,6 +651,95 @@ test "only the administrator copies a year, and never over another" with scenari
     expect admin().post("/years", `{"year":"2028","copy_of":"1999"}`).text_at("field") == "copy_of"
     expect admin().post("/years", next_year).status() == 201
     expect admin().post("/years", next_year).text_at("error") == "year_exists"
+  })
+}
+
+// ## README.md's example, and a year of slips after it
+
+// Its curriculum, with just these courses and outcomes.
+fn example(courses: [Code], outcomes: [Code]) -> Text {
+  json.encode(Curriculum {
+    outcomes: outcomes.map(code => Outcome {
+      code,
+      title: "An outcome",
+      required_level: :mastered,
+    }),
+    courses: courses.map(code => Course { code, title: "A course", lead: "ann" }),
+    required: courses.filter(code => code == "intro"),
+    electives: [
+      ElectiveGroup {
+        code: "practical",
+        pick: 1,
+        courses: courses.filter(code => code != "intro"),
+      },
+    ],
+  })
+}
+
+fn put_curriculum(year: Str, body: Str) -> Reply { admin().put("/years/{year}/curriculum", body) }
+
+fn expect_saved(reply: Reply, revision: Int) {
+  expect reply.status() == 200 and reply.int_at("revision") == revision
+}
+
+fn expect_at_stake(reply: Reply, courses: [Text], outcomes: [Text]) {
+  expect reply.status() == 409 and reply.text_at("error") == "would_drop_evidence"
+  expect reply.json_at("drop") == drop_of(courses, outcomes)
+}
+
+test "evidence goes only when it's named, and a review only when the map changes" with scenarios {
+  with_server(() => {
+    (ann, cy) = (add_person("ann"), add_person("cy", true))
+    original = example(["intro", "lab", "field"], ["design"])
+    expect_saved(put_curriculum("2027", original), 1)
+    for course in ["lab", "field"] { examine(ann, course, "design") }
+    seen = cy.get("/years/2027/map").body
+
+    // A mistyped code deletes nothing.
+    expect_at_stake(put_curriculum("2027", original.replace("design", "Design")), [], ["design"])
+    half_named = dropping(example(["intro", "lab"], ["Design"]), drop_of(["field"], []))
+    expect_at_stake(put_curriculum("2027", half_named), ["field"], ["design"])
+    no_route = put_curriculum("2027", half_named.replace(`"pick":1`, `"pick":2`))
+    expect no_route.status() == 400 and no_route.text_at("field") == "electives"
+
+    // Nor do saves that change nothing, and they leave the review standing.
+    (lab, cited) = ("/years/2027/courses/lab", citing("mastered", ["exam"]))
+    expect_saved(ann.put("{lab}/assessments/exam", exam), 5)
+    expect_saved(ann.put("{lab}/claims/design", cited), 5)
+    expect_saved(
+      put_curriculum("2027", dropping(original, drop_of(["lab", "nope"], ["design"]))),
+      5,
+    )
+    expect cy.get("/years/2027/map").body == seen
+    expect_saved(approve(cy, 5), 5)
+    expect ann.put("{lab}/claims/design", cited).text_at("error") == "year_approved"
+
+    // A course with no evidence just goes, and one with some goes once it's named.
+    expect admin().post("/years", next_year).status() == 201
+    expect_saved(put_curriculum("2028", example(["lab", "field"], ["design"])), 2)
+    only_lab = example(["lab"], ["design"])
+    expect_at_stake(put_curriculum("2028", only_lab), ["field"], [])
+    for _ in 0..2 {
+      expect_saved(put_curriculum("2028", dropping(only_lab, drop_of(["field"], []))), 3)
+    }
+
+    expect cy.get("/years/2028/curriculum").body == only_lab
+    expect not cy.get("/years/2028/map").contains("field")
+    expect cy.get("/years/2027/courses/field").json_at("claims.design") == cited
+
+    // A claim with no assessment is at stake, until it's withdrawn.
+    expect_saved(put_curriculum("2028", example(["intro", "lab"], ["design", "ethics"])), 4)
+    ethics = "/years/2028/courses/intro/claims/ethics"
+    expect_saved(ann.put(ethics, citing("mastered", [])), 5)
+    expect_at_stake(put_curriculum("2028", only_lab), ["intro"], ["ethics"])
+    expect_saved(ann.delete(ethics), 6)
+    expect_saved(put_curriculum("2028", only_lab), 7)
+
+    // Changing a title and changing it back is two changes.
+    final = "/years/2028/courses/lab/assessments/exam"
+    expect_saved(ann.put(final, exam.replace("Final", "Oral")), 8)
+    expect_saved(ann.put(final, exam), 9)
+    expect approve(cy, 7, "2028").text_at("error") == "map_changed"
   })
 }
 
