@@ -42,14 +42,21 @@ pub State is store.Tables
 
 pub const database = saved_state.Database<State>.new()
 
-// A year has both a status and a curriculum, and evidence only for that curriculum's courses. So no
-// evidence lies outside a map, where it would start to count if its course were added.
+// A year has both a status and a curriculum, and evidence only for that curriculum's courses and
+// outcomes. So no evidence lies outside a map, where it would start to count if its course were
+// added, or be deleted without being listed as at stake.
 pub spec fn State.is_valid(self) -> Bool {
   every year: Text { (@years.row(year) is none) == (@curricula.row(year) is none) }
     and every key: (Text, Text) {
       @evidence.row(key) is none
         or (@curricula.row(key.0) is some(curriculum)
           and curriculum.courses.any(course => course.code == key.1))
+    }
+    and every key: (Text, Text), code: Code {
+      if @evidence.row(key) is some(given) and given.claims.has(code) {
+        @curricula.row(key.0) is some(curriculum)
+          and curriculum.outcomes.any(outcome => outcome.code == code)
+      }
     }
 }
 
@@ -147,10 +154,29 @@ pub type Saving = saved(Status) | would_drop(Drop)
 pub fn State.set_curriculum(edit self, year: Str, new: Curriculum, drop: Drop) -> Saving {
   claim succeeds == (not (old self).is_approved(year) and graduation.has_route(new))
   claim if succeeds and result is :saved(_) { @curricula.row(year) == new }
+  claim if succeeds and result is :saved(status) and (old self).is_valid() {
+    @years.row(year) == status
+  }
+
   claim if succeeds and result is :saved(_) and (old @curricula).row(year) != new {
     every course: Text { @keeps_listed(old self, (year, course), new) }
   } else {
     identical(self, old self)
+  }
+
+  claim if succeeds {
+    (result is :saved(_)) == (old self).names_all_at_stake(year, new, drop)
+  }
+
+  claim if succeeds and result is :would_drop(listed) { @lists_at_stake(year, new, listed) }
+
+  // Whatever is taken to be at stake, nobody loses evidence that wasn't named.
+  claim if (old self).is_valid() {
+    every course: Text { @keeps_unnamed(old self, (year, course), drop) }
+  }
+
+  claim every key: (Text, Text) {
+    key.0 == year or identical(@evidence.row(key), (old @evidence).row(key))
   }
 
   status = @draft_status(year)
@@ -167,9 +193,16 @@ pub fn State.set_curriculum(edit self, year: Str, new: Curriculum, drop: Drop) -
 
 // What `new` leaves out that has evidence, in the order of the year's saved curriculum.
 fn State.at_stake(self, year: Str, new: Curriculum) -> Drop {
+  claim @lists_at_stake(year, new, result)
+
   saved = @curricula.get(year) else return Drop.nothing()
   courses = saved.courses.map(course => course.code)
   outcomes = saved.outcomes.map(outcome => outcome.code)
+  prove every code in outcomes {
+    @is_outcome_at_stake(year, new, code)
+      == (not new.has_outcome(code) and courses.any(course => @has_claim(year, course, code)))
+  }
+
   Drop {
     courses: courses.filter(course => not new.has_course(course) and @has_evidence(year, course)),
     outcomes: outcomes.filter(outcome => {
@@ -180,11 +213,62 @@ fn State.at_stake(self, year: Str, new: Curriculum) -> Drop {
 
 // A course keeps its row after its lead has withdrawn everything.
 fn State.has_evidence(self, year: Str, course: Str) -> Bool {
+  claim result
+    == (@evidence.row((year, course)) is some(given)
+      and (given.assessments.size > 0 or given.claims.size > 0))
+
   @evidence.read((year, course), given => not given.is_empty()) == true
 }
 
 fn State.has_claim(self, year: Str, course: Str, outcome: Code) -> Bool {
+  claim result == (@evidence.row((year, course)) is some(given) and given.claims.has(outcome))
+
   @evidence.read((year, course), given => given.claims.has(outcome)) == true
+}
+
+spec fn State.is_course_at_stake(self, year: Str, new: Curriculum, code: Code) -> Bool {
+  given = @evidence.row((year, code)) else return false
+  (given.assessments.size > 0 or given.claims.size > 0)
+    and every course in new.courses { course.code != code }
+}
+
+spec fn State.is_outcome_at_stake(self, year: Str, new: Curriculum, code: Code) -> Bool {
+  saved = @curricula.row(year) else return false
+  every outcome in new.outcomes { outcome.code != code } and any course in saved.courses {
+    @evidence.row((year, course.code)) is some(given) and given.claims.has(code)
+  }
+}
+
+spec fn State.lists_at_stake(self, year: Str, new: Curriculum, listed: Drop) -> Bool {
+  saved = @curricula.row(year) else return listed.courses.is_empty() and listed.outcomes.is_empty()
+  listed.courses == saved.courses
+      .map(course => course.code)
+      .filter(code => @is_course_at_stake(year, new, code))
+    and listed.outcomes == saved.outcomes
+      .map(outcome => outcome.code)
+      .filter(code => @is_outcome_at_stake(year, new, code))
+}
+
+spec fn State.names_all_at_stake(self, year: Str, new: Curriculum, drop: Drop) -> Bool {
+  saved = @curricula.row(year) else return true
+  every course in saved.courses {
+    drop.courses.has(course.code) or not @is_course_at_stake(year, new, course.code)
+  }
+    and every outcome in saved.outcomes {
+      drop.outcomes.has(outcome.code) or not @is_outcome_at_stake(year, new, outcome.code)
+    }
+}
+
+// Unless `drop` names the course, it has every assessment that it had `earlier`, and every claim on
+// an outcome that `drop` doesn't name.
+spec fn State.keeps_unnamed(self, earlier: State, key: (Text, Text), drop: Drop) -> Bool {
+  given = earlier.evidence.row(key) else return true
+  if drop.courses.any(code => code == key.1) { return true }
+
+  kept = @evidence.row(key) else return given.assessments.size == 0 and given.claims.size == 0
+  identical(kept.assessments, given.assessments) and every code: Code {
+    drop.outcomes.has(code) or kept.claims.get(code) == given.claims.get(code)
+  }
 }
 
 fn check_has_route(curriculum: Curriculum) {
@@ -260,9 +344,20 @@ pub fn State.copy_year(edit self, source: Str, year: Str) -> Status {
   }
 
   map = @map_of(source) else fail bad_field("copy_of", "isn't a known year")
+  prove if @is_valid() {
+    every course: Text {
+      @evidence.row((source, course)) is none
+        or any code: Code { code == course and map.evidence.has(code) }
+    }
+  }
+
   check_has_route(map.curriculum)
   status = @revise(year)
-  @curricula.put(year, map.curriculum)
+  @curricula.insert(year, map.curriculum)
+  prove if (old self).is_valid() {
+    every course: Text { @evidence.row((year, course)) is none }
+  }
+
   spec started = @evidence
   for course, evidence in map.evidence {
     invariant every key: (Text, Text) {
@@ -475,6 +570,11 @@ pub State is saved_state.Stored {
     if not tx.skips_proof {
       proved require if before.is_valid() { after.is_valid() }
       proved require every year: Text { keeps_revisions(before, after, year) }
+      proved require every year: Text {
+        if before.is_valid() and has_same_map(before, after, year) {
+          after.revision_of(year) == before.revision_of(year)
+        }
+      }
 
       proved require every year: Text {
         if after.is_approved(year) and not before.is_approved(year) { after.is_covered(year) }

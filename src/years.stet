@@ -6,7 +6,7 @@ import server/verbs { Verbs }
 import ./curriculum { bad_field, Codes, Courses, Curriculum, Drop, ElectiveGroups, Outcomes }
 import ./names { Code }
 import ./reads
-import ./state { Approval, check_admin, database, Status }
+import ./state { Approval, check_admin, database, State, Status }
 
 pub fn add_routes(edit router: http.Router<Text>) {
   router.read("GET /years", list_years)
@@ -54,6 +54,8 @@ data Proposal is Json {
 data Refusal is Json { error: Text, message: Text, drop: Drop }
 
 fn set_curriculum(admin: Staff<Text>, request: Request, year: Code, sent: Proposal) -> Response {
+  claim before State.set_curriculum(_, changed, _, named) { changed == year and named == sent.drop }
+
   Proposal { outcomes, courses, required, electives, drop } = sent
   new = Curriculum { outcomes, courses, required, electives }
   new.check_codes()
