@@ -95,15 +95,16 @@ The numbers are those of the rules in NOTES.md. The proofs trust the library tha
   evidence. A claim that cites none of its course's assessments counts for nothing. No curriculum is
   saved that has no route at all.
 - (4) An approved year's curriculum, evidence and approval never change.
-- (5) A year's revision never names two different maps. It rises with each change to the map, and is
-  never lowered or removed. An approval changes neither the map nor its revision.
+- (5, 9) A year's revision never names two different maps. It rises with each change to the map and
+  only then, and is never lowered or removed. An approval changes neither the map nor its revision.
 - (6) Only the administrator manages people and sets up years. No person is removed, or added under
   the administrator's name. An approval is in the name of the caller, who is on the committee.
 - (6) Only a course's lead adds to its evidence, with one exception: the administrator may start a
   new year with what the same courses have in one other year. Only the lead and the administrator
   can remove any.
-- Each year has both a status and a curriculum, and has evidence only for its own courses. That's
-  true of a new store, and each change keeps it true, but nothing checks the rows that are there.
+- Each year has both a status and a curriculum, and has evidence only for its own courses and
+  outcomes. That's true of a new store, and each change keeps it true, but nothing checks the rows
+  that are there.
 
 **Proved of the function that does each job:**
 - (1, 5) A member who names the current revision of a draft gets it approved if it's covered, and
@@ -115,7 +116,11 @@ The numbers are those of the rules in NOTES.md. The proofs trust the library tha
 - (3, 5) The map and the coverage report are those of the revision that they name. The report lists
   each outcome, and calls it covered exactly when every route reaches it.
 - A new curriculum keeps all the evidence for the courses and outcomes that it lists, and drops the
-  rest. It's refused if the year is approved or nobody could graduate.
+  rest. It's refused if the year is approved or nobody could graduate. Otherwise it's saved exactly
+  when `drop` names everything at stake, and the refusal lists just that, in the saved order. A
+  refusal changes nothing, and nor does the curriculum that's already there.
+- (8) A new curriculum deletes evidence only for the courses and outcomes in `drop`, provided that
+  none was stored outside a year's own courses and outcomes. It leaves other years' evidence alone.
 - Any year that has a route can be copied to a new one. The copy has just the curriculum and the
   evidence of its source, provided that no evidence was stored outside a year's own courses.
 - Setting or removing an assessment or a claim changes that one, and nothing else in the course's
@@ -128,7 +133,7 @@ The numbers are those of the rules in NOTES.md. The proofs trust the library tha
 - They end at the value that a function returns. Reading a request, passing it to that function,
   loading and saving the evidence that a lead edits, and writing the status and the JSON are only
   tested, except that an approval is proved to be decided for the year and the revision that were
-  sent.
+  sent, and a curriculum for the year and the `drop`.
 - They know an outcome or a course by its code. The administrator can change a draft's titles, and
   its leads' claims then count for the new wording.
 - They don't cover restoring a backup. That undoes later approvals and revocations, and uses
@@ -142,12 +147,13 @@ request, even for a covered map, and approve nothing.
 **Only tested:**
 - That the matching's answers pass their check, against a model that tries every route.
 - That requests save what was sent, and get the right status, against a plain model of the server.
-  That a curriculum with a repeated or unknown code is refused, by examples.
+  That includes the 200 for a lead's save that changes nothing. That a curriculum with a repeated or
+  unknown code is refused, and which refusal comes first, by examples.
 - Signing in, and that a request saves nothing if its token is revoked while it waits to write.
 - That no token is saved or logged, and that what a member is sent doesn't depend on someone else's.
-- That edits, approvals and a revocation are right when they race.
+- That edits, approvals, a new curriculum and a revocation are right when they race.
 - (7) That what was acknowledged survives crashes, power losses and disk faults, and that a change
-  is saved whole or not at all. That's tried on an approval, a copy, a claim, a curriculum that
-  drops evidence, and a revoked or replaced token.
+  is saved whole or not at all. That's tried on an approval, a copy, a claim that's sent once or
+  twice, a curriculum that drops evidence, and a revoked or replaced token.
 - The limits. test/largest.py runs the largest curriculum through the built server, and
   slow/fullest.sh does that with the most evidence too, and with 60 reports or approvals at once.
