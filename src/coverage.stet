@@ -10,12 +10,14 @@ pub data YearMap { curriculum: Curriculum, evidence: Map<Code, Evidence> }
 
 // ## What it means to be covered
 
-// The course claims the outcome at this level, and cites one of its own assessments.
+// The course claims the outcome at this level, and cites one of its own assessments. Its lead has
+// confirmed the claim.
 spec fn shows(map: YearMap, course: Code, outcome: Code, level: Level) -> Bool {
   map.evidence.get(course) is some(evidence)
     and evidence.claims.get(outcome) is some(claimed)
     and claimed.level == level
     and any cited in claimed.assessments { evidence.assessments.has(cited) }
+    and not evidence.unconfirmed.has(outcome)
 }
 
 // Levels don't add up, so one course has to reach the required level by itself.
@@ -209,12 +211,13 @@ fn higher(one: Level?, other: Level?) -> Level? {
   if other is some(level) and not meets(one, level) { other } else { one }
 }
 
-// Returns none if the course doesn't claim the outcome, or has no assessment to back its claim.
+// Returns none if the course doesn't claim the outcome, or its claim counts for nothing.
 fn shown_level(map: YearMap, course: Code, outcome: Code) -> Level? {
   claim every level: Level { (result == level) == shows(map, course, outcome, level) }
 
   evidence = try map.evidence.get(course)
   claimed = try evidence.claims.get(outcome)
+  if evidence.unconfirmed.has(outcome) { return none }
   if claimed.assessments.any(cited => evidence.assessments.has(cited)) {
     claimed.level
   } else {

@@ -45,6 +45,8 @@ pub fn Drop.names_all_of(self, other: Drop) -> Bool {
 pub fn Curriculum.has_course(self, code: Code) -> Bool { @courses.any(each => each.code == code) }
 pub fn Curriculum.has_outcome(self, code: Code) -> Bool { @outcomes.any(each => each.code == code) }
 
+pub fn Curriculum.outcome_codes(self) -> List<Code> { @outcomes.map(outcome => outcome.code) }
+
 // Fails with a 400 that names the field, if a code is repeated or refers to no course.
 pub fn Curriculum.check_codes(self) {
   check_distinct("outcomes", @outcomes.map(outcome => outcome.code))

@@ -2,7 +2,7 @@
 // teaches.
 import error
 import json { Json }
-import ./curriculum { bad_field, check_distinct, Level }
+import ./curriculum { bad_field, check_distinct, Level, Outcome }
 import ./names { Code, Title }
 
 pub type AssessmentKind = exam | coursework | practical | project | presentation | other
@@ -14,10 +14,12 @@ pub data Claim is Json { level: Level, assessments: Citations }
 
 const max_assessments = 50
 
-// Assessments are found by their own codes, and claims by their outcomes' codes.
+// Assessments are found by their own codes, and claims by their outcomes' codes. `unconfirmed` has
+// the outcomes of the claims that the lead has yet to confirm, in the curriculum's order.
 pub data Evidence is Json {
   assessments: Map<Code, Assessment> = Map(),
   claims: Map<Code, Claim> = Map(),
+  unconfirmed: List<Code> = [],
 }
 
 pub fn Evidence.is_empty(self) -> Bool { @assessments.is_empty() and @claims.is_empty() }
@@ -40,7 +42,7 @@ pub fn Evidence.set_assessment(edit self, code: Code, assessment: Assessment) {
     differs_only_in(@assessments, old @assessments, code, assessment)
   }
 
-  claim identical(@claims, old @claims)
+  claim identical(self, Evidence { ..old self, assessments: @assessments })
 
   if @assessments.size >= max_assessments and not @assessments.has(code) {
     fail error.conflict(
@@ -57,7 +59,7 @@ pub fn Evidence.remove_assessment(edit self, code: Code) {
     == ((old @assessments).has(code)
       and every _, claimed in old @claims { not claimed.assessments.has(code) })
   claim if succeeds { differs_only_in(@assessments, old @assessments, code, none) }
-  claim identical(@claims, old @claims)
+  claim identical(self, Evidence { ..old self, assessments: @assessments })
 
   if not @assessments.has(code) { fail error.not_found() }
   if @claims.any((_, claimed) => claimed.assessments.has(code)) {
@@ -67,11 +69,16 @@ pub fn Evidence.remove_assessment(edit self, code: Code) {
   @assessments.retain((other, _) => other != code)
 }
 
+// Saving a claim confirms it.
 pub fn Evidence.set_claim(edit self, outcome: Code, claimed: Claim) {
   claim succeeds
     == (claimed.assessments.all_distinct(code => code)
       and every code in claimed.assessments { @assessments.has(code) })
   claim if succeeds { differs_only_in(@claims, old @claims, outcome, claimed) }
+  claim if succeeds {
+    @unconfirmed == (old @unconfirmed).filter(other => other != outcome)
+  }
+
   claim identical(@assessments, old @assessments)
 
   check_distinct("assessments", claimed.assessments)
@@ -80,15 +87,41 @@ pub fn Evidence.set_claim(edit self, outcome: Code, claimed: Claim) {
   }
 
   @claims[outcome] = claimed
+  @unconfirmed.retain(other => other != outcome)
 }
 
 pub fn Evidence.remove_claim(edit self, outcome: Code) {
   claim succeeds == (old @claims).has(outcome)
   claim if succeeds { differs_only_in(@claims, old @claims, outcome, none) }
+  claim if succeeds {
+    @unconfirmed == (old @unconfirmed).filter(other => other != outcome)
+  }
+
   claim identical(@assessments, old @assessments)
 
   if not @claims.has(outcome) { fail error.not_found() }
   @claims.retain((other, _) => other != outcome)
+  @unconfirmed.retain(other => other != outcome)
+}
+
+// Unconfirms the claims on the `stale` outcomes, and lists all that are unconfirmed in the order of
+// `outcomes`, which are the curriculum's. Returns whether that changed anything.
+pub fn Evidence.unconfirm(edit self, stale: Set<Code>, outcomes: [Code]) -> Bool {
+  claim every code: Code {
+    @unconfirmed.has(code)
+      == (outcomes.has(code)
+        and @claims.has(code)
+        and (stale.has(code) or (old @unconfirmed).has(code)))
+  }
+
+  claim identical(self, Evidence { ..old self, unconfirmed: @unconfirmed })
+  claim result or identical(self, old self)
+
+  unconfirmed =
+    outcomes.filter(code => (stale.has(code) or @unconfirmed.has(code)) and @claims.has(code))
+  if unconfirmed == @unconfirmed { return false }
+  @unconfirmed = unconfirmed
+  true
 }
 
 // Returns whether there were any to drop.
@@ -98,20 +131,31 @@ pub fn Evidence.drop_claims_except(edit self, outcomes: Set<Code>) -> Bool {
     @claims.get(code) == if outcomes.has(code) { (old @claims).get(code) } else { none }
   }
 
+  claim every code in outcomes { @unconfirmed.has(code) == (old @unconfirmed).has(code) }
   claim result or identical(self, old self)
 
   if @claims.all((outcome, _) => outcomes.has(outcome)) { return false }
   @claims.retain((outcome, _) => outcomes.has(outcome))
+  @unconfirmed.retain(outcome => outcomes.has(outcome))
   true
 }
 
-// Whether this says nothing that `earlier` didn't.
+// Whether this says nothing that `earlier` didn't, and confirms no claim that was unconfirmed.
 pub fn Evidence.is_part_of(self, earlier: Evidence) -> Bool {
   claim result == (every code: Code {
     (not @assessments.has(code) or @assessments.get(code) == earlier.assessments.get(code))
       and (not @claims.has(code) or @claims.get(code) == earlier.claims.get(code))
+      and (not @claims.has(code) or @unconfirmed.has(code) or not earlier.unconfirmed.has(code))
   })
 
   @assessments.all((code, assessment) => earlier.assessments.get(code) == assessment)
     and @claims.all((outcome, claimed) => earlier.claims.get(outcome) == claimed)
+    and earlier.unconfirmed.all(outcome => @unconfirmed.has(outcome) or not @claims.has(outcome))
+}
+
+// Whether this says just what `source` does, but with no confirmed claim on the year's outcomes.
+pub fn Evidence.is_copy_of(self, source: Evidence, outcomes: [Outcome]) -> Bool {
+  @assessments == source.assessments
+    and @claims == source.claims
+    and outcomes.all(outcome => @unconfirmed.has(outcome.code) or not @claims.has(outcome.code))
 }

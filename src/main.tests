@@ -199,7 +199,7 @@ test "a mistake in a curriculum is refused, and its field is named" with scenari
 // ## Evidence
 
 const exam = `{"title":"Final exam","kind":"exam"}`
-const no_evidence = `{"assessments":{},"claims":{}}`
+const no_evidence = `{"assessments":{},"claims":{},"unconfirmed":[]}`
 
 fn citing(level: Str, assessments: [Text]) -> Text {
   json.object().put("level", level).put("assessments", assessments).finish()
@@ -614,6 +614,13 @@ test "a list in another order is a change, and so is changing it back" with scen
 
 const next_year = `{"year":"2028","copy_of":"2027"}`
 
+// The evidence of `set_up_covered_year`, as a copy should have it.
+fn as_copied(evidence: Str) -> Text {
+  var copied = json.decode<Map<Text, Evidence>>(evidence)
+  for _, edit given in copied { given.unconfirmed = given.claims.keys() }
+  json.encode(copied)
+}
+
 test "the next year starts as a copy, and editing it leaves the approved map alone" with scenarios {
   with_server(() => {
     Department { ann, bo, cy } = set_up_covered_year()
@@ -621,10 +628,9 @@ test "the next year starts as a copy, and editing it leaves the approved map alo
     approved = ["map", "coverage"].map(page => cy.get("/years/2027/{page}").body)
 
     expect admin().post("/years", next_year).json_at("approval") == "null"
-    for section in ["curriculum", "evidence"] {
-      expect cy.get("/years/2028/map").json_at(section)
-        == cy.get("/years/2027/map").json_at(section)
-    }
+    (source, copied) = (cy.get("/years/2027/map"), cy.get("/years/2028/map"))
+    expect copied.json_at("curriculum") == source.json_at("curriculum")
+    expect copied.json_at("evidence") == as_copied(source.json_at("evidence"))
 
     expect ann.delete("/years/2028/courses/lab/claims/design").status() == 200
     expect ann.put("/years/2028/courses/lab/assessments/exam", exam.replace("Final", "Oral"))
@@ -635,6 +641,7 @@ test "the next year starts as a copy, and editing it leaves the approved map alo
     expect admin().put("/years/2028/curriculum", dropping(changed, drop)).status() == 200
     expect approve(cy, revision_now("2028"), "2028").text_at("error") == "not_covered"
     for course in ["lab", "museum"] { examine(bo, course, "design", "2028") }
+    examine(bo, "intro", "write", "2028")
     expect approve(cy, revision_now("2028"), "2028").status() == 200
 
     expect admin().delete("/people/ann/token").status() == 204
@@ -651,6 +658,42 @@ test "only the administrator copies a year, and never over another" with scenari
     expect admin().post("/years", `{"year":"2028","copy_of":"1999"}`).text_at("field") == "copy_of"
     expect admin().post("/years", next_year).status() == 201
     expect admin().post("/years", next_year).text_at("error") == "year_exists"
+  })
+}
+
+// ## Confirming
+
+fn unconfirmed(course: Str, year: Str = "2027") -> Text {
+  admin().get("/years/{year}/courses/{course}").json_at("unconfirmed")
+}
+
+fn is_covered(year: Str = "2027") -> Bool {
+  admin().get("/years/{year}/coverage").json_at("is_covered") == "true"
+}
+
+test "a copied claim counts for nothing until its lead saves it" with scenarios {
+  with_server(() => {
+    Department { ann, .. } = set_up_covered_year()
+    examine(ann, "intro", "design")
+    expect admin().post("/years", next_year).status() == 201
+    expect unconfirmed("intro", "2028") == `["design","write"]`  // They were claimed the other way.
+    expect unconfirmed("intro") == "[]" and is_covered() and not is_covered("2028")
+
+    intro = "/years/2028/courses/intro"
+    expect_saved(ann.put("{intro}/assessments/exam", exam.replace("Final", "Oral")), 2)
+    expect ann.put("{intro}/claims/write", citing("mastered", ["nope"])).status() == 400
+    expect unconfirmed("intro", "2028") == `["design","write"]`
+
+    for _ in 0..2 {
+      expect_saved(ann.put("{intro}/claims/write", citing("mastered", ["exam"])), 3)
+    }
+
+    expect unconfirmed("intro", "2028") == `["design"]` and not is_covered("2028")
+    expect_saved(ann.delete("{intro}/claims/design"), 4)
+    expect unconfirmed("intro", "2028") == "[]"
+
+    for course in ["lab", "field"] { examine(ann, course, "design", "2028") }
+    expect is_covered("2028")
   })
 }
 
@@ -935,6 +978,9 @@ fn expect_map(year: model.Year, expected: model.YearMap) {
         .map(each => model.Claim { level: each.level, cites_exam: each.assessments == ["exam"] })
       expect made == expected.claims.get((course, outcome))
     }
+
+    unconfirmed = expected.plan.outcomes().filter(each => expected.is_unconfirmed(course, each))
+    expect shown.unconfirmed == unconfirmed.map(outcome => Code(outcome.name))
   }
 
   report = admin().get("/years/{year_code(year)}/coverage")
@@ -1001,7 +1047,7 @@ test "whatever fails, what was acknowledged is kept, and a copy is whole or abse
 
     next = cy.get("/years/2028/map")
     if copied.end is :status(201) or next.status() != 404 {
-      expect next.json_at("evidence") == evidence
+      expect next.json_at("evidence") == as_copied(evidence)
     }
 
     write_and_lose_power()

@@ -51,14 +51,20 @@ pub data YearMap {
   is_approved: Bool = false,
   exams: Set<Course> = Set(),
   claims: Map<(Course, Outcome), Claim> = Map(),
+  confirmed: Set<(Course, Outcome)> = Set(),
 }
 
 pub fn YearMap.covers(self, outcome: Outcome) -> Bool {
   @plan.routes().all(route => route.any(course => {
     made = @claims.get((course, outcome)) else return false
     made.cites_exam
+      and @confirmed.has((course, outcome))
       and (made.level is :mastered or (outcome is :write and made.level is :practiced))
   }))
+}
+
+pub fn YearMap.is_unconfirmed(self, course: Course, outcome: Outcome) -> Bool {
+  @claims.has((course, outcome)) and not @confirmed.has((course, outcome))
 }
 
 pub data Drop { courses: List<Course> = [], outcomes: List<Outcome> = [] }
@@ -100,7 +106,7 @@ pub fn Department.set_up(edit self, year: Year, plan: Plan, drop: Drop = Drop {}
 pub fn Department.copy_forward(edit self) -> Int {
   if @years.has(:next_year) { return 409 }
   source = @years.get(:this_year) else return 400
-  @years[:next_year] = YearMap { ..source, revision: 1, is_approved: false }
+  @years[:next_year] = YearMap { ..source, revision: 1, is_approved: false, confirmed: Set() }
   201
 }
 
@@ -129,8 +135,12 @@ pub fn Department.change(
     :make_claim(outcome, made) => {
       if not map.plan.outcomes().has(outcome) { return 404 }
       if made.cites_exam and not map.exams.has(course) { return 400 }
-      if map.claims.get((course, outcome)) == made { return 200 }
+      if map.claims.get((course, outcome)) == made and map.confirmed.has((course, outcome)) {
+        return 200
+      }
+
       map.claims[(course, outcome)] = made
+      map.confirmed.add((course, outcome))
     }
     :withdraw(outcome) => if map.claims.swap_remove((course, outcome)) is none { return 404 }
   }

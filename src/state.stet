@@ -326,7 +326,8 @@ spec fn State.keeps_listed(
   }
 }
 
-// Starts a year as a draft with its own copy of another's curriculum and evidence.
+// Starts a year as a draft with its own copy of another's curriculum and evidence. Its claims are
+// all unconfirmed.
 pub fn State.copy_year(edit self, source: Str, year: Str) -> Status {
   claim succeeds
     == ((old @years).row(year) is none
@@ -334,9 +335,8 @@ pub fn State.copy_year(edit self, source: Str, year: Str) -> Status {
       and graduation.has_route(curriculum))
   claim if succeeds { only_copies(old self, self, source) }
   claim if succeeds and (old self).is_valid() {
-    identical(@curricula.row(year), (old @curricula).row(source)) and every course: Text {
-      identical(@evidence.row((year, course)), (old @evidence).row((source, course)))
-    }
+    identical(@curricula.row(year), (old @curricula).row(source))
+      and every course: Text { @has_copy(old self, source, (year, course)) }
   }
 
   if @years.has(year) {
@@ -358,17 +358,29 @@ pub fn State.copy_year(edit self, source: Str, year: Str) -> Status {
     every course: Text { @evidence.row((year, course)) is none }
   }
 
+  outcomes = map.curriculum.outcome_codes()
+  stale = Set.of(outcomes)
   spec started = @evidence
-  for course, evidence in map.evidence {
+  for course, given in map.evidence {
     invariant every key: (Text, Text) {
       identical(@evidence.row(key), started.row(key))
-        or (key.0 == year and identical(@evidence.row(key), (old @evidence).row((source, key.1))))
+        or (key.0 == year and @has_copy(old self, source, key))
     }
 
+    var evidence = given
+    _ = evidence.unconfirm(stale, outcomes)
     @evidence.put((year, course), evidence)
   }
 
   status
+}
+
+// The course has just what it had `earlier` in the year `source`, with every claim unconfirmed.
+spec fn State.has_copy(self, earlier: State, source: Str, key: (Text, Text)) -> Bool {
+  given = earlier.evidence.row((source, key.1)) else return @evidence.row(key) is none
+  @evidence.row(key) is some(copied)
+    and identical(copied, Evidence { ..given, unconfirmed: copied.unconfirmed })
+    and every code: Code { copied.unconfirmed.has(code) == given.claims.has(code) }
 }
 
 pub type Decision = approved(Status) | refused(List<Gap>)
@@ -448,14 +460,15 @@ pub proof fn revisions_are_kept_over_time(first: State, second: State, third: St
 }
 
 // Whether all that the change adds to the evidence is in a new year, and is what the same courses
-// have in the year `source`. With no source, it may add nothing.
+// have in the year `source`, but unconfirmed. With no source, it may add nothing.
 inline fn only_copies(before: State, after: State, source: Text?) -> Bool {
   after.evidence.all_changes(before.evidence, ((year, course), was, now) => {
     given = now else return true
     if given.is_part_of(was else Evidence {}) { return true }
     source is some(copied)
       and not before.years.has(year)
-      and before.evidence.get((copied, course)) == given
+      and before.evidence.get((copied, course)) is some(original)
+      and before.curricula.read(copied, plan => given.is_copy_of(original, plan.outcomes)) == true
   })
 }
 

@@ -122,6 +122,19 @@ test "the administrator only copies or drops evidence" {
   expect broken_rule(draft(), "admin", state => give_evidence(edit state, "intro", less)) is none
 }
 
+fn unconfirmed(take evidence: Evidence) -> Evidence {
+  Evidence { ..evidence, unconfirmed: evidence.claims.keys() }
+}
+
+test "the administrator confirms nothing" {
+  confirmed = examining(["design"], :mastered)
+  var before = draft()
+  give_evidence(edit before, "intro", unconfirmed(confirmed))
+  expect broken_rule(before, "ann", state => give_evidence(edit state, "intro", confirmed)) is none
+  expect broken_rule(before, "admin", state => give_evidence(edit state, "intro", confirmed))
+    == "the administrator only copies or drops evidence"
+}
+
 test "a new year's evidence is what the same courses have in one other year" {
   rule = "the administrator only copies or drops evidence"
   (intro, lab) = (examining(["design"], :mastered), examining(["write"], :practiced))
@@ -134,9 +147,10 @@ test "a new year's evidence is what the same courses have in one other year" {
   }) is none
 
   made_up: List<(Text, Evidence)> = each(
-    [("intro", examining(["design", "write"], :mastered))],
-    [("field", intro)],                // This is another course's.
-    [("intro", intro), ("lab", lab)],  // No one year had both.
+    [("intro", unconfirmed(examining(["design", "write"], :mastered)))],
+    [("intro", intro)],                                          // This is still confirmed.
+    [("field", unconfirmed(intro))],                             // This is another course's.
+    [("intro", unconfirmed(intro)), ("lab", unconfirmed(lab))],  // No one year had both.
   )
   expect broken_rule(before, "admin", state => {
     set_up(edit state, "2028")
@@ -144,7 +158,8 @@ test "a new year's evidence is what the same courses have in one other year" {
   }) == rule
 
   // Once a year is set up, even a true copy would be speaking for the lead.
-  expect broken_rule(before, "admin", state => give_evidence(edit state, "lab", lab)) == rule
+  expect broken_rule(before, "admin", state => give_evidence(edit state, "lab", unconfirmed(lab)))
+    == rule
 }
 
 // Marks 2027 as approved, without the checks that `State.approve` makes.
