@@ -47,6 +47,28 @@ pub fn Curriculum.has_outcome(self, code: Code) -> Bool { @outcomes.any(each => 
 
 pub fn Curriculum.outcome_codes(self) -> List<Code> { @outcomes.map(outcome => outcome.code) }
 
+// Returns none if there's no such course.
+pub fn Curriculum.lead_of(self, course: Str) -> Code? {
+  claim if result is some(lead) {
+    any each in @courses { each.code == course and each.lead == lead }
+  } else {
+    every each in @courses { each.code != course }
+  }
+
+  @courses.first_where(each => each.code == course)?.lead
+}
+
+// Returns none if there's no such outcome.
+pub fn Curriculum.wording_of(self, outcome: Code) -> Title? {
+  claim if result is some(title) {
+    any each in @outcomes { each.code == outcome and each.title == title }
+  } else {
+    every each in @outcomes { each.code != outcome }
+  }
+
+  @outcomes.first_where(each => each.code == outcome)?.title
+}
+
 // Fails with a 400 that names the field, if a code is repeated or refers to no course.
 pub fn Curriculum.check_codes(self) {
   check_distinct("outcomes", @outcomes.map(outcome => outcome.code))

@@ -697,6 +697,41 @@ test "a copied claim counts for nothing until its lead saves it" with scenarios 
   })
 }
 
+test "a new wording or a new lead unconfirms just its own claims, even once it's changed back"
+    with scenarios {
+  with_server(() => {
+    Department { ann, .. } = set_up_covered_year()
+    examine(ann, "lab", "write")
+    original = json.encode(biology())
+    change: (Str, Str, List<Text>) = each(
+      ("a report", "a Report", [`["write"]`, `["write"]`, `[]`]),
+      (`Laboratory","lead":"ann`, `Laboratory","lead":"bo`, [`[]`, `["design","write"]`, `[]`]),
+      ("Laboratory", "Bench work", [`[]`, `[]`, `[]`]),
+      ("mastered", "introduced", [`[]`, `[]`, `[]`]),
+      (`"pick":2`, `"pick":1`, [`[]`, `[]`, `[]`]),
+    )
+
+    (was, now, expected) = change
+    for at, body in [original.replace(was, now), original] {
+      expect_saved(put_curriculum("2027", body), 9 + at)
+      expect ["intro", "lab", "field"].map(course => unconfirmed(course)) == expected
+    }
+  })
+}
+
+test "unconfirmed claims follow the curriculum's order when it changes" with scenarios {
+  with_server(() => {
+    Department { ann, .. } = set_up_covered_year()
+    examine(ann, "lab", "write")
+    expect admin().post("/years", next_year).status() == 201
+
+    var reordered = biology()
+    reordered.outcomes.reverse()
+    expect_saved(put_curriculum("2028", json.encode(reordered)), 2)
+    expect unconfirmed("lab", "2028") == `["write","design"]`
+  })
+}
+
 // ## README.md's example, and a year of slips after it
 
 // Its curriculum, with just these courses and outcomes.

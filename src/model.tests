@@ -9,7 +9,8 @@ pub type Course = intro | lab | field | essay
 pub type Outcome = design | write
 
 // `full` is biology. `reduced` leaves out "field" and "write", and hands "lab" to Bo.
-pub type Plan = full | reduced
+// `reworded` is biology with "write" put first and reworded, and with another title for "lab".
+pub type Plan = full | reduced | reworded
 
 pub fn Plan.curriculum(self) -> Curriculum {
   var curriculum = biology()
@@ -18,6 +19,12 @@ pub fn Plan.curriculum(self) -> Curriculum {
     curriculum.courses.retain(course => course.code != "field")
     curriculum.courses[1].lead = "bo"
     curriculum.electives = [ElectiveGroup { code: "options", pick: 1, courses: ["lab", "essay"] }]
+  }
+
+  if self is :reworded {
+    curriculum.outcomes.reverse()
+    curriculum.outcomes[0].title = "Write a paper"
+    curriculum.courses[1].title = "Bench work"
   }
 
   curriculum
@@ -31,12 +38,16 @@ table lead_of(plan: Plan, course: Course) -> Caller? {
 }
 
 pub fn Plan.outcomes(self) -> List<Outcome> {
-  if self is :full { [:design, :write] } else { [:design] }
+  match self {
+    :full => [:design, :write]
+    :reduced => [:design]
+    :reworded => [:write, :design]
+  }
 }
 
 fn Plan.routes(self) -> List<List<Course>> {
   match self {
-    :full => [[:intro, :lab, :field], [:intro, :lab, :essay], [:intro, :field, :essay]]
+    :full | :reworded => [[:intro, :lab, :field], [:intro, :lab, :essay], [:intro, :field, :essay]]
     :reduced => [[:intro, :lab], [:intro, :essay]]
   }
 }
@@ -93,6 +104,12 @@ pub fn Department.set_up(edit self, year: Year, plan: Plan, drop: Drop = Drop {}
   at_stake = map.at_stake(plan)
   if at_stake.courses.any(course => not drop.courses.has(course)) { return 409 }
   if at_stake.outcomes.any(outcome => not drop.outcomes.has(outcome)) { return 409 }
+
+  was = map.plan
+  map.confirmed.retain(((course, outcome)) => {
+    // No two word "write" alike.
+    lead_of(plan, course) == lead_of(was, course) and outcome is :design
+  })
 
   map.plan = plan
   map.exams.retain(course => lead_of(plan, course) is not none)

@@ -81,7 +81,7 @@ pub fn State.lead_of(self, year: Str, course: Str) -> Code? {
     }
   }
 
-  (try @curricula.get(year)).courses.first_where(each => each.code == course)?.lead
+  (try @curricula.get(year)).lead_of(course)
 }
 
 // A course has no row until its lead has said something.
@@ -186,8 +186,8 @@ pub fn State.set_curriculum(edit self, year: Str, new: Curriculum, drop: Drop) -
   at_stake = @at_stake(year, new)
   if not drop.names_all_of(at_stake) { return :would_drop(at_stake) }
 
+  @fit_evidence(year, new)
   @curricula.put(year, new)
-  @drop_unlisted(year, new)
   :saved(@revise(year))
 }
 
@@ -277,14 +277,19 @@ fn check_has_route(curriculum: Curriculum) {
   }
 }
 
-fn State.drop_unlisted(edit self, year: Str, curriculum: Curriculum) {
+// Call this just before the curriculum is saved. It drops the evidence that has no place there, and
+// unconfirms each claim whose course gets another lead or whose outcome is reworded.
+fn State.fit_evidence(edit self, year: Str, curriculum: Curriculum) {
   claim every course: Text { @keeps_listed(old self, (year, course), curriculum) }
   claim every key: (Text, Text) {
     key.0 == year or identical(@evidence.row(key), (old @evidence).row(key))
   }
 
   courses = Set.of<Text>(curriculum.courses.map(course => course.code))
-  outcomes = Set.of(curriculum.outcomes.map(outcome => outcome.code))
+  order = curriculum.outcome_codes()
+  outcomes = Set.of(order)
+  saved = @curricula.get(year) else curriculum
+  reworded = Set.of(order.filter(code => saved.wording_of(code) != curriculum.wording_of(code)))
   keys = @evidence.all().under(year).keys()
   for done, key in keys {
     invariant every at in 0..done { @keeps_listed(old self, keys[at], curriculum) }
@@ -293,11 +298,14 @@ fn State.drop_unlisted(edit self, year: Str, curriculum: Curriculum) {
     }
 
     prove identical(@evidence.row(key), (old @evidence).row(key))
-    var evidence = @evidence_for(year, key.1)
-    if not courses.has(key.1) {
+    if courses.has(key.1) {
+      var evidence = @evidence_for(year, key.1)
+      has_new_lead = saved.lead_of(key.1) != curriculum.lead_of(key.1)
+      has_dropped = evidence.drop_claims_except(outcomes)
+      has_unconfirmed = evidence.unconfirm(if has_new_lead { outcomes } else { reworded }, order)
+      if has_dropped or has_unconfirmed { @evidence.put(key, evidence) }
+    } else {
       @evidence.remove(key)
-    } else if evidence.drop_claims_except(outcomes) {
-      @evidence.put(key, evidence)
     }
 
     prove @keeps_listed(old self, key, curriculum)
