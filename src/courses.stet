@@ -1,12 +1,13 @@
 // The routes by which a lead gives the evidence for their own course.
 import error
+import json { Json }
 import server/http { Request, Response, SignedIn }
 import server/verbs { Verbs }
 import ./curriculum { Curriculum }
 import ./evidence { Assessment, Claim, Evidence }
 import ./names { Code }
 import ./reads
-import ./state { admin_name, database }
+import ./state { admin_name, database, Status }
 import ./years
 
 pub fn add_routes(edit router: http.Router<Text>) {
@@ -19,6 +20,7 @@ pub fn add_routes(edit router: http.Router<Text>) {
   // allow(mass-assignment): the lead sets every field of a claim.
   router.write("PUT /years/:year/courses/:course/claims/:outcome", set_claim)
   router.write("DELETE /years/:year/courses/:course/claims/:outcome", remove_claim)
+  router.write("POST /years/:year/courses/:course/confirmation", confirm_claims)
 }
 
 fn show_evidence(_: SignedIn<Text>, request: Request, year: Code, course: Code) -> Response {
@@ -36,7 +38,13 @@ fn set_assessment(
   code: Code,
   new: Assessment,
 ) -> Response {
-  change_evidence(lead, request, year, course, (evidence, _) => evidence.set_assessment(code, new))
+  change_evidence(
+    lead,
+    request,
+    year,
+    course,
+    (evidence, _, _) => evidence.set_assessment(code, new),
+  )
 }
 
 fn remove_assessment(
@@ -46,7 +54,7 @@ fn remove_assessment(
   course: Code,
   code: Code,
 ) -> Response {
-  change_evidence(lead, request, year, course, (evidence, _) => evidence.remove_assessment(code))
+  change_evidence(lead, request, year, course, (evidence, _, _) => evidence.remove_assessment(code))
 }
 
 fn set_claim(
@@ -57,7 +65,7 @@ fn set_claim(
   outcome: Code,
   new: Claim,
 ) -> Response {
-  change_evidence(lead, request, year, course, (evidence, curriculum) => {
+  change_evidence(lead, request, year, course, (evidence, curriculum, _) => {
     if not curriculum.has_outcome(outcome) { fail error.not_found() }
     evidence.set_claim(outcome, new)
   })
@@ -70,7 +78,23 @@ fn remove_claim(
   course: Code,
   outcome: Code,
 ) -> Response {
-  change_evidence(lead, request, year, course, (evidence, _) => evidence.remove_claim(outcome))
+  change_evidence(lead, request, year, course, (evidence, _, _) => evidence.remove_claim(outcome))
+}
+
+// The lead names the revision that they read, so that nobody confirms a wording they haven't seen.
+data Confirmation is Json { revision: Int }
+
+fn confirm_claims(
+  lead: SignedIn<Text>,
+  request: Request,
+  year: Code,
+  course: Code,
+  seen: Confirmation,
+) -> Response {
+  change_evidence(lead, request, year, course, (evidence, _, status) => {
+    status.check_same_curriculum(seen.revision)
+    evidence.confirm_all()
+  })
 }
 
 fn change_evidence(
@@ -78,7 +102,7 @@ fn change_evidence(
   request: Request,
   year: Code,
   course: Code,
-  change: pure fn(edit Evidence, Curriculum) fails error.Error,
+  change: pure fn(edit Evidence, Curriculum, Status) fails error.Error,
 ) -> Response {
   database.write(request, caller, (state, tx) => {
     if error.found(state.lead_of(year, course)) != tx.user_id or tx.user_id == admin_name {
@@ -88,7 +112,7 @@ fn change_evidence(
     var status = state.draft_status(year)
     saved = state.evidence_for(year, course)
     var evidence = saved
-    change(edit evidence, error.found(state.curricula.get(year)))
+    change(edit evidence, error.found(state.curricula.get(year)), status)
     if evidence != saved {
       status = state.revise(year)
       state.evidence.put((year, course), evidence)

@@ -104,6 +104,13 @@ pub fn Evidence.remove_claim(edit self, outcome: Code) {
   @unconfirmed.retain(other => other != outcome)
 }
 
+pub fn Evidence.confirm_all(edit self) {
+  claim @unconfirmed.is_empty()
+  claim identical(self, Evidence { ..old self, unconfirmed: @unconfirmed })
+
+  @unconfirmed.clear()
+}
+
 // Unconfirms the claims on the `stale` outcomes, and lists all that are unconfirmed in the order of
 // `outcomes`, which are the curriculum's. Returns whether that changed anything.
 pub fn Evidence.unconfirm(edit self, stale: Set<Code>, outcomes: [Code]) -> Bool {

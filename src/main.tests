@@ -516,6 +516,8 @@ test "an approved map refuses every change" with scenarios {
       ann.put("{lab}/claims/write", citing("mastered", ["nope"])),
       ann.delete("{lab}/claims/design"),
       ann.delete("{lab}/assessments/exam"),
+      confirm(ann, "lab", revision_now()),
+      confirm(ann, "lab", 0),
       approve(cy, revision_now()),
     ]
 
@@ -732,6 +734,82 @@ test "unconfirmed claims follow the curriculum's order when it changes" with sce
   })
 }
 
+fn confirm(lead: TestClient, course: Str, revision: Int, year: Str = "2027") -> Reply {
+  lead.post("/years/{year}/courses/{course}/confirmation", reviewed(revision))
+}
+
+fn expect_refused(reply: Reply, status: Int, code: Str) {
+  expect reply.status() == status and reply.text_at("error") == code
+}
+
+test "a lead confirms a course's claims together, unless the curriculum has changed since they read it"
+    with scenarios {
+  with_server(() => {
+    Department { ann, bo, cy } = set_up_covered_year()
+    examine(ann, "lab", "write")
+    reworded = json.encode(biology()).replace("Design an", "Plan an").replace("a report", "a paper")
+    expect_saved(put_curriculum("2027", reworded), 9)
+
+    // None of these changes the curriculum.
+    examine(bo, "essay", "write")
+    expect_saved(put_curriculum("2027", reworded), 11)
+    expect_at_stake(put_curriculum("2027", reworded.replace(`"field"`, `"museum"`)), ["field"], [])
+    kill()
+    start([])
+
+    for seen in [-1, 0, 8, 12] {
+      expect_refused(confirm(ann, "lab", seen), 409, "map_changed")
+    }
+
+    for other in [bo, cy, admin()] { expect_refused(confirm(other, "lab", 8), 403, "not_lead") }
+    expect confirm(ann, "maths", 9).status() == 404
+      and confirm(ann, "lab", 9, "2028").status() == 404
+    expect ann.post("/years/2027/courses/lab/confirmation", `{}`).status() == 400
+    expect unconfirmed("lab") == `["design","write"]`
+
+    for seen in [9, 9, 12] { expect_saved(confirm(ann, "lab", seen), 12) }
+    expect unconfirmed("lab") == "[]" and unconfirmed("field") == `["design"]`
+
+    // Any change to the curriculum counts, even if there's nothing to confirm.
+    expect_saved(put_curriculum("2027", reworded.replace("Essay", "Thesis")), 13)
+    expect_refused(confirm(ann, "lab", 12), 409, "map_changed")
+  })
+}
+
+test "leads who confirm at once all succeed" with scenarios {
+  with_server(() => {
+    Department { ann, bo, .. } = set_up_covered_year()
+    examine(bo, "essay", "write")
+    expect admin().post("/years", next_year).status() == 201
+    courses = [(ann, "intro"), (ann, "lab"), (ann, "field"), (bo, "essay")]
+    revisions = simulate(only: [], () => tasks.map(courses, ((lead, course)) => {
+      confirm(lead, course, 1, "2028").int_at("revision")
+    }))
+
+    expect revisions.sorted() == [2, 3, 4, 5] and is_covered("2028")
+  })
+}
+
+test "a confirmation that races a rewording never confirms the new wording" with scenarios {
+  with_server(() => {
+    Department { ann, .. } = set_up_covered_year()
+    expect admin().post("/years", next_year).status() == 201
+    reworded = json.encode(biology()).replace("Design an", "Plan an")
+    (confirmed, replaced) = simulate(
+      only: [],
+      () => tasks.all(() => confirm(ann, "lab", 1, "2028"), () => put_curriculum("2028", reworded)),
+    )
+
+    expect unconfirmed("lab", "2028") == `["design"]`
+    if confirmed.status() == 200 {
+      expect_saved(replaced, 3)
+    } else {
+      expect_refused(confirmed, 409, "map_changed")
+      expect_saved(replaced, 2)
+    }
+  })
+}
+
 // ## README.md's example, and a year of slips after it
 
 // Its curriculum, with just these courses and outcomes.
@@ -938,6 +1016,7 @@ fn send_edit(
       caller.put("{path}/claims/{outcome.name}", citing(made.level.name, cited))
     }
     :withdraw(outcome) => caller.delete("{path}/claims/{outcome.name}")
+    :confirm(seen) => confirm(caller, course.name, seen, year_code(year))
   }
 }
 
@@ -991,6 +1070,7 @@ fn take_step(edit rng: random.Rng, edit expected: model.Department, people: Depa
         :make_claim(outcome, made),
         :make_claim(outcome, made),
         :withdraw(outcome),
+        :confirm((expected.years.get(year)?.revision else 0) + 1 - rng.below(5)),
       ])
       expect send_edit(clients[Int(caller)], year, course, change).status()
         == expected.change(caller, year, course, change)
@@ -1194,6 +1274,7 @@ fn set_up_customer(name: Str) -> Customer {
 
   copying = json.object().put("year", draft).put("copy_of", year).finish()
   expect admin().post("/years", copying).status() == 201
+  expect confirm(lead, "intro", 1, draft).status() == 200
   examine(lead, "lab", "design", draft)
   for part in ["claims/design", "assessments/exam"] {
     expect lead.delete("/years/{draft}/courses/lab/{part}").status() == 200
@@ -1203,7 +1284,10 @@ fn set_up_customer(name: Str) -> Customer {
     people: [lead, member],
     staff: [admin()],
     staff_only: ["/people/*", "POST /years", "PUT /years/:year/curriculum"],
-    refused: [(lead, "POST /years/:year/approval"), (member, "PUT DELETE /years/:year/courses/*")],
+    refused: [
+      (lead, "POST /years/:year/approval"),
+      (member, "POST PUT DELETE /years/:year/courses/*"),
+    ],
   }
 }
 

@@ -54,11 +54,18 @@ fn Plan.routes(self) -> List<List<Course>> {
 
 // A course has at most one assessment here, its exam.
 pub data Claim { level: Level, cites_exam: Bool }
-pub type Edit = add_exam | remove_exam | make_claim(Outcome, Claim) | withdraw(Outcome)
+
+pub type Edit =
+  | add_exam
+  | remove_exam
+  | make_claim(Outcome, Claim)
+  | withdraw(Outcome)
+  | confirm(Int)
 
 pub data YearMap {
   plan: Plan,
   revision: Int = 0,
+  replanned_at: List<Int> = [],  // each revision that a curriculum made
   is_approved: Bool = false,
   exams: Set<Course> = Set(),
   claims: Map<(Course, Outcome), Claim> = Map(),
@@ -117,13 +124,21 @@ pub fn Department.set_up(edit self, year: Year, plan: Plan, drop: Drop = Drop {}
     ((course, outcome), _) => lead_of(plan, course) is not none and plan.outcomes().has(outcome)
   )
   map.revision += 1
+  map.replanned_at.push(map.revision)
   200
 }
 
 pub fn Department.copy_forward(edit self) -> Int {
   if @years.has(:next_year) { return 409 }
   source = @years.get(:this_year) else return 400
-  @years[:next_year] = YearMap { ..source, revision: 1, is_approved: false, confirmed: Set() }
+  @years[:next_year] = YearMap {
+    ..source,
+    revision: 1,
+    replanned_at: [1],
+    is_approved: false,
+    confirmed: Set(),
+  }
+
   201
 }
 
@@ -160,6 +175,12 @@ pub fn Department.change(
       map.confirmed.add((course, outcome))
     }
     :withdraw(outcome) => if map.claims.swap_remove((course, outcome)) is none { return 404 }
+    :confirm(seen) => {
+      if seen > map.revision or map.replanned_at.any(at => at > seen) { return 409 }
+      waiting = Outcome.all.filter(outcome => map.is_unconfirmed(course, outcome))
+      if waiting.is_empty() { return 200 }
+      for outcome in waiting { map.confirmed.add((course, outcome)) }
+    }
   }
 
   map.revision += 1

@@ -26,8 +26,17 @@ pub PersonIndexes is store.Indexes<Text, Person> {
 
 pub data Approval is Json { member: Text, time: Moment }
 
-// `revision` goes up with each change to the year's map, and only then.
-pub data Status { revision: Int, approval: Approval? = none }
+// `revision` goes up with each change to the year's map, and only then. `curriculum_revision` is
+// the one at which the curriculum last changed. A year that was saved before that was kept is known
+// to have got one at revision 1.
+pub data Status { revision: Int, approval: Approval? = none, curriculum_revision: Int = 1 }
+
+// Fails unless the curriculum is still that of the revision that a lead has read.
+pub fn Status.check_same_curriculum(self, seen: Int) {
+  claim succeeds == (@curriculum_revision <= seen <= @revision)
+
+  if seen < @curriculum_revision or seen > @revision { fail map_changed(@revision) }
+}
 
 // A year is the key of the other tables. Its status is kept apart from its curriculum, since it
 // changes far more often.
@@ -133,16 +142,22 @@ fn already_approved() -> error.Error {
   error.conflict("this year's map is approved, and can't change", code: "year_approved")
 }
 
+fn map_changed(revision: Int) -> error.Error {
+  error.conflict("the map is now at revision {revision}", code: "map_changed")
+}
+
 // Fails if the year is approved. Call this in every save, even one that would change nothing.
 pub fn State.draft_status(self, year: Str) -> Status {
   if @is_approved(year) { fail already_approved() }
 
-  Status { revision: @revision_of(year) }
+  @years.get(year) else Status { revision: 0 }
 }
 
 // Call this in every change to a year's map, and in no other. The first call creates the year.
-pub fn State.revise(edit self, year: Str) -> Status {
-  status = Status { revision: @draft_status(year).revision + 1 }
+pub fn State.revise(edit self, year: Str, is_new_curriculum: Bool = false) -> Status {
+  var status = @draft_status(year)
+  status.revision += 1
+  if is_new_curriculum { status.curriculum_revision = status.revision }
   @years.put(year, status)
   status
 }
@@ -188,7 +203,7 @@ pub fn State.set_curriculum(edit self, year: Str, new: Curriculum, drop: Drop) -
 
   @fit_evidence(year, new)
   @curricula.put(year, new)
-  :saved(@revise(year))
+  :saved(@revise(year, is_new_curriculum: true))
 }
 
 // What `new` leaves out that has evidence, in the order of the year's saved curriculum.
@@ -427,9 +442,7 @@ pub fn State.approve(edit self, tx: Tx, year: Str, reviewed_revision: Int) -> De
 
   var status = error.found(@years.get(year))
   if status.approval is not none { fail already_approved() }
-  if status.revision != reviewed_revision {
-    fail error.conflict("the map is now at revision {status.revision}", code: "map_changed")
-  }
+  if status.revision != reviewed_revision { fail map_changed(status.revision) }
 
   map = @map_of(year) else panic("a year is created with its curriculum")
   gaps = coverage.find_gaps(map)
