@@ -1,13 +1,15 @@
-// The routes by which a lead gives the evidence for their own course.
+// The routes by which a lead gives the evidence for their own course, and the committee challenges
+// it.
 import error
 import json { Json }
 import server/http { Request, Response, SignedIn }
+import server/saved_state { Tx }
 import server/verbs { Verbs }
 import ./curriculum { Curriculum }
-import ./evidence { Assessment, Claim, Evidence }
-import ./names { Code }
+import ./evidence { Assessment, Challenge, Claim, Evidence }
+import ./names { Code, Title }
 import ./reads
-import ./state { admin_name, database, Status }
+import ./state { admin_name, database, State, Status }
 import ./years
 
 pub fn add_routes(edit router: http.Router<Text>) {
@@ -21,6 +23,9 @@ pub fn add_routes(edit router: http.Router<Text>) {
   router.write("PUT /years/:year/courses/:course/claims/:outcome", set_claim)
   router.write("DELETE /years/:year/courses/:course/claims/:outcome", remove_claim)
   router.write("POST /years/:year/courses/:course/confirmation", confirm_claims)
+
+  router.write("PUT /years/:year/courses/:course/claims/:outcome/challenge", set_challenge)
+  router.write("DELETE /years/:year/courses/:course/claims/:outcome/challenge", lift_challenge)
 }
 
 fn show_evidence(_: SignedIn<Text>, request: Request, year: Code, course: Code) -> Response {
@@ -109,15 +114,69 @@ fn change_evidence(
       fail error.forbidden("only the course's lead can do this", code: "not_lead")
     }
 
-    var status = state.draft_status(year)
-    saved = state.evidence_for(year, course)
-    var evidence = saved
-    change(edit evidence, error.found(state.curricula.get(year)), status)
-    if evidence != saved {
-      status = state.revise(year)
-      state.evidence.put((year, course), evidence)
-    }
-
-    http.json_of(200, years.summary(year, status))
+    save_change(edit state, year, course, change)
   })
+}
+
+data Objection is Json { reason: Title }
+
+fn set_challenge(
+  member: SignedIn<Text>,
+  request: Request,
+  year: Code,
+  course: Code,
+  outcome: Code,
+  sent: Objection,
+) -> Response {
+  database.write(request, member, (state, tx) => {
+    check_challenger(state, tx, year, course)
+    challenge = Challenge { member: tx.user_id, reason: sent.reason }
+    save_change(
+      edit state,
+      year,
+      course,
+      (evidence, _, _) => evidence.set_challenge(outcome, challenge),
+    )
+  })
+}
+
+fn lift_challenge(
+  member: SignedIn<Text>,
+  request: Request,
+  year: Code,
+  course: Code,
+  outcome: Code,
+) -> Response {
+  database.write(request, member, (state, tx) => {
+    check_challenger(state, tx, year, course)
+    save_change(edit state, year, course, (evidence, _, _) => evidence.lift_challenge(outcome))
+  })
+}
+
+fn check_challenger(state: State, tx: Tx, year: Str, course: Str) {
+  if not state.is_on_committee(tx.user_id) or tx.user_id == admin_name {
+    fail error.forbidden("only the committee can do this", code: "not_on_committee")
+  }
+
+  if error.found(state.lead_of(year, course)) == tx.user_id {
+    fail error.forbidden("a member can't do this for a course that they lead", code: "own_course")
+  }
+}
+
+fn save_change(
+  edit state: State,
+  year: Code,
+  course: Code,
+  change: pure fn(edit Evidence, Curriculum, Status) fails error.Error,
+) -> Response {
+  var status = state.draft_status(year)
+  saved = state.evidence_for(year, course)
+  var evidence = saved
+  change(edit evidence, error.found(state.curricula.get(year)), status)
+  if evidence != saved {
+    status = state.revise(year)
+    state.evidence.put((year, course), evidence)
+  }
+
+  http.json_of(200, years.summary(year, status))
 }

@@ -11,13 +11,14 @@ pub data YearMap { curriculum: Curriculum, evidence: Map<Code, Evidence> }
 // ## What it means to be covered
 
 // The course claims the outcome at this level, and cites one of its own assessments. Its lead has
-// confirmed the claim.
+// confirmed the claim, and nobody has challenged it.
 spec fn shows(map: YearMap, course: Code, outcome: Code, level: Level) -> Bool {
   map.evidence.get(course) is some(evidence)
     and evidence.claims.get(outcome) is some(claimed)
     and claimed.level == level
     and any cited in claimed.assessments { evidence.assessments.has(cited) }
     and not evidence.unconfirmed.has(outcome)
+    and not evidence.challenges.has(outcome)
 }
 
 // Levels don't add up, so one course has to reach the required level by itself.
@@ -217,7 +218,7 @@ fn shown_level(map: YearMap, course: Code, outcome: Code) -> Level? {
 
   evidence = try map.evidence.get(course)
   claimed = try evidence.claims.get(outcome)
-  if evidence.unconfirmed.has(outcome) { return none }
+  if evidence.unconfirmed.has(outcome) or evidence.challenges.has(outcome) { return none }
   if claimed.assessments.any(cited => evidence.assessments.has(cited)) {
     claimed.level
   } else {

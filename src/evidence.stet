@@ -1,5 +1,5 @@
 // What a course's lead says about it in one year: its assessments, and the outcomes that it
-// teaches.
+// teaches. The committee's challenges of those claims are kept with them.
 import error
 import json { Json }
 import ./curriculum { bad_field, check_distinct, Level, Outcome }
@@ -12,14 +12,19 @@ pub data Assessment is Json { title: Title, kind: AssessmentKind }
 pub type Citations = List<Code> where it.size <= 10
 pub data Claim is Json { level: Level, assessments: Citations }
 
+// A challenge is of a course and an outcome, so it stays even if the claim is withdrawn.
+pub data Challenge is Json { member: Text, reason: Title }
+
 const max_assessments = 50
 
-// Assessments are found by their own codes, and claims by their outcomes' codes. `unconfirmed` has
-// the outcomes of the claims that the lead has yet to confirm, in the curriculum's order.
+// Assessments are found by their own codes, and claims and challenges by their outcomes' codes.
+// `unconfirmed` has the outcomes of the claims that the lead has yet to confirm, in the
+// curriculum's order.
 pub data Evidence is Json {
   assessments: Map<Code, Assessment> = Map(),
   claims: Map<Code, Claim> = Map(),
   unconfirmed: List<Code> = [],
+  challenges: Map<Code, Challenge> = Map(),
 }
 
 pub fn Evidence.is_empty(self) -> Bool { @assessments.is_empty() and @claims.is_empty() }
@@ -79,7 +84,7 @@ pub fn Evidence.set_claim(edit self, outcome: Code, claimed: Claim) {
     @unconfirmed == (old @unconfirmed).filter(other => other != outcome)
   }
 
-  claim identical(@assessments, old @assessments)
+  claim identical(@assessments, old @assessments) and identical(@challenges, old @challenges)
 
   check_distinct("assessments", claimed.assessments)
   if claimed.assessments.find_where(code => not @assessments.has(code)) is some(at) {
@@ -97,7 +102,7 @@ pub fn Evidence.remove_claim(edit self, outcome: Code) {
     @unconfirmed == (old @unconfirmed).filter(other => other != outcome)
   }
 
-  claim identical(@assessments, old @assessments)
+  claim identical(@assessments, old @assessments) and identical(@challenges, old @challenges)
 
   if not @claims.has(outcome) { fail error.not_found() }
   @claims.retain((other, _) => other != outcome)
@@ -131,6 +136,27 @@ pub fn Evidence.unconfirm(edit self, stale: Set<Code>, outcomes: [Code]) -> Bool
   true
 }
 
+pub fn Evidence.set_challenge(edit self, outcome: Code, challenge: Challenge) {
+  claim succeeds == @claims.has(outcome)
+  claim if succeeds {
+    differs_only_in(@challenges, old @challenges, outcome, challenge)
+  }
+
+  claim identical(self, Evidence { ..old self, challenges: @challenges })
+
+  if not @claims.has(outcome) { fail error.not_found() }
+  @challenges[outcome] = challenge
+}
+
+pub fn Evidence.lift_challenge(edit self, outcome: Code) {
+  claim succeeds == (old @challenges).has(outcome)
+  claim if succeeds { differs_only_in(@challenges, old @challenges, outcome, none) }
+  claim identical(self, Evidence { ..old self, challenges: @challenges })
+
+  if not @challenges.has(outcome) { fail error.not_found() }
+  @challenges.retain((other, _) => other != outcome)
+}
+
 // Returns whether there were any to drop.
 pub fn Evidence.drop_claims_except(edit self, outcomes: Set<Code>) -> Bool {
   claim identical(@assessments, old @assessments)
@@ -153,16 +179,25 @@ pub fn Evidence.is_part_of(self, earlier: Evidence) -> Bool {
     (not @assessments.has(code) or @assessments.get(code) == earlier.assessments.get(code))
       and (not @claims.has(code) or @claims.get(code) == earlier.claims.get(code))
       and (not @claims.has(code) or @unconfirmed.has(code) or not earlier.unconfirmed.has(code))
+      and (not @challenges.has(code) or @challenges.get(code) == earlier.challenges.get(code))
   })
 
   @assessments.all((code, assessment) => earlier.assessments.get(code) == assessment)
     and @claims.all((outcome, claimed) => earlier.claims.get(outcome) == claimed)
     and earlier.unconfirmed.all(outcome => @unconfirmed.has(outcome) or not @claims.has(outcome))
+    and @challenges.all((outcome, challenge) => earlier.challenges.get(outcome) == challenge)
 }
 
 // Whether this says just what `source` does, but with no confirmed claim on the year's outcomes.
 pub fn Evidence.is_copy_of(self, source: Evidence, outcomes: [Outcome]) -> Bool {
   @assessments == source.assessments
     and @claims == source.claims
+    and @challenges == source.challenges
     and outcomes.all(outcome => @unconfirmed.has(outcome.code) or not @claims.has(outcome.code))
+}
+
+pub fn Evidence.differs_only_in_challenges(self, other: Evidence) -> Bool {
+  @assessments == other.assessments
+    and @claims == other.claims
+    and @unconfirmed == other.unconfirmed
 }

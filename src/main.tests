@@ -199,7 +199,7 @@ test "a mistake in a curriculum is refused, and its field is named" with scenari
 // ## Evidence
 
 const exam = `{"title":"Final exam","kind":"exam"}`
-const no_evidence = `{"assessments":{},"claims":{},"unconfirmed":[]}`
+const no_evidence = `{"assessments":{},"claims":{},"unconfirmed":[],"challenges":{}}`
 
 fn citing(level: Str, assessments: [Text]) -> Text {
   json.object().put("level", level).put("assessments", assessments).finish()
@@ -518,6 +518,8 @@ test "an approved map refuses every change" with scenarios {
       ann.delete("{lab}/assessments/exam"),
       confirm(ann, "lab", revision_now()),
       confirm(ann, "lab", 0),
+      challenge(cy, "lab", "design"),
+      lift(cy, "lab", "design"),
       approve(cy, revision_now()),
     ]
 
@@ -807,6 +809,130 @@ test "a confirmation that races a rewording never confirms the new wording" with
       expect_refused(confirmed, 409, "map_changed")
       expect_saved(replaced, 2)
     }
+  })
+}
+
+// ## Challenging
+
+const doubt = "I doubt it"
+
+fn challenge(
+  member: TestClient,
+  course: Str,
+  outcome: Str,
+  year: Str = "2027",
+  reason: Str = doubt,
+) -> Reply {
+  path = "/years/{year}/courses/{course}/claims/{outcome}/challenge"
+  member.put(path, json.object().put("reason", reason).finish())
+}
+
+fn lift(member: TestClient, course: Str, outcome: Str, year: Str = "2027") -> Reply {
+  member.delete("/years/{year}/courses/{course}/claims/{outcome}/challenge")
+}
+
+fn challenges(course: Str, year: Str = "2027") -> Text {
+  admin().get("/years/{year}/courses/{course}").json_at("challenges")
+}
+
+fn design_challenged(member: Str, reason: Str = doubt) -> Text {
+  json.object().object("design", json.object().put("member", member).put("reason", reason)).finish()
+}
+
+test "any member but the course's lead sets, replaces or lifts a challenge" with scenarios {
+  with_server(() => {
+    Department { ann, bo, cy } = set_up_covered_year()
+    di = add_person("di", true)
+    for _ in 0..2 { expect_saved(challenge(cy, "lab", "design"), 8) }
+    expect challenges("lab") == design_challenged("cy") and not is_covered()
+    expect_saved(challenge(di, "lab", "design"), 9)
+    expect challenges("lab") == design_challenged("di")
+
+    expect admin().put("/people/ann", `{"is_on_committee":true}`).status() == 204
+    refusals = [(ann, "own_course"), (bo, "not_on_committee"), (admin(), "not_on_committee")]
+    for (other, code) in refusals {
+      for outcome in ["design", "write"] {
+        expect_refused(challenge(other, "lab", outcome), 403, code)
+        expect_refused(lift(other, "lab", outcome), 403, code)
+      }
+    }
+
+    missing: List<(Str, Str, Str)> = [
+      ("lab", "write", "2027"),
+      ("lab", "juggle", "2027"),
+      ("essay", "design", "2027"),
+      ("maths", "design", "2027"),
+      ("lab", "design", "2028"),
+    ]
+
+    for (course, outcome, year) in missing {
+      expect challenge(cy, course, outcome, year).status() == 404
+      expect lift(cy, course, outcome, year).status() == 404
+    }
+
+    expect challenge(cy, "lab", "design", reason: "x".repeat(501)).text_at("field") == "reason"
+    expect_saved(challenge(cy, "lab", "design", reason: "x".repeat(500)), 10)
+    expect_saved(lift(di, "lab", "design"), 11)
+    expect challenges("lab") == `{}` and is_covered()
+  })
+}
+
+test "a challenge outlasts its claim, its lead, its wording and its member, and is copied"
+    with scenarios {
+  with_server(() => {
+    Department { ann, bo, cy } = set_up_covered_year()
+    expect_saved(challenge(cy, "lab", "design"), 8)
+    expect_saved(ann.delete("/years/2027/courses/lab/claims/design"), 9)
+    expect challenge(cy, "lab", "design").status() == 404
+    examine(ann, "lab", "design")
+
+    expect admin().put("/people/cy", `{"is_on_committee":false}`).status() == 204
+    expect_refused(lift(cy, "lab", "design"), 403, "not_on_committee")
+    changed = json.encode(biology()).replace("ann", "bo").replace("Design an", "Plan an")
+    expect_saved(put_curriculum("2027", changed), 11)
+    for course in ["intro", "lab", "field"] { expect confirm(bo, course, 11).status() == 200 }
+    expect challenges("lab") == design_challenged("cy") and not is_covered()
+
+    expect admin().post("/years", next_year).status() == 201
+    expect_saved(lift(add_person("di", true), "lab", "design"), 15)
+    expect is_covered() and challenges("lab", "2028") == design_challenged("cy")
+  })
+}
+
+test "when a challenge races an approval that needs the claim, just one succeeds" with scenarios {
+  with_server(() => {
+    (cy, di) = (set_up_covered_year().cy, add_person("di", true))
+    (approved, challenged) = simulate(
+      only: [],
+      () => tasks.all(() => approve(cy, 7), () => challenge(di, "lab", "design")),
+    )
+
+    if approved.status() == 200 {
+      expect_refused(challenged, 409, "year_approved")
+    } else {
+      expect_refused(approved, 409, "map_changed")
+      expect_saved(challenged, 8)
+    }
+
+    expect is_covered() == (approved.status() == 200)
+  })
+}
+
+test "a challenge and a confirmation that race are both kept" with scenarios {
+  with_server(() => {
+    Department { ann, cy, .. } = set_up_covered_year()
+    expect admin().post("/years", next_year).status() == 201
+    (confirmed, challenged) = simulate(
+      only: [],
+      () => tasks.all(
+        () => confirm(ann, "lab", 1, "2028"),
+        () => challenge(cy, "lab", "design", "2028"),
+      ),
+    )
+
+    expect [confirmed.int_at("revision"), challenged.int_at("revision")].sorted() == [2, 3]
+    expect unconfirmed("lab", "2028") == "[]"
+      and challenges("lab", "2028") == design_challenged("cy")
   })
 }
 
@@ -1276,17 +1402,24 @@ fn set_up_customer(name: Str) -> Customer {
   expect admin().post("/years", copying).status() == 201
   expect confirm(lead, "intro", 1, draft).status() == 200
   examine(lead, "lab", "design", draft)
+  for outcome in ["design", "write"] {
+    expect challenge(member, "intro", outcome, draft).status() == 200
+  }
+
+  expect lift(member, "intro", "write", draft).status() == 200
   for part in ["claims/design", "assessments/exam"] {
     expect lead.delete("/years/{draft}/courses/lab/{part}").status() == 200
   }
 
+  challenges = "/years/:year/courses/:course/claims/:outcome/challenge"
   Customer {
     people: [lead, member],
     staff: [admin()],
     staff_only: ["/people/*", "POST /years", "PUT /years/:year/curriculum"],
     refused: [
       (lead, "POST /years/:year/approval"),
-      (member, "POST PUT DELETE /years/:year/courses/*"),
+      (lead, "PUT DELETE {challenges}"),
+      (member, "POST PUT DELETE /years/:year/courses/* except {challenges}"),
     ],
   }
 }

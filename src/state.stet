@@ -132,7 +132,7 @@ fn State.is_approved(self, year: Str) -> Bool {
   @years.get(year)?.approval is not none
 }
 
-fn State.is_on_committee(self, name: Str) -> Bool {
+pub fn State.is_on_committee(self, name: Str) -> Bool {
   claim result == (@people.row(name) is some(person) and person.is_on_committee)
 
   @people.get(name)?.is_on_committee == true
@@ -543,12 +543,31 @@ pub State is saved_state.Stored {
     kept_admin_sets_up = tx.keeps_rule("only the administrator sets up a year", admin_sets_up)
     proved require kept_admin_sets_up
 
-    leads_speak = evidence.all_changes(
-      before.evidence,
-      ((year, course), _, _) => is_admin or before.lead_of(year, course) == tx.user_id,
-    )
+    leads_speak = evidence.all_changes(before.evidence, ((year, course), was, now) => {
+      is_admin
+        or before.lead_of(year, course) == tx.user_id
+        or (was else Evidence {}).differs_only_in_challenges(now else Evidence {})
+    })
+
     kept_leads_speak = tx.keeps_rule("only a course's lead speaks for it", leads_speak)
     proved require kept_leads_speak
+
+    members_challenge = is_admin
+      or evidence.all_changes(before.evidence, ((year, course), was, now) => {
+        (earlier, given) = (was else Evidence {}, now else Evidence {})
+        if given.challenges == earlier.challenges { return true }
+        before.is_on_committee(tx.user_id)
+          and before.lead_of(year, course) != tx.user_id
+          and given.challenges.all((outcome, challenge) => {
+            earlier.challenges.get(outcome) == challenge or challenge.member == tx.user_id
+          })
+      })
+
+    kept_members_challenge = tx.keeps_rule(
+      "only a member who doesn't lead a course sets or lifts its challenges",
+      members_challenge,
+    )
+    proved require kept_members_challenge
 
     // The source is usually the latest year, so that's tried first.
     admin_adds_nothing = not is_admin

@@ -1,5 +1,6 @@
 // These break each rule in `State.rules` on purpose. The routes never do, so nothing else would
 // notice if a rule were weakened or removed.
+import ./evidence { Challenge }
 import ./samples { biology, examining }
 
 // Returns the name of the rule that stops `user` from making this edit, if one does.
@@ -120,6 +121,44 @@ test "the administrator only copies or drops evidence" {
   expect broken_rule(draft(), "admin", state => give_evidence(edit state, "intro", more)) == rule
   less = examining([], :mastered)
   expect broken_rule(draft(), "admin", state => give_evidence(edit state, "intro", less)) is none
+}
+
+fn challenged(member: Str) -> Evidence {
+  var evidence = examining(["design"], :mastered)
+  evidence.challenges["design"] = Challenge { member, reason: "I doubt it" }
+  evidence
+}
+
+test "only a member who doesn't lead a course sets or lifts its challenges" {
+  rule = "only a member who doesn't lead a course sets or lifts its challenges"
+  var before = draft()
+  for name in ["ann", "cy"] { join_committee(edit before, name) }
+  expect broken_rule(before, "cy", state => give_evidence(edit state, "intro", challenged("cy")))
+    is none
+  expect broken_rule(before, "cy", state => give_evidence(edit state, "intro", challenged("di")))
+    == rule
+  for other in ["ann", "bo"] {
+    expect broken_rule(
+      before,
+      other,
+      state => give_evidence(edit state, "intro", challenged(other)),
+    ) == rule
+  }
+
+  expect broken_rule(before, "admin", state => give_evidence(edit state, "intro", challenged("cy")))
+    == "the administrator only copies or drops evidence"
+
+  give_evidence(edit before, "intro", challenged("di"))
+  lifted = examining(["design"], :mastered)
+  expect broken_rule(before, "cy", state => give_evidence(edit state, "intro", lifted)) is none
+  for other in ["ann", "bo"] {
+    expect broken_rule(before, other, state => give_evidence(edit state, "intro", lifted)) == rule
+  }
+
+  for more in [examining([], :mastered), unconfirmed(lifted)] {
+    expect broken_rule(before, "cy", state => give_evidence(edit state, "intro", more))
+      == "only a course's lead speaks for it"
+  }
 }
 
 fn unconfirmed(take evidence: Evidence) -> Evidence {
