@@ -27,7 +27,9 @@ pub data Evidence is Json {
   challenges: Map<Code, Challenge> = Map(),
 }
 
-pub fn Evidence.is_empty(self) -> Bool { @assessments.is_empty() and @claims.is_empty() }
+pub fn Evidence.is_empty(self) -> Bool {
+  @assessments.is_empty() and @claims.is_empty() and @challenges.is_empty()
+}
 
 // The map now has `value` for this code, and what it had before for every other.
 spec fn differs_only_in<V: Copy + Owned>(
@@ -157,19 +159,28 @@ pub fn Evidence.lift_challenge(edit self, outcome: Code) {
   @challenges.retain((other, _) => other != outcome)
 }
 
-// Returns whether there were any to drop.
-pub fn Evidence.drop_claims_except(edit self, outcomes: Set<Code>) -> Bool {
+// Drops the claims and challenges on other outcomes, and returns whether there were any.
+pub fn Evidence.drop_outcomes_except(edit self, outcomes: Set<Code>) -> Bool {
   claim identical(@assessments, old @assessments)
   claim every code: Code {
     @claims.get(code) == if outcomes.has(code) { (old @claims).get(code) } else { none }
   }
 
+  claim every code: Code {
+    @challenges.get(code) == if outcomes.has(code) { (old @challenges).get(code) } else { none }
+  }
+
   claim every code in outcomes { @unconfirmed.has(code) == (old @unconfirmed).has(code) }
   claim result or identical(self, old self)
 
-  if @claims.all((outcome, _) => outcomes.has(outcome)) { return false }
+  if @claims.all((outcome, _) => outcomes.has(outcome))
+      and @challenges.all((outcome, _) => outcomes.has(outcome)) {
+    return false
+  }
+
   @claims.retain((outcome, _) => outcomes.has(outcome))
   @unconfirmed.retain(outcome => outcomes.has(outcome))
+  @challenges.retain((outcome, _) => outcomes.has(outcome))
   true
 }
 

@@ -899,6 +899,28 @@ test "a challenge outlasts its claim, its lead, its wording and its member, and 
   })
 }
 
+test "a challenge puts its course and its outcome at stake, and is deleted with either"
+    with scenarios {
+  with_server(() => {
+    Department { ann, cy, .. } = set_up_department()
+    claim_path = "/years/2027/courses/lab/claims/design"
+    expect_saved(ann.put(claim_path, citing("mastered", [])), 2)
+    expect_saved(challenge(cy, "lab", "design"), 3)
+    expect_saved(ann.delete(claim_path), 4)
+
+    original = json.encode(biology())
+    (left_out, at_stake) =
+      each((`"lab"`, drop_of(["lab"], [])), (`"design"`, drop_of([], ["design"])))
+    changed = original.replace(left_out, `"other"`)
+    expect put_curriculum("2027", changed).json_at("drop") == at_stake
+    expect challenges("lab") == design_challenged("cy")
+
+    expect_saved(put_curriculum("2027", dropping(changed, at_stake)), 5)
+    expect_saved(put_curriculum("2027", original), 6)
+    expect ann.get("/years/2027/courses/lab").body == no_evidence
+  })
+}
+
 test "when a challenge races an approval that needs the claim, just one succeeds" with scenarios {
   with_server(() => {
     (cy, di) = (set_up_covered_year().cy, add_person("di", true))
@@ -1178,7 +1200,7 @@ fn take_step(edit rng: random.Rng, edit expected: model.Department, people: Depa
   year = pick(edit rng, model.Year.all)
   caller = pick<model.Caller>(edit rng, [:ann, :ann, :ann, :bo, :bo, :cy, :admin])
   clients = [admin(), people.ann, people.bo, people.cy]
-  match rng.below(17) {
+  match rng.below(21) {
     0 | 4 => send_plan(edit rng, edit expected, year)
     1 => expect admin().post("/years", next_year).status() == expected.copy_forward()
     2 | 3 => {
@@ -1186,6 +1208,18 @@ fn take_step(edit rng: random.Rng, edit expected: model.Department, people: Depa
       revision = (expected.years.get(year)?.revision else 0) + pick(edit rng, [0, 0, 0, -1, 1])
       expect approve(clients[Int(member)], revision, year_code(year)).status()
         == expected.approve(member, year, revision)
+    }
+    5..=8 => {
+      member = pick<model.Caller>(edit rng, [:cy, :bo, caller])
+      (course, outcome) = (pick(edit rng, model.Course.all), pick(edit rng, model.Outcome.all))
+      reason = pick<Text?>(edit rng, ["too easy", "too short", none])
+      reply = if reason is some(given) {
+        challenge(clients[Int(member)], course.name, outcome.name, year_code(year), given)
+      } else {
+        lift(clients[Int(member)], course.name, outcome.name, year_code(year))
+      }
+
+      expect reply.status() == expected.challenge(member, year, course, outcome, reason)
     }
     else => {
       (course, outcome) = (pick(edit rng, model.Course.all), pick(edit rng, model.Outcome.all))
@@ -1218,6 +1252,9 @@ fn expect_map(year: model.Year, expected: model.YearMap) {
       made = shown.claims.get(Code(outcome.name))
         .map(each => model.Claim { level: each.level, cites_exam: each.assessments == ["exam"] })
       expect made == expected.claims.get((course, outcome))
+      expect shown.challenges.get(Code(outcome.name)).map(each => "{each.member}: {each.reason}")
+        == expected.challenges.get((course, outcome))
+          .map(each => "{each.member.name}: {each.reason}")
     }
 
     unconfirmed = expected.plan.outcomes().filter(each => expected.is_unconfirmed(course, each))
@@ -1236,6 +1273,7 @@ test "the server agrees with a plain model, and still does after a power loss" (
   with_server(() => {
     // It starts from a covered year, or few runs would get as far as an approval.
     people = set_up_covered_year()
+    expect admin().put("/people/bo", `{"is_on_committee":true}`).status() == 204
     var rng = random.new(seed), expected = model.Department {}
     _ = expected.set_up(:this_year, :full)
     examined: List<(model.Course, model.Outcome)> = [
@@ -1249,9 +1287,9 @@ test "the server agrees with a plain model, and still does after a power loss" (
       _ = expected.change(:ann, :this_year, course, :make_claim(outcome, made))
     }
 
-    for step in 1..=40 {
+    for step in 1..=60 {
       take_step(edit rng, edit expected, people)
-      if step % 20 == 0 {
+      if step % 30 == 0 {
         power_loss()
         start([])
       }

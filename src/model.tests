@@ -8,6 +8,8 @@ pub type Year = this_year | next_year
 pub type Course = intro | lab | field | essay
 pub type Outcome = design | write
 
+const committee: List<Caller> = [:bo, :cy]
+
 // `full` is biology. `reduced` leaves out "field" and "write", and hands "lab" to Bo.
 // `reworded` is biology with "write" put first and reworded, and with another title for "lab".
 pub type Plan = full | reduced | reworded
@@ -62,6 +64,8 @@ pub type Edit =
   | withdraw(Outcome)
   | confirm(Int)
 
+pub data Challenge { member: Caller, reason: Text }
+
 pub data YearMap {
   plan: Plan,
   revision: Int = 0,
@@ -70,6 +74,7 @@ pub data YearMap {
   exams: Set<Course> = Set(),
   claims: Map<(Course, Outcome), Claim> = Map(),
   confirmed: Set<(Course, Outcome)> = Set(),
+  challenges: Map<(Course, Outcome), Challenge> = Map(),
 }
 
 pub fn YearMap.covers(self, outcome: Outcome) -> Bool {
@@ -77,6 +82,7 @@ pub fn YearMap.covers(self, outcome: Outcome) -> Bool {
     made = @claims.get((course, outcome)) else return false
     made.cites_exam
       and @confirmed.has((course, outcome))
+      and not @challenges.has((course, outcome))
       and (made.level is :mastered or (outcome is :write and made.level is :practiced))
   }))
 }
@@ -88,7 +94,7 @@ pub fn YearMap.is_unconfirmed(self, course: Course, outcome: Outcome) -> Bool {
 pub data Drop { courses: List<Course> = [], outcomes: List<Outcome> = [] }
 
 pub fn YearMap.at_stake(self, plan: Plan) -> Drop {
-  claimed = @claims.keys()
+  claimed = @claims.keys() + @challenges.keys()
   Drop {
     courses: Course.all.filter(course => {
       lead_of(plan, course) is none and (@exams.has(course) or claimed.any(key => key.0 == course))
@@ -121,6 +127,9 @@ pub fn Department.set_up(edit self, year: Year, plan: Plan, drop: Drop = Drop {}
   map.plan = plan
   map.exams.retain(course => lead_of(plan, course) is not none)
   map.claims.retain(
+    ((course, outcome), _) => lead_of(plan, course) is not none and plan.outcomes().has(outcome)
+  )
+  map.challenges.retain(
     ((course, outcome), _) => lead_of(plan, course) is not none and plan.outcomes().has(outcome)
   )
   map.revision += 1
@@ -187,9 +196,36 @@ pub fn Department.change(
   200
 }
 
-// Cy is the committee.
+// With no reason, this lifts the challenge.
+pub fn Department.challenge(
+  edit self,
+  caller: Caller,
+  year: Year,
+  course: Course,
+  outcome: Outcome,
+  reason: Text?,
+) -> Int {
+  if not committee.has(caller) { return 403 }
+  edit map = @years.get(year) else return 404
+  lead = lead_of(map.plan, course) else return 404
+  if caller == lead { return 403 }
+  if map.is_approved { return 409 }
+
+  if reason is some(given) {
+    if not map.claims.has((course, outcome)) { return 404 }
+    made = Challenge { member: caller, reason: given }
+    if map.challenges.get((course, outcome)) == made { return 200 }
+    map.challenges[(course, outcome)] = made
+  } else if map.challenges.swap_remove((course, outcome)) is none {
+    return 404
+  }
+
+  map.revision += 1
+  200
+}
+
 pub fn Department.approve(edit self, caller: Caller, year: Year, revision: Int) -> Int {
-  if caller is not :cy { return 403 }
+  if not committee.has(caller) { return 403 }
   edit map = @years.get(year) else return 404
   if map.is_approved or revision != map.revision { return 409 }
   if not map.plan.outcomes().all(outcome => map.covers(outcome)) { return 409 }

@@ -62,7 +62,8 @@ pub spec fn State.is_valid(self) -> Bool {
           and curriculum.courses.any(course => course.code == key.1))
     }
     and every key: (Text, Text), code: Code {
-      if @evidence.row(key) is some(given) and given.claims.has(code) {
+      if @evidence.row(key) is some(given)
+          and (given.claims.has(code) or given.challenges.has(code)) {
         @curricula.row(key.0) is some(curriculum)
           and curriculum.outcomes.any(outcome => outcome.code == code)
       }
@@ -215,13 +216,13 @@ fn State.at_stake(self, year: Str, new: Curriculum) -> Drop {
   outcomes = saved.outcomes.map(outcome => outcome.code)
   prove every code in outcomes {
     @is_outcome_at_stake(year, new, code)
-      == (not new.has_outcome(code) and courses.any(course => @has_claim(year, course, code)))
+      == (not new.has_outcome(code) and courses.any(course => @mentions(year, course, code)))
   }
 
   Drop {
     courses: courses.filter(course => not new.has_course(course) and @has_evidence(year, course)),
     outcomes: outcomes.filter(outcome => {
-      not new.has_outcome(outcome) and courses.any(course => @has_claim(year, course, outcome))
+      not new.has_outcome(outcome) and courses.any(course => @mentions(year, course, outcome))
     }),
   }
 }
@@ -230,27 +231,34 @@ fn State.at_stake(self, year: Str, new: Curriculum) -> Drop {
 fn State.has_evidence(self, year: Str, course: Str) -> Bool {
   claim result
     == (@evidence.row((year, course)) is some(given)
-      and (given.assessments.size > 0 or given.claims.size > 0))
+      and (given.assessments.size > 0 or given.claims.size > 0 or given.challenges.size > 0))
 
   @evidence.read((year, course), given => not given.is_empty()) == true
 }
 
-fn State.has_claim(self, year: Str, course: Str, outcome: Code) -> Bool {
-  claim result == (@evidence.row((year, course)) is some(given) and given.claims.has(outcome))
+// Whether the course has a claim or a challenge on the outcome.
+fn State.mentions(self, year: Str, course: Str, outcome: Code) -> Bool {
+  claim result
+    == (@evidence.row((year, course)) is some(given)
+      and (given.claims.has(outcome) or given.challenges.has(outcome)))
 
-  @evidence.read((year, course), given => given.claims.has(outcome)) == true
+  @evidence.read(
+    (year, course),
+    given => given.claims.has(outcome) or given.challenges.has(outcome),
+  ) == true
 }
 
 spec fn State.is_course_at_stake(self, year: Str, new: Curriculum, code: Code) -> Bool {
   given = @evidence.row((year, code)) else return false
-  (given.assessments.size > 0 or given.claims.size > 0)
+  (given.assessments.size > 0 or given.claims.size > 0 or given.challenges.size > 0)
     and every course in new.courses { course.code != code }
 }
 
 spec fn State.is_outcome_at_stake(self, year: Str, new: Curriculum, code: Code) -> Bool {
   saved = @curricula.row(year) else return false
   every outcome in new.outcomes { outcome.code != code } and any course in saved.courses {
-    @evidence.row((year, course.code)) is some(given) and given.claims.has(code)
+    @evidence.row((year, course.code)) is some(given)
+      and (given.claims.has(code) or given.challenges.has(code))
   }
 }
 
@@ -274,15 +282,21 @@ spec fn State.names_all_at_stake(self, year: Str, new: Curriculum, drop: Drop) -
     }
 }
 
-// Unless `drop` names the course, it has every assessment that it had `earlier`, and every claim on
-// an outcome that `drop` doesn't name.
+// Unless `drop` names the course, it has every assessment that it had `earlier`, and every claim
+// and challenge on an outcome that `drop` doesn't name.
 spec fn State.keeps_unnamed(self, earlier: State, key: (Text, Text), drop: Drop) -> Bool {
   given = earlier.evidence.row(key) else return true
   if drop.courses.any(code => code == key.1) { return true }
 
-  kept = @evidence.row(key) else return given.assessments.size == 0 and given.claims.size == 0
+  kept = @evidence.row(key)
+    else return given.assessments.size == 0
+      and given.claims.size == 0
+      and given.challenges.size == 0
+
   identical(kept.assessments, given.assessments) and every code: Code {
-    drop.outcomes.has(code) or kept.claims.get(code) == given.claims.get(code)
+    drop.outcomes.has(code)
+      or (kept.claims.get(code) == given.claims.get(code)
+        and kept.challenges.get(code) == given.challenges.get(code))
   }
 }
 
@@ -316,7 +330,7 @@ fn State.fit_evidence(edit self, year: Str, curriculum: Curriculum) {
     if courses.has(key.1) {
       var evidence = @evidence_for(year, key.1)
       has_new_lead = saved.lead_of(key.1) != curriculum.lead_of(key.1)
-      has_dropped = evidence.drop_claims_except(outcomes)
+      has_dropped = evidence.drop_outcomes_except(outcomes)
       has_unconfirmed = evidence.unconfirm(if has_new_lead { outcomes } else { reworded }, order)
       if has_dropped or has_unconfirmed { @evidence.put(key, evidence) }
     } else {
@@ -343,8 +357,9 @@ spec fn State.keeps_listed(
   identical(kept.assessments, given.assessments) and every code: Code {
     if curriculum.outcomes.any(outcome => outcome.code == code) {
       kept.claims.get(code) == given.claims.get(code)
+        and kept.challenges.get(code) == given.challenges.get(code)
     } else {
-      not kept.claims.has(code)
+      not kept.claims.has(code) and not kept.challenges.has(code)
     }
   }
 }
@@ -568,6 +583,23 @@ pub State is saved_state.Stored {
       members_challenge,
     )
     proved require kept_members_challenge
+
+    challenges_stay = not is_admin
+      or evidence.all_changes(before.evidence, ((year, course), was, now) => {
+        earlier = was else return true
+        curricula.read(year, plan => {
+          not plan.courses.any(each => each.code == course)
+            or earlier.challenges.all((outcome, challenge) => {
+              now?.challenges.get(outcome) == challenge or not plan.has_outcome(outcome)
+            })
+        }) == true
+      })
+
+    kept_challenges_stay = tx.keeps_rule(
+      "the administrator ends a challenge only by dropping its course or outcome",
+      challenges_stay,
+    )
+    proved require kept_challenges_stay
 
     // The source is usually the latest year, so that's tried first.
     admin_adds_nothing = not is_admin

@@ -161,6 +161,33 @@ test "only a member who doesn't lead a course sets or lifts its challenges" {
   }
 }
 
+test "the administrator ends a challenge only by dropping its course or outcome" {
+  rule = "the administrator ends a challenge only by dropping its course or outcome"
+  var before = draft()
+  give_evidence(edit before, "intro", challenged("cy"))
+  lifted = examining(["design"], :mastered)
+  expect broken_rule(before, "admin", state => give_evidence(edit state, "intro", lifted)) == rule
+
+  var fewer = biology()
+  if each(false, true) {
+    fewer.outcomes.retain(outcome => outcome.code != "design")
+  } else {
+    fewer.courses.retain(course => course.code != "intro")
+    fewer.required = []
+  }
+
+  expect broken_rule(before, "admin", state => {
+    drop = Drop { courses: ["intro"], outcomes: ["design"] }
+    expect state.set_curriculum("2027", fewer, drop) is :saved(_)
+  }) is none
+
+  // Nor may a copy leave one behind.
+  expect broken_rule(before, "admin", state => {
+    _ = state.copy_year("2027", "2028")
+    state.evidence.put(("2028", "intro"), unconfirmed(lifted))
+  }) == "the administrator only copies or drops evidence"
+}
+
 fn unconfirmed(take evidence: Evidence) -> Evidence {
   Evidence { ..evidence, unconfirmed: evidence.claims.keys() }
 }
