@@ -13,6 +13,7 @@ import ./courses
 import ./people
 import ./review
 import ./state { admin_role, database }
+import ./todo_list
 import ./years
 
 fn add_routes(edit router: http.Router<Text>) {
@@ -20,6 +21,7 @@ fn add_routes(edit router: http.Router<Text>) {
   years.add_routes(edit router)
   courses.add_routes(edit router)
   review.add_routes(edit router)
+  todo_list.add_routes(edit router)
   router.health("/healthz", () => true)
 }
 

@@ -958,6 +958,62 @@ test "a challenge and a confirmation that race are both kept" with scenarios {
   })
 }
 
+// ## The to-do list
+
+data Listed is json.Json { course: Text, lead: Text, outcome: Outcome, reasons: List<Text> }
+
+// Writes each claim as "COURSE LEAD OUTCOME: REASONS".
+fn left_to_do(year: Str, query: Str = "") -> List<Text> {
+  claims = json.decode<List<Listed>>(admin().get("/years/{year}/todo{query}").json_at("claims"))
+  claims.map(each => "{each.course} {each.lead} {each.outcome.code}: {each.reasons.join(" ")}")
+}
+
+test "the to-do list has each claim that counts for nothing, in the curriculum's order"
+    with scenarios {
+  with_server(() => {
+    Department { ann, bo, cy } = set_up_covered_year()
+    expect left_to_do("2027") == []
+    expect_saved(bo.put("/years/2027/courses/essay/claims/write", citing("mastered", [])), 8)
+    expect_saved(challenge(cy, "essay", "write"), 9)
+    examine(ann, "intro", "design")
+    expect admin().post("/years", next_year).status() == 201
+    expect_saved(confirm(ann, "lab", 1, "2028"), 2)
+
+    anns: List<Text> = [
+      "intro ann design: unconfirmed",
+      "intro ann write: unconfirmed",
+      "field ann design: unconfirmed",
+    ]
+
+    bos: List<Text> = ["essay bo write: no_assessment unconfirmed challenged"]
+    expect left_to_do("2028") == anns + bos
+    expect left_to_do("2028", "?lead=ann") == anns and left_to_do("2028", "?lead=bo") == bos
+    for name in ["cy", "Ann", "nobody", "a%20b", ""] {
+      expect left_to_do("2028", "?lead={name}") == []
+    }
+
+    list = bo.get("/years/2028/todo")
+    expect list.json_at("status") == bo.get("/years/2028/map").json_at("status")
+    expect list.json_at("claims.0.outcome")
+      == `{"code":"design","title":"Design an experiment","required_level":"mastered"}`
+    expect bo.get("/years/2029/todo").status() == 404
+    expect anonymous().get("/years/2028/todo").status() == 401
+  })
+}
+
+test "a to-do list that races a confirmation is that of the revision that it names" with scenarios {
+  with_server(() => {
+    Department { ann, cy, .. } = set_up_covered_year()
+    expect admin().post("/years", next_year).status() == 201
+    (list, _) = simulate(
+      only: [],
+      () => tasks.all(() => cy.get("/years/2028/todo"), () => confirm(ann, "lab", 1, "2028")),
+    )
+
+    expect (list.int_at("status.revision"), list.int_at("claims.size")) is (1, 3) | (2, 2)
+  })
+}
+
 // ## README.md's example, and a year of slips after it
 
 // Its curriculum, with just these courses and outcomes.
@@ -1260,6 +1316,9 @@ fn expect_map(year: model.Year, expected: model.YearMap) {
     unconfirmed = expected.plan.outcomes().filter(each => expected.is_unconfirmed(course, each))
     expect shown.unconfirmed == unconfirmed.map(outcome => Code(outcome.name))
   }
+
+  expect left_to_do(year_code(year)) == expected.todo(none)
+  expect left_to_do(year_code(year), "?lead=bo") == expected.todo(:bo)
 
   report = admin().get("/years/{year_code(year)}/coverage")
   for at, outcome in expected.plan.outcomes() {

@@ -91,6 +91,27 @@ pub fn YearMap.is_unconfirmed(self, course: Course, outcome: Outcome) -> Bool {
   @claims.has((course, outcome)) and not @confirmed.has((course, outcome))
 }
 
+// Each line is "COURSE LEAD OUTCOME: REASONS".
+pub fn YearMap.todo(self, only: Caller?) -> List<Text> {
+  var lines = List<Text>()
+  for course in Course.all {
+    lead = lead_of(@plan, course) else continue
+    if only is not none and only != lead { continue }
+    for outcome in @plan.outcomes() {
+      made = @claims.get((course, outcome)) else continue
+      var reasons = ""
+      if not made.cites_exam { reasons += " no_assessment" }
+      if not @confirmed.has((course, outcome)) { reasons += " unconfirmed" }
+      if @challenges.has((course, outcome)) { reasons += " challenged" }
+      if reasons != "" {
+        lines.push("{course.name} {lead.name} {outcome.name}:{reasons}")
+      }
+    }
+  }
+
+  lines
+}
+
 pub data Drop { courses: List<Course> = [], outcomes: List<Outcome> = [] }
 
 pub fn YearMap.at_stake(self, plan: Plan) -> Drop {
