@@ -1,0 +1,63 @@
+#!/usr/bin/env python3
+"""Opens the data that README.md's example left in the last build before claims were confirmed.
+
+It needs the program's path in PROGRAM and a free port in PORT.
+"""
+import http.client
+import json
+import os
+import subprocess
+
+ADMIN = "the-administrators-token"
+
+
+def call(token, method, path, body=None, status=200):
+    connection = http.client.HTTPConnection("127.0.0.1", int(os.environ["PORT"]))
+    headers = {"authorization": f"Bearer {token}", "content-type": "application/json"}
+    connection.request(method, path, body and json.dumps(body), headers)
+    reply = connection.getresponse()
+    text = reply.read()
+    assert reply.status == status, (method, path, reply.status, text)
+    return json.loads(text)
+
+
+def left_to_do(year):
+    claims = call(ADMIN, "GET", f"/years/{year}/todo")["claims"]
+    return [(claim["course"], claim["reasons"]) for claim in claims]
+
+
+def check_routes():
+    for year, revision in [("2027", 5), ("2028", 1)]:
+        report = call(ADMIN, "GET", f"/years/{year}/coverage")
+        assert report["is_covered"] and report["status"]["revision"] == revision
+        assert left_to_do(year) == []
+        lab = call(ADMIN, "GET", f"/years/{year}/courses/lab")
+        assert list(lab["claims"]) == ["design"] and lab["unconfirmed"] == [] and lab["challenges"] == {}
+
+    both = [("lab", ["unconfirmed"]), ("field", ["unconfirmed"])]
+    call(ADMIN, "POST", "/years", {"year": "2029", "copy_of": "2028"}, 201)
+    assert left_to_do("2029") == both
+
+    # An old draft is reviewed like any other.
+    ann = call(ADMIN, "POST", "/people/ann/token")["token"]
+    path = "/years/2028/courses/lab/confirmation"
+    assert call(ann, "POST", path, {"revision": 1})["revision"] == 1
+    call(ann, "POST", path, {"revision": 0}, 409)
+    curriculum = call(ADMIN, "GET", "/years/2028/curriculum")
+    curriculum["outcomes"][0]["title"] = "Plan an experiment"
+    call(ADMIN, "PUT", "/years/2028/curriculum", curriculum)
+    assert left_to_do("2028") == both
+    call(ann, "POST", path, {"revision": 1}, 409)
+    assert call(ann, "POST", path, {"revision": 2})["revision"] == 3
+
+
+archive = os.path.join(os.path.dirname(__file__), "data", "before_confirmations.tar.gz")
+subprocess.run(["tar", "-xzf", archive], check=True)
+os.chmod("data", 0o700)
+environment = dict(os.environ, ADMIN_TOKEN=ADMIN, DATA="data")
+server = subprocess.Popen([os.environ["PROGRAM"]], env=environment, stdout=subprocess.PIPE)
+try:
+    assert server.stdout.readline(), "the server didn't start"
+    check_routes()
+finally:
+    server.kill()
