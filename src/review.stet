@@ -12,7 +12,11 @@ import ./state { database, State }
 import ./years { Summary }
 
 pub fn add_routes(edit router: http.Router<Text>) {
-  router.read("GET /years/:year/map", show_map)
+  router.with(
+    http.Options { memory: reads.whole_year_memory },
+    group => group.read("GET /years/:year/map", show_map),
+  )
+
   router.read("GET /years/:year/coverage", show_coverage)
 
   // The routes are searched inside the change, so that the map that's checked is the one that's

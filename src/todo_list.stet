@@ -11,7 +11,10 @@ import ./state { State }
 import ./years { Summary }
 
 pub fn add_routes(edit router: http.Router<Text>) {
-  router.read("GET /years/:year/todo", show_todo)
+  router.with(
+    http.Options { memory: reads.whole_year_memory },
+    group => group.read("GET /years/:year/todo", show_todo),
+  )
 }
 
 type Reason = no_assessment | unconfirmed | challenged

@@ -13,6 +13,7 @@ pub fn add_routes(edit router: http.Router<Text>) {
   router.read("GET /years/:year/curriculum", show_curriculum)
 
   // The largest curriculum is over 1 MB, and each of these may rewrite all of a year's evidence.
+  // That's up to 62 MiB with its challenges, and the store lets one change write 64.
   router.with(http.Options { max_body: 4_000_000, cpu: 10s }, group => {
     group.write("POST /years", copy_year)
 

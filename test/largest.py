@@ -2,7 +2,7 @@
 """Sends the largest curriculum through each route of the built server, and prints the times.
 
 It needs the program's path in PROGRAM and a free port in PORT. With --full, every course also gets
-all the evidence that it can hold, which takes minutes.
+all the evidence and challenges that it can hold, which takes minutes.
 """
 import http.client
 import json
@@ -136,6 +136,47 @@ def check_dropping(year, whole):
     assert call(ADMIN, "GET", f"/years/{year}/map")["evidence"] == {}
 
 
+def challenge_claims(member, year, number, is_full):
+    """Challenges all that `give_evidence` claimed."""
+    for at, outcome in enumerate(OUTCOMES):
+        if at == number or is_full:
+            path = f"/years/{year}/courses/{COURSES[number]}/claims/{outcome}/challenge"
+            call(member, "PUT", path, {"reason": TITLE})
+
+
+def check_review(lead, committee, whole, is_full):
+    """Challenges every claim in the copy, 2028, which makes the largest map and to-do list."""
+    member = committee[0]
+    with ThreadPoolExecutor(8) as pool:
+        list(pool.map(lambda number: challenge_claims(member, "2028", number, is_full or number == 0), range(500)))
+    listed = timed(lead, "GET", "/years/2028/todo")["claims"]
+    assert len(listed) == (50_000 if is_full else 199)
+    assert all(claim["reasons"] == ["unconfirmed", "challenged"] for claim in listed)
+    for page in [f"courses/{COURSES[0]}", "map", "todo", "todo?lead=ann", "coverage"]:
+        read_together(committee, f"/years/2028/{page}")
+    revision = timed(member, "GET", "/years/2028/coverage")["status"]["revision"]
+    crowd(member, "POST", "/years/2028/approval", {"revision": revision}, 409)
+    crowd(member, "GET", "/years/2028/coverage")
+
+    # Each of these writes every course's evidence.
+    timed(ADMIN, "POST", "/years", {"year": "2029", "copy_of": "2028"}, 201)
+    assert timed(lead, "GET", "/years/2029/todo")["claims"] == listed
+    reworded = dict(whole, outcomes=[dict(outcome, title=TITLE[1:] + "!") for outcome in whole["outcomes"]])
+    handed_over = dict(reworded, courses=[dict(course, lead=codes("m", 8)[1]) for course in whole["courses"]])
+    for changed in [reworded, handed_over]:
+        for course in COURSES:
+            send(lead, "POST", f"/years/2028/courses/{course}/confirmation", {"revision": revision})
+        assert all(claim["reasons"] == ["challenged"] for claim in call(lead, "GET", "/years/2028/todo")["claims"])
+        revision = timed(ADMIN, "PUT", "/years/2028/curriculum", changed)["revision"]
+        reasons = [claim["reasons"] for claim in timed(lead, "GET", "/years/2028/todo")["claims"]]
+        assert reasons == [claim["reasons"] for claim in listed]
+
+    course = f"/years/2029/courses/{COURSES[0]}"
+    timed(lead, "POST", f"{course}/confirmation", {"revision": 1})
+    timed(member, "DELETE", f"{course}/claims/{OUTCOMES[0]}/challenge")
+    timed(member, "PUT", f"{course}/claims/{OUTCOMES[0]}/challenge", {"reason": TITLE})
+
+
 def check_routes():
     ann = add_member("ann")
     committee = [add_member(name) for name in codes("m", 8)]
@@ -161,17 +202,19 @@ def check_routes():
 
     approved = timed(ann, "GET", "/years/2027/map")
     timed(ADMIN, "POST", "/years", {"year": "2028", "copy_of": "2027"}, 201)
+    check_review(ann, committee, all_but_one, is_full)
     check_dropping("2028", all_but_one)
-    return ann, approved
+    return ann, approved, call(ann, "GET", "/years/2029/map")
 
 
 server = start()
 try:
-    ann, approved = check_routes()
+    ann, approved, challenged = check_routes()
     server.kill()
     server.wait()
     server = start()
     assert timed(ann, "GET", "/years/2027/map") == approved, "the approved map has changed"
+    assert timed(ann, "GET", "/years/2029/map") == challenged, "the challenged map has changed"
     server.terminate()
     assert server.wait(20) == 0, "the server didn't stop cleanly"
 finally:
