@@ -96,6 +96,8 @@ fn confirm_claims(
   course: Code,
   seen: Confirmation,
 ) -> Response {
+  claim before Evidence.confirm_all(_) { Status.check_same_curriculum(_, seen.revision) returned _ }
+
   change_evidence(lead, request, year, course, (evidence, _, status) => {
     status.check_same_curriculum(seen.revision)
     evidence.confirm_all()

@@ -21,6 +21,12 @@ spec fn shows(map: YearMap, course: Code, outcome: Code, level: Level) -> Bool {
     and not evidence.challenges.has(outcome)
 }
 
+pub spec fn counts(map: YearMap, course: Code, outcome: Code) -> Bool {
+  shows(map, course, outcome, :introduced)
+    or shows(map, course, outcome, :practiced)
+    or shows(map, course, outcome, :mastered)
+}
+
 // Levels don't add up, so one course has to reach the required level by itself.
 spec fn teaches(map: YearMap, course: Code, outcome: Outcome) -> Bool {
   shows(map, course, outcome.code, :mastered)

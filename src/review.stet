@@ -46,7 +46,7 @@ fn map_reply(state: State, year: Str) -> MapReply {
   MapReply { status, curriculum: map.curriculum, evidence: map.evidence }
 }
 
-spec fn is_status_of(state: State, year: Str, shown: Summary) -> Bool {
+pub spec fn is_status_of(state: State, year: Str, shown: Summary) -> Bool {
   status = state.years.row(year) else return false
   shown.year == year and shown.revision == status.revision and shown.approval == status.approval
 }

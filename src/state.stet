@@ -5,7 +5,7 @@ import server/saved_state { Tx }
 import server/store
 import ./coverage { Gap, YearMap }
 import ./curriculum { bad_field, Curriculum, Drop }
-import ./evidence { Evidence }
+import ./evidence { Claim, Evidence }
 import ./graduation
 import ./names { Code }
 
@@ -341,7 +341,8 @@ fn State.fit_evidence(edit self, year: Str, curriculum: Curriculum) {
   }
 }
 
-// Of the evidence that a course had `earlier`, it has just what the curriculum has a place for.
+// Of the evidence that a course had `earlier`, it has just what the curriculum has a place for. A
+// claim stays confirmed just if its lead and its outcome's wording stay the same.
 spec fn State.keeps_listed(
   self,
   earlier: State,
@@ -354,14 +355,22 @@ spec fn State.keeps_listed(
   }
 
   kept = @evidence.row(key) else return false
+  saved = earlier.curricula.row(key.0) else curriculum
   identical(kept.assessments, given.assessments) and every code: Code {
     if curriculum.outcomes.any(outcome => outcome.code == code) {
       kept.claims.get(code) == given.claims.get(code)
         and kept.challenges.get(code) == given.challenges.get(code)
+        and kept.unconfirmed.has(code)
+          == (given.claims.has(code)
+            and (given.unconfirmed.has(code) or not has_same_terms(saved, curriculum, key.1, code)))
     } else {
-      not kept.claims.has(code) and not kept.challenges.has(code)
+      not kept.claims.has(code) and not kept.challenges.has(code) and not kept.unconfirmed.has(code)
     }
   }
+}
+
+spec fn has_same_terms(was: Curriculum, now: Curriculum, course: Str, outcome: Code) -> Bool {
+  now.lead_of(course) == was.lead_of(course) and now.wording_of(outcome) == was.wording_of(outcome)
 }
 
 // Starts a year as a draft with its own copy of another's curriculum and evidence. Its claims are
@@ -407,18 +416,23 @@ pub fn State.copy_year(edit self, source: Str, year: Str) -> Status {
 
     var evidence = given
     _ = evidence.unconfirm(stale, outcomes)
-    @evidence.put((year, course), evidence)
+    @evidence.insert((year, course), evidence)
   }
 
   status
 }
 
-// The course has just what it had `earlier` in the year `source`, with every claim unconfirmed.
+// The course has just what it had `earlier` in the year `source`, with every claim on that year's
+// outcomes unconfirmed.
 spec fn State.has_copy(self, earlier: State, source: Str, key: (Text, Text)) -> Bool {
   given = earlier.evidence.row((source, key.1)) else return @evidence.row(key) is none
+  curriculum = earlier.curricula.row(source) else return false
   @evidence.row(key) is some(copied)
     and identical(copied, Evidence { ..given, unconfirmed: copied.unconfirmed })
-    and every code: Code { copied.unconfirmed.has(code) == given.claims.has(code) }
+    and every code: Code {
+      copied.unconfirmed.has(code)
+        == (given.claims.has(code) and curriculum.outcomes.any(outcome => outcome.code == code))
+    }
 }
 
 pub type Decision = approved(Status) | refused(List<Gap>)
@@ -493,6 +507,47 @@ spec fn has_same_map(before: State, after: State, year: Str) -> Bool {
 pub proof fn revisions_are_kept_over_time(first: State, second: State, third: State, year: Str) {
   require keeps_revisions(first, second, year), keeps_revisions(second, third, year)
   claim keeps_revisions(first, third, year)
+}
+
+// Returns none unless the course has this claim, and it's confirmed.
+spec fn State.confirmed_claim(self, key: (Text, Text), outcome: Code) -> Claim? {
+  given = try @evidence.row(key)
+  if given.unconfirmed.has(outcome) { none } else { given.claims.get(outcome) }
+}
+
+// A claim that's confirmed after a change has kept its lead and its wording, in the same year. And
+// either that lead made the change, or the same claim was already confirmed.
+spec fn is_leads_word(
+  before: State,
+  after: State,
+  user: Str,
+  key: (Text, Text),
+  outcome: Code,
+) -> Bool {
+  claimed = after.confirmed_claim(key, outcome) else return true
+  was = before.curricula.row(key.0) else return false
+  now = after.curricula.row(key.0) else return false
+  has_same_terms(was, now, key.1, outcome)
+    and (was.lead_of(key.1) == user or before.confirmed_claim(key, outcome) == claimed)
+}
+
+// Only a new lead or a new wording unconfirms a claim.
+spec fn stays_confirmed(before: State, after: State, key: (Text, Text), outcome: Code) -> Bool {
+  if before.confirmed_claim(key, outcome) is none { return true }
+  given = after.evidence.row(key) else return true
+  was = before.curricula.row(key.0) else return true
+  now = after.curricula.row(key.0) else return true
+  not given.unconfirmed.has(outcome) or not has_same_terms(was, now, key.1, outcome)
+}
+
+// The status names this revision if the curriculum has changed, and otherwise the one that it did.
+spec fn dates_curriculum(before: State, after: State, year: Str) -> Bool {
+  status = after.years.row(year) else return true
+  if after.curricula.row(year) != before.curricula.row(year) {
+    status.curriculum_revision == status.revision
+  } else {
+    status.curriculum_revision == before.years.row(year)?.curriculum_revision
+  }
 }
 
 // Whether all that the change adds to the evidence is in a new year, and is what the same courses
@@ -663,6 +718,18 @@ pub State is saved_state.Stored {
 
       proved require every year: Text {
         if after.is_approved(year) and not before.is_approved(year) { after.is_covered(year) }
+      }
+
+      proved require every key: (Text, Text), outcome: Code {
+        if before.is_valid() { is_leads_word(before, after, tx.user_id, key, outcome) }
+      }
+
+      proved require every key: (Text, Text), outcome: Code {
+        if before.is_valid() { stays_confirmed(before, after, key, outcome) }
+      }
+
+      proved require every year: Text {
+        if before.is_valid() { dates_curriculum(before, after, year) }
       }
 
       // With no route at all, any map would count as covered.
