@@ -6,9 +6,9 @@ can lock the year's map only when every route to graduation covers them.
 A **route** is all the required courses, plus the set number from each elective group. A course
 fills one place on a route, however many lists it's on, so a student can't count it twice. The
 levels are `introduced`, `practiced` and `mastered`. A route reaches an outcome if one of its
-courses claims it at the required level or above, and cites an assessment. Routes are checked by
-bipartite matching, so the answer is exact however many there are, even if the groups' lists
-overlap.
+courses claims it at the required level or above, and that claim **counts**: it cites an assessment,
+its lead has confirmed it, and it isn't challenged. Routes are checked by bipartite matching, so the
+answer is exact however many there are, even if the groups' lists overlap.
 
 ## Running it
 
@@ -50,6 +50,27 @@ Close the gap, approve the map, and start the next year from it:
     call $CY POST /years/2027/approval '{"revision": 5}'
     call $ADMIN_TOKEN POST /years '{"year": "2028", "copy_of": "2027"}'
 
+## The yearly review
+
+A claim is unconfirmed once it's copied into a new year, its outcome is reworded or its course gets
+another lead. So 2028 isn't covered yet, and its to-do list says why:
+
+    call $ANN GET '/years/2028/todo?lead=ann'
+
+    {"status": {"year": "2028", "revision": 1, "approval": null}, "claims": [
+      {"course": "lab", "lead": "ann", "reasons": ["unconfirmed"],
+       "outcome": {"code": "design", "title": "Design an experiment", "required_level": "mastered"}}, …]}
+
+The `reasons` are any of `no_assessment`, `unconfirmed` and `challenged`. A lead confirms one claim
+by saving it, or all of a course's by naming the revision that they read. A member who doubts a
+claim challenges it, and it then counts for nothing until a member lifts the challenge:
+
+    call $ANN POST /years/2028/courses/lab/confirmation '{"revision": 1}'
+    call $CY PUT /years/2028/courses/field/claims/design/challenge '{"reason": "Not an experiment"}'
+
+Data from before there were confirmations opens with every claim confirmed. Take a backup first,
+since the older build refuses the data once this one has changed a map.
+
 ## The API
 
 Each save to a year replies with its `year`, `revision` and `approval`. One that changes nothing
@@ -62,18 +83,21 @@ fault. Only `/healthz` needs no token.
 | | `PUT /people/:name` | Sets `is_on_committee` |
 | | `POST`, `DELETE /people/:name/token` | Replaces or revokes a token |
 | | `PUT /years/:year/curriculum` | Sets up a year, or replaces a draft's curriculum |
-| | `POST /years` | Starts a draft with a copy of another year's curriculum and evidence |
+| | `POST /years` | Starts a draft with a copy of another year's curriculum, evidence and challenges, and every claim unconfirmed |
 | The course's lead | `PUT`, `DELETE /years/:year/courses/:course/assessments/:code` | Sets or removes an `exam`, `coursework`, `practical`, `project`, `presentation` or `other` |
-| | `PUT`, `DELETE /years/:year/courses/:course/claims/:outcome` | Makes or withdraws a claim |
+| | `PUT`, `DELETE /years/:year/courses/:course/claims/:outcome` | Makes and confirms a claim, or withdraws it |
+| | `POST /years/:year/courses/:course/confirmation` | Confirms all of the course's claims, or gets 409 `map_changed` if `revision` is older than the curriculum or above the current one |
 | Committee | `POST /years/:year/approval` | Locks the `revision` that was reviewed, or gets 409 `not_covered`, `map_changed` or `year_approved` |
+| | `PUT`, `DELETE /years/:year/courses/:course/claims/:outcome/challenge` | Challenges a claim with a `reason`, or lifts the challenge. The course's own lead gets 403 `own_course` |
 | Anyone signed in | `GET /years` | Lists the years |
 | | `GET /years/:year/curriculum` | Shows what was set up |
-| | `GET /years/:year/courses/:course` | Shows one course's assessments and claims |
+| | `GET /years/:year/courses/:course` | Shows one course's `assessments`, `claims`, `unconfirmed` claims and `challenges` |
 | | `GET /years/:year/map` | Shows the `status`, the curriculum and all of the evidence |
 | | `GET /years/:year/coverage` | Shows the `status`, whether each outcome is covered, and the gaps |
+| | `GET /years/:year/todo` | Shows the `status`, and the `claims` that count for nothing. `?lead=NAME` keeps one lead's |
 
-A curriculum that leaves out a course or an outcome deletes its evidence, but only if you say so.
-Otherwise nothing changes, and the 409 lists everything at stake:
+A curriculum that leaves out a course or an outcome deletes its evidence and challenges, but only if
+you say so. Otherwise nothing changes, and the 409 lists everything at stake:
 
     {"error": "would_drop_evidence", "message": "this would delete evidence that `drop` doesn't name",
      "drop": {"courses": ["field"], "outcomes": ["design"]}}
@@ -82,29 +106,37 @@ To go ahead, send the curriculum again with that `drop` as one more field. It is
 the curriculum. If a lead has put more at stake in the meantime, you're refused again.
 
 A year may have 100 outcomes, 500 courses and 50 elective groups. A course may have 50 assessments,
-and a claim may cite 10. With all of those at their limits, a coverage report or an approval takes
-about 0.2 seconds, or over a second for the hardest elective lists that we could make. Other writes
-wait for an approval.
+a claim may cite 10, and a challenge's reason may have 500 bytes. With all of those at their limits,
+a coverage report or an approval takes about 0.2 seconds, or over a second for the hardest elective
+lists that we could make. Copying that year or rewording its outcomes takes about a second, and
+other writes wait for those and for an approval. Its map can be 260 MB of JSON, and its to-do list
+160 MB.
 
 ## What's proved, and what isn't
 
 The numbers are those of the rules in NOTES.md. The proofs trust the library that stores the rows.
 
 **Proved of every change that any request can make:**
-- (1, 2) A year is approved only if every route reaches every outcome, going by that year's stored
-  evidence. A claim that cites none of its course's assessments counts for nothing. No curriculum is
-  saved that has no route at all.
-- (4) An approved year's curriculum, evidence and approval never change.
+- (1, 2, 10, 11) A year is approved only if every route reaches every outcome, going by that year's
+  stored evidence. A claim counts for nothing if it cites none of its course's assessments, is
+  unconfirmed or is challenged. No curriculum is saved that has no route at all.
+- (4) An approved year's curriculum, evidence, confirmations, challenges and approval never change.
 - (5, 9) A year's revision never names two different maps. It rises with each change to the map and
   only then, and is never lowered or removed. An approval changes neither the map nor its revision.
 - (6) Only the administrator manages people and sets up years. No person is removed, or added under
   the administrator's name. An approval is in the name of the caller, who is on the committee.
-- (6) Only a course's lead adds to its evidence, with one exception: the administrator may start a
-  new year with what the same courses have in one other year. Only the lead and the administrator
-  can remove any.
-- Each year has both a status and a curriculum, and has evidence only for its own courses and
-  outcomes. That's true of a new store, and each change keeps it true, but nothing checks the rows
-  that are there.
+- (6) Only a course's lead adds to its assessments and claims, with one exception: the administrator
+  may start a new year with what the same courses have in one other year, unconfirmed. Only the lead
+  and the administrator can remove any.
+- (11) A challenge is set, replaced or lifted only by a member who doesn't lead that course, and is
+  set in that member's name. The administrator can only copy one into a new year, or end it by
+  leaving out its course or outcome.
+- Each year has both a status and a curriculum, and has assessments, claims and challenges only for
+  its own courses and outcomes. That's true of a new store, and each change keeps it true, but
+  nothing checks the rows that are there. The next two rest on it.
+- (10) Only a request from the course's lead makes a claim confirmed in a year. A claim is never
+  still confirmed after its outcome is reworded or its lead changes, and nothing else unconfirms it.
+- Each change to a curriculum records its revision, and no other change alters that record.
 
 **Proved of the function that does each job:**
 - (1, 5) A member who names the current revision of a draft gets it approved if it's covered, and
@@ -115,27 +147,35 @@ The numbers are those of the rules in NOTES.md. The proofs trust the library tha
   is in some gap.
 - (3, 5) The map and the coverage report are those of the revision that they name. The report lists
   each outcome, and calls it covered exactly when every route reaches it.
-- A new curriculum keeps all the evidence for the courses and outcomes that it lists, and drops the
-  rest. It's refused if the year is approved or nobody could graduate. Otherwise it's saved exactly
-  when `drop` names everything at stake, and the refusal lists just that, in the saved order. A
-  refusal changes nothing, and nor does the curriculum that's already there.
-- (8) A new curriculum deletes evidence only for the courses and outcomes in `drop`, provided that
-  none was stored outside a year's own courses and outcomes. It leaves other years' evidence alone.
-- Any year that has a route can be copied to a new one. The copy has just the curriculum and the
-  evidence of its source, provided that no evidence was stored outside a year's own courses.
-- Setting or removing an assessment or a claim changes that one, and nothing else in the course's
-  evidence.
+- (12) The to-do list has each claim that adds nothing to the coverage at the revision that it
+  names, and no other, for one lead or for all. Each has its course's lead, and just the reasons
+  that apply. The order, and that nothing is listed twice, are only tested.
+- A new curriculum keeps all the evidence and challenges for the courses and outcomes that it lists,
+  and drops the rest. It's refused if the year is approved or nobody could graduate. Otherwise it's
+  saved exactly when `drop` names everything at stake, and the refusal lists just that, in the saved
+  order. A refusal changes nothing, and nor does the curriculum that's already there.
+- (8, 11) A new curriculum deletes evidence and challenges only for the courses and outcomes in
+  `drop`, provided that none was stored outside a year's own courses and outcomes. It leaves other
+  years' evidence alone.
+- Any year that has a route can be copied to a new one. The copy has just the curriculum, the
+  evidence and the challenges of its source, with every claim unconfirmed, provided that no evidence
+  was stored outside a year's own courses and outcomes.
+- Setting or removing an assessment, a claim or a challenge changes that one, and nothing else in
+  the course's evidence, except that a claim that's saved or withdrawn is no longer unconfirmed.
+- (10) A course's claims are confirmed together only after a check of the revision that was sent,
+  which passes exactly from the curriculum's recorded revision to the current one.
 - The check at the start of a change refuses a person's token exactly when it's no longer theirs.
 
 **Where the proofs stop:**
 - They take the caller from sign-in. The administrator issues every token, and so could act as
   anyone.
 - They end at the value that a function returns. Reading a request, passing it to that function,
-  loading and saving the evidence that a lead edits, and writing the status and the JSON are only
-  tested, except that an approval is proved to be decided for the year and the revision that were
-  sent, and a curriculum for the year and the `drop`.
-- They know an outcome or a course by its code. The administrator can change a draft's titles, and
-  its leads' claims then count for the new wording.
+  loading and saving the evidence that a lead or a member edits, and writing the status and the JSON
+  are only tested, except that an approval is proved to be decided for the year and the revision
+  that were sent, and a curriculum for the year and the `drop`.
+- They know an outcome or a course by its code. The administrator can change a course's title or an
+  outcome's required level, and its claims stay confirmed. A lead who saves one claim names no
+  revision, so that confirms it for the wording at that moment, whichever one they read.
 - They don't cover restoring a backup. That undoes later approvals and revocations, and uses
   revisions again, so members have to review afresh.
 - They say nothing of a request that panics, or that runs out of time or memory.
@@ -147,13 +187,18 @@ request, even for a covered map, and approve nothing.
 **Only tested:**
 - That the matching's answers pass their check, against a model that tries every route.
 - That requests save what was sent, and get the right status, against a plain model of the server.
-  That includes the 200 for a lead's save that changes nothing. That a curriculum with a repeated or
-  unknown code is refused, and which refusal comes first, by examples.
+  That includes the 200 for a save that changes nothing, and that `unconfirmed` lists only claims,
+  in the curriculum's order. That a curriculum with a repeated or unknown code is refused, and which
+  refusal comes first, by examples.
+- (10) That data from before confirmations opens with its claims confirmed, by test/old_data.py.
 - Signing in, and that a request saves nothing if its token is revoked while it waits to write.
 - That no token is saved or logged, and that what a member is sent doesn't depend on someone else's.
-- That edits, approvals, a new curriculum and a revocation are right when they race.
+- That edits, confirmations, challenges, approvals, a new curriculum and a revocation are right when
+  they race.
 - (7) That what was acknowledged survives crashes, power losses and disk faults, and that a change
   is saved whole or not at all. That's tried on an approval, a copy, a claim that's sent once or
-  twice, a curriculum that drops evidence, and a revoked or replaced token.
+  twice, a curriculum that drops evidence or rewords an outcome, a challenge, and a revoked
+  or replaced token.
 - The limits. test/largest.py runs the largest curriculum through the built server, and
-  slow/fullest.sh does that with the most evidence too, and with 60 reports or approvals at once.
+  slow/fullest.sh does that with the most evidence and challenges too, and with 60 reports or
+  approvals at once.
