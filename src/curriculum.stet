@@ -58,6 +58,16 @@ pub fn Curriculum.lead_of(self, course: Str) -> Code? {
   @courses.first_where(each => each.code == course)?.lead
 }
 
+// Gives `to` each course that `from` leads, and returns their codes.
+pub fn Curriculum.hand_over(edit self, from: Code, to: Code) -> List<Code> {
+  moved = @courses.filter(course => course.lead == from).map(course => course.code)
+  for edit course in @courses {
+    if course.lead == from { course.lead = to }
+  }
+
+  moved
+}
+
 // Returns none if there's no such outcome.
 pub fn Curriculum.wording_of(self, outcome: Code) -> Title? {
   claim if result is some(title) {

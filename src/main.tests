@@ -1241,6 +1241,158 @@ test "a copied year is approved once its leads have confirmed it, and its challe
   })
 }
 
+// ## Handing over a lead's courses
+
+fn hand_over(from: Str, to: Str, caller: TestClient = admin()) -> Reply {
+  caller.post("/people/{from}/handover", json.object().put("to", to).finish())
+}
+
+data Handed is json.Json { year: Text, revision: Int, courses: List<Text> }
+
+// Writes each year as "YEAR at REVISION: COURSES".
+fn moved(reply: Reply) -> List<Text> {
+  expect reply.status() == 200
+  years = json.decode<List<Handed>>(reply.json_at("years"))
+  years.map(each => "{each.year} at {each.revision}: {each.courses.join(" ")}")
+}
+
+fn both_maps() -> List<Text> {
+  ["2027", "2028"].map(year => admin().get("/years/{year}/map").body)
+}
+
+fn refuse_handovers(ann: TestClient, cy: TestClient) {
+  before = both_maps()
+  for other in [ann, cy] {
+    expect_refused(hand_over("ann", "di", other), 403, "forbidden")
+  }
+
+  for unknown in ["nobody", "admin"] {
+    for to in ["di", "nobody"] { expect hand_over(unknown, to).status() == 404 }
+    refusal = hand_over("ann", unknown)
+    expect refusal.status() == 400 and refusal.text_at("field") == "to"
+  }
+
+  expect moved(hand_over("ann", "ann")) == [] and moved(hand_over("cy", "di")) == []
+  expect revision_now("2027") == 5 and revision_now("2028") == 4 and both_maps() == before
+}
+
+fn hand_anns_courses_to_di(di: TestClient) {
+  expect admin().delete("/people/ann/token").status() == 204
+  expect hand_over("ann", "di").body
+    == `{"years":[{"year":"2027","revision":6,"courses":["intro","lab","field"]},`
+      + `{"year":"2028","revision":5,"courses":["intro","field"]}]}`
+  expect hand_over("ann", "di").body == `{"years":[]}`
+
+  expect left_to_do("2027") == ["lab di design: unconfirmed", "field di design: unconfirmed"]
+  expect left_to_do("2028") == ["field di design: unconfirmed challenged"]
+  expect di.get("/years/2028/curriculum").text_at("courses.1.lead") == "bob"
+  expect_refused(lift(di, "field", "design", "2028"), 403, "own_course")
+
+  expect_refused(confirm(di, "lab", 5), 409, "map_changed")
+  expect_saved(confirm(di, "lab", 6), 7)
+  expect_saved(confirm(di, "field", 6), 8)
+  expect is_covered()
+}
+
+test "a lead's courses are handed over in each year, and wait for the new lead to confirm them"
+    with scenarios {
+  with_server(() => {
+    (ann, cy) = (add_person("ann"), add_person("cy", true))
+    (bob, di) = (add_person("bob"), add_person("di", true))
+    expect_saved(put_curriculum("2027", example(["intro", "lab", "field"], ["design"])), 1)
+    for course in ["lab", "field"] { examine(ann, course, "design") }
+    expect admin().post("/years", next_year).int_at("revision") == 1
+    expect_saved(edit_2028(plan => plan.courses[1].lead = "bob"), 2)
+    expect_saved(confirm(bob, "lab", 2, "2028"), 3)
+    expect_saved(challenge(cy, "field", "design", "2028"), 4)
+
+    refuse_handovers(ann, cy)
+    hand_anns_courses_to_di(di)
+
+    expect moved(hand_over("di", "bob")) == ["2027 at 9: intro lab field", "2028 at 6: intro field"]
+    expect left_to_do("2027") == ["lab bob design: unconfirmed", "field bob design: unconfirmed"]
+    expect unconfirmed("lab", "2028") == "[]"
+    expect_saved(lift(di, "field", "design", "2028"), 7)
+
+    before = both_maps()
+    kill()
+    start([])
+    expect both_maps() == before
+  })
+}
+
+test "a handover passes over an approved year, and has to be sent again for a later copy of it"
+    with scenarios {
+  with_server(() => {
+    _ = run_example()
+    _ = add_person("di")
+    approved = admin().get("/years/2027/map").body
+    expect moved(hand_over("ann", "di")) == ["2028 at 2: intro lab field"]
+    expect moved(hand_over("ann", "di")) == []
+
+    expect admin().post("/years", `{"year":"2029","copy_of":"2027"}`).status() == 201
+    expect left_to_do("2029") == both_unconfirmed
+    expect moved(hand_over("ann", "di")) == ["2029 at 2: intro lab field"]
+    expect admin().get("/years/2027/map").body == approved
+  })
+}
+
+test "a handover lists years as `GET /years` does, and courses as each curriculum does"
+    with scenarios {
+  with_server(() => {
+    _ = set_up_department()
+    var reordered = biology()
+    reordered.courses.reverse()
+    reordered.electives = []  // So all but "intro" are on no route.
+    for year in ["999", "2026"] {
+      expect_saved(put_curriculum(year, json.encode(reordered)), 1)
+    }
+
+    expect_saved(put_curriculum("2028", json.encode(biology()).replace("ann", "bo")), 1)
+
+    expect moved(hand_over("ann", "cy"))
+      == ["2026 at 2: field lab intro", "2027 at 2: intro lab field", "999 at 2: field lab intro"]
+    years = admin().get("/years")
+    expect [0, 1, 2, 3].map(at => years.text_at("years.{at}.year"))
+      == ["2026", "2027", "2028", "999"]
+    expect revision_now("2028") == 1
+  })
+}
+
+test "an unknown name is refused before a handover's body is read" with scenarios {
+  with_server(() => {
+    Department { ann, .. } = set_up_department()
+    for body in [`{"to":"a b"}`, `{"to":""}`, `{"to":null}`, `{"to":7}`, `{}`] {
+      expect_refused(ann.post("/people/nobody/handover", body), 403, "forbidden")
+      for name in ["nobody", "Ann", "a%20b"] {
+        expect admin().post("/people/{name}/handover", body).status() == 404
+      }
+
+      refusal = admin().post("/people/ann/handover", body)
+      expect refusal.status() == 400 and refusal.text_at("field") == "to"
+    }
+
+    expect hand_over("nobody", "nobody").status() == 404
+  })
+}
+
+test "a handover leaves tokens, the committee and the new lead's own challenge alone"
+    with scenarios {
+  with_server(() => {
+    Department { ann, cy, .. } = set_up_covered_year()
+    expect_saved(challenge(cy, "lab", "design"), 8)
+    expect admin().delete("/people/cy/token").status() == 204
+    people = admin().get("/people").body
+
+    expect moved(hand_over("ann", "cy")) == ["2027 at 9: intro lab field"]
+    expect admin().get("/people").body == people
+    expect cy.get("/years").status() == 401
+    expect_refused(confirm(ann, "lab", 9), 403, "not_lead")
+    expect challenges("lab") == design_challenged("cy")
+    expect_refused(lift(with_token("cy", new_token("cy")), "lab", "design"), 403, "own_course")
+  })
+}
+
 // ## Permissions that end during a request
 
 // Sends a request's headers, which sign the caller in, and holds back its body until `meanwhile` is
@@ -1669,6 +1821,10 @@ fn set_up_customer(name: Str) -> Customer {
   expect lift(member, "intro", "write", draft).status() == 200
   for part in ["claims/design", "assessments/exam"] {
     expect lead.delete("/years/{draft}/courses/lab/{part}").status() == 200
+  }
+
+  for (from, to) in [("lead", "member"), ("member", "lead")] {
+    expect moved(hand_over("{name}-{from}", "{name}-{to}")).size == 1
   }
 
   challenges = "/years/:year/courses/:course/claims/:outcome/challenge"

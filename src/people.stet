@@ -6,9 +6,10 @@ import keys
 import server/auth
 import server/http { Created, Reply, Request, Response, Staff }
 import server/verbs { Verbs }
+import ./curriculum { bad_field }
 import ./names { Code }
 import ./reads
-import ./state { admin_name, admin_role, check_admin, database, Person }
+import ./state { admin_name, admin_role, check_admin, database, HandedYear, Person }
 
 // A person is never removed, since the maps of past years name them. Revoke their token instead.
 pub fn add_routes(edit router: http.Router<Text>) {
@@ -17,6 +18,12 @@ pub fn add_routes(edit router: http.Router<Text>) {
   router.write("PUT /people/:name", set_membership)
   router.write("POST /people/:name/token", replace_token)
   router.write("DELETE /people/:name/token", revoke_token)
+
+  // This may rewrite all of a year's evidence, as a new curriculum may.
+  router.with(
+    http.Options { cpu: 10s },
+    group => group.write("POST /people/:name/handover", hand_over),
+  )
 }
 
 pub fn sign_in(request: http.SignInRequest, admin_token: keys.Key) -> auth.SignIn<Text> {
@@ -90,5 +97,26 @@ fn change_person(
     check_admin(tx)
     if not state.people.update(name, change) { fail error.not_found() }
     http.empty(204)
+  })
+}
+
+data Successor is Json { to: Code }
+data Handover is Json { years: List<HandedYear> }
+
+// The body is read late, so that an unknown name gets 404 whatever `to` is.
+fn hand_over(
+  admin: Staff<Text>,
+  request: Request,
+  name: Code,
+  sent: http.Later<Successor>,
+) -> Response {
+  database.write(request, admin, (state, tx) => {
+    check_admin(tx)
+    if not state.people.has(name) { fail error.not_found() }
+
+    Successor { to } = sent.read()
+    if not state.people.has(to) { fail bad_field("to", "isn't a known person") }
+
+    http.json_of(200, Handover { years: state.hand_over(name, to) })
   })
 }

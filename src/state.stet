@@ -373,6 +373,33 @@ spec fn has_same_terms(was: Curriculum, now: Curriculum, course: Str, outcome: C
   now.lead_of(course) == was.lead_of(course) and now.wording_of(outcome) == was.wording_of(outcome)
 }
 
+// A year that a handover changed, with its new revision and the courses that moved.
+pub data HandedYear is Json { year: Text, revision: Int, courses: List<Code> }
+
+// Gives `to` each course that `from` leads in a draft. An approved map never changes, so it goes on
+// naming the lead that it was approved with.
+pub fn State.hand_over(edit self, from: Code, to: Code) -> List<HandedYear> {
+  var handed = List<HandedYear>()
+  for year in @years.all().keys() {
+    if @hand_over_year(year, from, to) is some(changed) { handed.push(changed) }
+  }
+
+  handed
+}
+
+// Returns none if that leaves the year as it was.
+fn State.hand_over_year(edit self, year: Str, from: Code, to: Code) -> HandedYear? {
+  if from == to or @is_approved(year) { return none }
+
+  var curriculum = @curricula.get(year) else panic("a year is created with its curriculum")
+  courses = curriculum.hand_over(from, to)
+  if courses.is_empty() { return none }
+
+  :saved(status) = @set_curriculum(year, curriculum, Drop.nothing())
+    else panic("a handover leaves out no course or outcome")
+  HandedYear { year, revision: status.revision, courses }
+}
+
 // Starts a year as a draft with its own copy of another's curriculum and evidence. Its claims are
 // all unconfirmed.
 pub fn State.copy_year(edit self, source: Str, year: Str) -> Status {
