@@ -1489,10 +1489,6 @@ test "when a claim races the revoking of its token, it's saved first or not at a
 
 // ## The server against a plain model
 
-fn year_code(year: model.Year) -> Str {
-  if year is :this_year { "2027" } else { "2028" }
-}
-
 fn pick<T: Copy>(edit rng: random.Rng, choices: [T]) -> T { choices[rng.below(choices.size)] }
 
 fn send_edit(
@@ -1501,7 +1497,7 @@ fn send_edit(
   course: model.Course,
   change: model.Edit,
 ) -> Reply {
-  path = "/years/{year_code(year)}/courses/{course.name}"
+  path = "/years/{year.code()}/courses/{course.name}"
   match change {
     :add_exam => caller.put("{path}/assessments/exam", exam)
     :remove_exam => caller.delete("{path}/assessments/exam")
@@ -1510,7 +1506,7 @@ fn send_edit(
       caller.put("{path}/claims/{outcome.name}", citing(made.level.name, cited))
     }
     :withdraw(outcome) => caller.delete("{path}/claims/{outcome.name}")
-    :confirm(seen) => confirm(caller, course.name, seen, year_code(year))
+    :confirm(seen) => confirm(caller, course.name, seen, year.code())
   }
 }
 
@@ -1534,7 +1530,7 @@ fn send_plan(edit rng: random.Rng, edit expected: model.Department, year: model.
     body = dropping(body, drop_json(drop))
   }
 
-  reply = admin().put("/years/{year_code(year)}/curriculum", body)
+  reply = admin().put("/years/{year.code()}/curriculum", body)
   expect reply.status() == expected.set_up(year, plan, drop)
   if reply.status() == 409 and expected.years.get(year) is some(map) and not map.is_approved {
     expect reply.json_at("drop") == drop_json(map.at_stake(plan))
@@ -1546,13 +1542,13 @@ fn take_step(edit rng: random.Rng, edit expected: model.Department, people: Depa
   year = pick(edit rng, model.Year.all)
   caller = pick<model.Caller>(edit rng, [:ann, :ann, :ann, :bo, :bo, :cy, :admin])
   clients = [admin(), people.ann, people.bo, people.cy]
-  match rng.below(21) {
+  match rng.below(23) {
     0 | 4 => send_plan(edit rng, edit expected, year)
     1 => expect admin().post("/years", next_year).status() == expected.copy_forward()
     2 | 3 => {
       member = pick<model.Caller>(edit rng, [:cy, :cy, caller])
       revision = (expected.years.get(year)?.revision else 0) + pick(edit rng, [0, 0, 0, -1, 1])
-      expect approve(clients[Int(member)], revision, year_code(year)).status()
+      expect approve(clients[Int(member)], revision, year.code()).status()
         == expected.approve(member, year, revision)
     }
     5..=8 => {
@@ -1560,12 +1556,19 @@ fn take_step(edit rng: random.Rng, edit expected: model.Department, people: Depa
       (course, outcome) = (pick(edit rng, model.Course.all), pick(edit rng, model.Outcome.all))
       reason = pick<Text?>(edit rng, ["too easy", "too short", none])
       reply = if reason is some(given) {
-        challenge(clients[Int(member)], course.name, outcome.name, year_code(year), given)
+        challenge(clients[Int(member)], course.name, outcome.name, year.code(), given)
       } else {
-        lift(clients[Int(member)], course.name, outcome.name, year_code(year))
+        lift(clients[Int(member)], course.name, outcome.name, year.code())
       }
 
       expect reply.status() == expected.challenge(member, year, course, outcome, reason)
+    }
+    9 | 10 => {
+      sender = pick<model.Caller>(edit rng, [:admin, :admin, :admin, caller])
+      (from, to) = (pick(edit rng, model.Caller.all), pick(edit rng, model.Caller.all))
+      reply = hand_over(from.name, to.name, clients[Int(sender)])
+      expect reply.status() == model.handover_status(sender, from, to)
+      if reply.status() == 200 { expect moved(reply) == expected.hand_over(from, to) }
     }
     else => {
       (course, outcome) = (pick(edit rng, model.Course.all), pick(edit rng, model.Outcome.all))
@@ -1585,10 +1588,10 @@ fn take_step(edit rng: random.Rng, edit expected: model.Department, people: Depa
 }
 
 fn expect_map(year: model.Year, expected: model.YearMap) {
-  map = admin().get("/years/{year_code(year)}/map")
+  map = admin().get("/years/{year.code()}/map")
   expect map.int_at("status.revision") == expected.revision
   expect (map.json_at("status.approval") != "null") == expected.is_approved
-  expect map.json_at("curriculum") == json.encode(expected.plan.curriculum())
+  expect map.json_at("curriculum") == json.encode(expected.curriculum())
 
   evidence = json.decode<Map<Text, Evidence>>(map.json_at("evidence"))
   for course in model.Course.all {
@@ -1607,10 +1610,10 @@ fn expect_map(year: model.Year, expected: model.YearMap) {
     expect shown.unconfirmed == unconfirmed.map(outcome => Code(outcome.name))
   }
 
-  expect left_to_do(year_code(year)) == expected.todo(none)
-  expect left_to_do(year_code(year), "?lead=bo") == expected.todo(:bo)
+  expect left_to_do(year.code()) == expected.todo(none)
+  expect left_to_do(year.code(), "?lead=bo") == expected.todo(:bo)
 
-  report = admin().get("/years/{year_code(year)}/coverage")
+  report = admin().get("/years/{year.code()}/coverage")
   for at, outcome in expected.plan.outcomes() {
     expect report.json_at("outcomes.{at}.is_covered") == "{expected.covers(outcome)}"
   }

@@ -8,6 +8,10 @@ pub type Year = this_year | next_year
 pub type Course = intro | lab | field | essay
 pub type Outcome = design | write
 
+pub fn Year.code(self) -> Str {
+  if self is :this_year { "2027" } else { "2028" }
+}
+
 const committee: List<Caller> = [:bo, :cy]
 
 // `full` is biology. `reduced` leaves out "field" and "write", and hands "lab" to Bo.
@@ -39,6 +43,10 @@ table lead_of(plan: Plan, course: Course) -> Caller? {
   _        | _      => :ann
 }
 
+fn Plan.leads(self) -> Map<Course, Caller> {
+  Map.of_pairs(Course.all.filter_map(course => (course, try lead_of(self, course))))
+}
+
 pub fn Plan.outcomes(self) -> List<Outcome> {
   match self {
     :full => [:design, :write]
@@ -68,13 +76,25 @@ pub data Challenge { member: Caller, reason: Text }
 
 pub data YearMap {
   plan: Plan,
+  leads: Map<Course, Caller>,  // the plan's, until there's a handover
   revision: Int = 0,
-  replanned_at: List<Int> = [],  // each revision that a curriculum made
+  replanned_at: List<Int> = [],  // each revision that a curriculum or a handover made
   is_approved: Bool = false,
   exams: Set<Course> = Set(),
   claims: Map<(Course, Outcome), Claim> = Map(),
   confirmed: Set<(Course, Outcome)> = Set(),
   challenges: Map<(Course, Outcome), Challenge> = Map(),
+}
+
+pub fn YearMap.curriculum(self) -> Curriculum {
+  var curriculum = @plan.curriculum()
+  for course, lead in @leads {
+    for edit listed in curriculum.courses {
+      if listed.code == course.name { listed.lead = lead.name }
+    }
+  }
+
+  curriculum
 }
 
 pub fn YearMap.covers(self, outcome: Outcome) -> Bool {
@@ -95,7 +115,7 @@ pub fn YearMap.is_unconfirmed(self, course: Course, outcome: Outcome) -> Bool {
 pub fn YearMap.todo(self, only: Caller?) -> List<Text> {
   var lines = List<Text>()
   for course in Course.all {
-    lead = lead_of(@plan, course) else continue
+    lead = @leads.get(course) else continue
     if only is not none and only != lead { continue }
     for outcome in @plan.outcomes() {
       made = @claims.get((course, outcome)) else continue
@@ -126,26 +146,27 @@ pub fn YearMap.at_stake(self, plan: Plan) -> Drop {
   }
 }
 
-// Each of its methods returns the status that the server should reply with.
+// Each of its methods, but for `hand_over`, returns the status that the server should reply with.
 pub data Department { years: Map<Year, YearMap> = Map() }
 
 pub fn Department.set_up(edit self, year: Year, plan: Plan, drop: Drop = Drop {}) -> Int {
   is_new = not @years.has(year)
-  edit map = @years.get_or_insert(year, YearMap { plan })
+  edit map = @years.get_or_insert(year, YearMap { plan, leads: plan.leads() })
   if map.is_approved { return 409 }
-  if not is_new and map.plan == plan { return 200 }
+  if not is_new and map.plan == plan and map.leads == plan.leads() { return 200 }
 
   at_stake = map.at_stake(plan)
   if at_stake.courses.any(course => not drop.courses.has(course)) { return 409 }
   if at_stake.outcomes.any(outcome => not drop.outcomes.has(outcome)) { return 409 }
 
-  was = map.plan
+  (had_leads, keeps_wording) = (map.leads, map.plan == plan)
   map.confirmed.retain(((course, outcome)) => {
-    // No two word "write" alike.
-    lead_of(plan, course) == lead_of(was, course) and outcome is :design
+    // No two plans word "write" alike.
+    lead_of(plan, course) == had_leads.get(course) and (outcome is :design or keeps_wording)
   })
 
   map.plan = plan
+  map.leads = plan.leads()
   map.exams.retain(course => lead_of(plan, course) is not none)
   map.claims.retain(
     ((course, outcome), _) => lead_of(plan, course) is not none and plan.outcomes().has(outcome)
@@ -172,6 +193,36 @@ pub fn Department.copy_forward(edit self) -> Int {
   201
 }
 
+pub fn handover_status(caller: Caller, from: Caller, to: Caller) -> Int {
+  if caller is not :admin {
+    403
+  } else if from is :admin {
+    404
+  } else if to is :admin {
+    400
+  } else {
+    200
+  }
+}
+
+// Call this if the status is 200. Each line is "YEAR at REVISION: COURSES".
+pub fn Department.hand_over(edit self, from: Caller, to: Caller) -> List<Text> {
+  var lines = List<Text>()
+  for year in Year.all {
+    edit map = @years.get(year) else continue
+    moved = Course.all.filter(course => map.leads.get(course) == from)
+    if map.is_approved or moved.is_empty() or from == to { continue }
+
+    for course in moved { map.leads[course] = to }
+    map.confirmed.retain(((course, _)) => not moved.has(course))
+    map.revision += 1
+    map.replanned_at.push(map.revision)
+    lines.push("{year.code()} at {map.revision}: {moved.map(course => course.name).join(" ")}")
+  }
+
+  lines
+}
+
 pub fn Department.change(
   edit self,
   caller: Caller,
@@ -180,7 +231,7 @@ pub fn Department.change(
   change: Edit,
 ) -> Int {
   edit map = @years.get(year) else return 404
-  lead = lead_of(map.plan, course) else return 404
+  lead = map.leads.get(course) else return 404
   if caller != lead { return 403 }
   if map.is_approved { return 409 }
 
@@ -228,7 +279,7 @@ pub fn Department.challenge(
 ) -> Int {
   if not committee.has(caller) { return 403 }
   edit map = @years.get(year) else return 404
-  lead = lead_of(map.plan, course) else return 404
+  lead = map.leads.get(course) else return 404
   if caller == lead { return 403 }
   if map.is_approved { return 409 }
 
