@@ -1393,6 +1393,61 @@ test "a handover leaves tokens, the committee and the new lead's own challenge a
   })
 }
 
+test "when two handovers race, all of the courses go to just one of the two" with scenarios {
+  with_server(() => {
+    _ = set_up_covered_year()
+    expect admin().post("/years", next_year).status() == 201
+    successors: List<Text> = ["bo", "cy"]
+    replies = simulate(only: [], () => tasks.map(successors, to => moved(hand_over("ann", to))))
+
+    winner = if replies[0].is_empty() { 1 } else { 0 }
+    expect replies[winner] == ["2027 at 8: intro lab field", "2028 at 2: intro lab field"]
+    expect replies[1 - winner] == []
+    for year in ["2027", "2028"] {
+      expect admin().get("/years/{year}/curriculum").body
+        == json.encode(biology()).replace("ann", successors[winner])
+    }
+  })
+}
+
+test "when a handover races an approval, the year is approved as it was reviewed or not at all"
+    with scenarios {
+  with_server(() => {
+    Department { cy, .. } = set_up_covered_year()
+    (approved, handed) =
+      simulate(only: [], () => tasks.all(() => approve(cy, 7), () => hand_over("ann", "bo")))
+
+    if approved.status() == 200 {
+      expect moved(handed) == [] and revision_now() == 7 and is_covered()
+      expect cy.get("/years/2027/curriculum").body == json.encode(biology())
+    } else {
+      expect_refused(approved, 409, "map_changed")
+      expect moved(handed) == ["2027 at 8: intro lab field"] and not is_covered()
+    }
+  })
+}
+
+test "a claim that races its course's handover is never left confirmed" with scenarios {
+  with_server(() => {
+    Department { ann, .. } = set_up_covered_year()
+    (claimed, handed) = simulate(
+      only: [],
+      () => tasks.all(
+        () => ann.put("/years/2027/courses/lab/claims/write", citing("mastered", ["exam"])),
+        () => hand_over("ann", "bo"),
+      ),
+    )
+
+    if claimed.status() == 200 {
+      expect moved(handed) == ["2027 at 9: intro lab field"]
+      expect unconfirmed("lab") == `["design","write"]`
+    } else {
+      expect_refused(claimed, 403, "not_lead")
+      expect moved(handed) == ["2027 at 8: intro lab field"] and unconfirmed("lab") == `["design"]`
+    }
+  })
+}
+
 // ## Permissions that end during a request
 
 // Sends a request's headers, which sign the caller in, and holds back its body until `meanwhile` is
@@ -1781,6 +1836,32 @@ test "whatever fails, a rewording unconfirms its claims as it's saved, and a cha
 
     write_and_lose_power()
     expect cy.get("/years/2027/map").body == map.body
+  })
+}
+
+test "whatever fails, a handover is saved in every year or in none, and kept if acknowledged"
+    with scenarios {
+  set_time_limit(5m)
+  with_server(() => {
+    Department { ann, cy, .. } = set_up_covered_year()
+    expect admin().post("/years", next_year).status() == 201
+    expect_saved(confirm(ann, "lab", 1, "2028"), 2)
+    before = both_maps()
+    evidence = cy.get("/years/2027/map").json_at("evidence")
+    reply = simulate(() => hand_over("ann", "bo"))
+
+    maps = both_maps()
+    if reply.end is :status(200) or maps != before {
+      for (year, revision) in [("2027", 8), ("2028", 3)] {
+        map = cy.get("/years/{year}/map")
+        expect map.int_at("status.revision") == revision
+        expect map.json_at("curriculum") == json.encode(biology()).replace("ann", "bo")
+        expect map.json_at("evidence") == as_copied(evidence)
+      }
+    }
+
+    write_and_lose_power()
+    expect both_maps() == maps
   })
 }
 
