@@ -177,6 +177,58 @@ def check_review(lead, committee, whole, is_full):
     timed(member, "PUT", f"{course}/claims/{OUTCOMES[0]}/challenge", {"reason": TITLE})
 
 
+def hand_over(name, to, status=200):
+    """Returns each year that changed, if it's saved. A refusal has to leave the revisions alone."""
+    before = timed(ADMIN, "GET", "/years")
+    reply = timed(ADMIN, "POST", f"/people/{name}/handover", {"to": to}, status)
+    if status != 200:
+        assert call(ADMIN, "GET", "/years") == before
+        return None
+    assert all(changed["courses"] == COURSES for changed in reply["years"])
+    return [changed["year"] for changed in reply["years"]]
+
+
+def confirm_year(lead, year):
+    revision = timed(lead, "GET", f"/years/{year}/coverage")["status"]["revision"]
+    for course in COURSES:
+        send(lead, "POST", f"/years/{year}/courses/{course}/confirmation", {"revision": revision})
+
+
+def check_handovers(ann, committee, is_full):
+    """Ann leads all of 2029 and of the approved 2027, and the second member all of 2028. Claims are
+    confirmed first, so that a handover has to write every course's evidence."""
+    names = codes("m", 8)
+    confirm_year(ann, "2029")
+    assert hand_over("ann", names[1]) == ["2029"]
+    listed = timed(ann, "GET", f"/years/2029/todo?lead={names[1]}")["claims"]
+    assert len(listed) == (50_000 if is_full else 199)
+    assert all(claim["reasons"] == ["unconfirmed", "challenged"] for claim in listed)
+
+    for year in ["2028", "2029"]:
+        confirm_year(committee[1], year)
+    if is_full:
+        # Two are too much to save at once, so one has to be given its new lead by itself.
+        hand_over(names[1], names[2], 413)
+        moved = call(ADMIN, "GET", "/years/2028/curriculum")
+        moved["courses"] = [dict(course, lead=names[2]) for course in moved["courses"]]
+        timed(ADMIN, "PUT", "/years/2028/curriculum", moved)
+    assert hand_over(names[1], names[2]) == (["2029"] if is_full else ["2028", "2029"])
+
+
+def check_many_drafts(largest):
+    """Even with no evidence, only so many of the largest curricula can be saved at once."""
+    first, second = codes("m", 8)[3:5]
+    years = codes("y", 60)
+    led = dict(largest, courses=[dict(course, lead=first) for course in largest["courses"]])
+    timed(ADMIN, "PUT", f"/years/{years[0]}/curriculum", led)
+    for year in years[1:50]:
+        send(ADMIN, "POST", "/years", {"year": year, "copy_of": years[0]}, 201)
+    assert hand_over(first, second) == years[:50]
+    for year in years[50:]:
+        send(ADMIN, "POST", "/years", {"year": year, "copy_of": years[0]}, 201)
+    hand_over(second, first, 413)
+
+
 def check_routes():
     ann = add_member("ann")
     committee = [add_member(name) for name in codes("m", 8)]
@@ -203,6 +255,8 @@ def check_routes():
     approved = timed(ann, "GET", "/years/2027/map")
     timed(ADMIN, "POST", "/years", {"year": "2028", "copy_of": "2027"}, 201)
     check_review(ann, committee, all_but_one, is_full)
+    check_handovers(ann, committee, is_full)
+    check_many_drafts(all_but_one)
     check_dropping("2028", all_but_one)
     return ann, approved, call(ann, "GET", "/years/2029/map")
 
