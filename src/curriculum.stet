@@ -60,12 +60,29 @@ pub fn Curriculum.lead_of(self, course: Str) -> Code? {
 
 // Gives `to` each course that `from` leads, and returns their codes.
 pub fn Curriculum.hand_over(edit self, from: Code, to: Code) -> List<Code> {
+  claim result == (old self).courses_led_by(from) and @is_handover_of(old self, from, to)
+
   moved = @courses.filter(course => course.lead == from).map(course => course.code)
   for edit course in @courses {
     if course.lead == from { course.lead = to }
   }
 
   moved
+}
+
+pub spec fn Curriculum.courses_led_by(self, lead: Code) -> [Code] {
+  @courses.filter(course => course.lead == lead).map(course => course.code)
+}
+
+// This differs from `earlier` just in that `to` leads what `from` did.
+pub spec fn Curriculum.is_handover_of(self, earlier: Curriculum, from: Code, to: Code) -> Bool {
+  @outcomes == earlier.outcomes
+    and @required == earlier.required
+    and @electives == earlier.electives
+    and @courses.size == earlier.courses.size
+    and every at, was in earlier.courses {
+      @courses[at] == if was.lead == from { Course { ..was, lead: to } } else { was }
+    }
 }
 
 // Returns none if there's no such outcome.

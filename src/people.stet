@@ -9,7 +9,7 @@ import server/verbs { Verbs }
 import ./curriculum { bad_field }
 import ./names { Code }
 import ./reads
-import ./state { admin_name, admin_role, check_admin, database, HandedYear, Person }
+import ./state { admin_name, admin_role, check_admin, database, HandedYear, Person, State }
 
 // A person is never removed, since the maps of past years name them. Revoke their token instead.
 pub fn add_routes(edit router: http.Router<Text>) {
@@ -110,6 +110,8 @@ fn hand_over(
   name: Code,
   sent: http.Later<Successor>,
 ) -> Response {
+  claim before State.hand_over(_, from, _) { from == name }
+
   database.write(request, admin, (state, tx) => {
     check_admin(tx)
     if not state.people.has(name) { fail error.not_found() }
