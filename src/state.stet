@@ -379,7 +379,11 @@ pub data HandedYear is Json { year: Text, revision: Int, courses: List<Code> }
 // Gives `to` each course that `from` leads in a draft. An approved map never changes, so it goes on
 // naming the lead that it was approved with.
 pub fn State.hand_over(edit self, from: Code, to: Code) -> List<HandedYear> {
-  claim identical(@people, old @people) and @curricula.has_same_origin(old @curricula)
+  claim identical(@people, old @people)
+
+  // By this, the rules are known to see each curriculum that has changed.
+  claim @curricula.has_same_origin(old @curricula)
+
   claim if succeeds {
     every year: Text { @has_handed_over(old self, year, from, to) }
   }
@@ -407,7 +411,6 @@ pub fn State.hand_over(edit self, from: Code, to: Code) -> List<HandedYear> {
   var handed = List<HandedYear>()
   years = @years.all().keys()
   for done, year in years {
-    invariant identical(@people, old @people) and @curricula.has_same_origin(old @curricula)
     invariant every other: Text {
       if years[..done].has(other) {
         @has_handed_over(old self, other, from, to)
@@ -416,14 +419,12 @@ pub fn State.hand_over(edit self, from: Code, to: Code) -> List<HandedYear> {
       }
     }
 
-    invariant every listed in handed { (old self).is_handed_year(listed, from, to) }
     invariant every at in 0..done {
       if (old self).awaits_handover(years[at], from, to) {
         any listed in handed { listed.year == years[at] }
       }
     }
 
-    prove has_same_year(old self, self, year)
     if @hand_over_year(year, from, to) is some(changed) { handed.push(changed) }
   }
 
