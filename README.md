@@ -71,6 +71,27 @@ claim challenges it, and it then counts for nothing until a member lifts the cha
 Data from before there were confirmations opens with every claim confirmed. Take a backup first,
 since the older build refuses the data once this one has changed a map.
 
+## When a lead leaves
+
+One request gives all of a person's courses to someone else, in every draft:
+
+    call $ADMIN_TOKEN POST /people '{"name": "di", "is_on_committee": false}'
+    call $ADMIN_TOKEN POST /people/ann/handover '{"to": "di"}'
+
+    {"years": [{"year": "2028", "revision": 4, "courses": ["intro", "lab", "field"]}]}
+
+The reply has each year that changed, in the order of `GET /years`, with its new revision and the
+courses that moved. They keep their evidence and challenges, and their claims wait for Di to confirm
+them. **An approved year never changes,** so 2027 still names Ann. If you copy it again, send the
+handover again too.
+
+A handover is saved whole or not at all, and **may rewrite 64 MiB.** That counts the curriculum of
+each year that changes, and the evidence of each moved course that has a confirmed claim. One year
+that's at every limit fits, at about 62 MiB, but two don't. With no evidence, 50 of the largest
+curricula fit, and 60 don't. A handover that's too large gets 413 `too_large`, or 413 `over_memory`
+if it first uses up a request's 256 MiB, and one that computes for 10 seconds gets 422. Nothing has
+changed then, so change the lead in some years' curricula yourself, and send it again for the rest.
+
 ## The API
 
 Each save to a year replies with its `year`, `revision` and `approval`. One that changes nothing
@@ -82,6 +103,7 @@ fault. Only `/healthz` needs no token.
 | Administrator | `GET`, `POST /people` | Lists people, or adds one and shows their token once |
 | | `PUT /people/:name` | Sets `is_on_committee` |
 | | `POST`, `DELETE /people/:name/token` | Replaces or revokes a token |
+| | `POST /people/:name/handover` | Makes `to` the lead of all that person's courses, in every draft |
 | | `PUT /years/:year/curriculum` | Sets up a year, or replaces a draft's curriculum |
 | | `POST /years` | Starts a draft with a copy of another year's curriculum, evidence and challenges, and every claim unconfirmed |
 | The course's lead | `PUT`, `DELETE /years/:year/courses/:course/assessments/:code` | Sets or removes an `exam`, `coursework`, `practical`, `project`, `presentation` or `other` |
@@ -108,9 +130,9 @@ the curriculum. If a lead has put more at stake in the meantime, you're refused 
 A year may have 100 outcomes, 500 courses and 50 elective groups. A course may have 50 assessments,
 a claim may cite 10, and a challenge's reason may have 500 bytes. With all of those at their limits,
 a coverage report or an approval takes about 0.2 seconds, or over a second for the hardest elective
-lists that we could make. Copying that year or rewording its outcomes takes about a second, and
-other writes wait for those and for an approval. Its map can be 260 MB of JSON, and its to-do list
-160 MB.
+lists that we could make. Copying that year, rewording its outcomes or handing over its courses
+takes about a second, and other writes wait for those and for an approval. Its map can be 260 MB of
+JSON, and its to-do list 160 MB.
 
 ## What's proved, and what isn't
 
@@ -160,6 +182,15 @@ The numbers are those of the rules in NOTES.md. The proofs trust the library tha
 - Any year that has a route can be copied to a new one. The copy has just the curriculum, the
   evidence and the challenges of its source, with every claim unconfirmed, provided that no evidence
   was stored outside a year's own courses and outcomes.
+- (14) A handover to another person gives them just the old lead's courses in each draft, and
+  changes nothing else in its curriculum. Each such year rises by one revision, and every other year
+  and every person stays as it was. The reply has just those years, each with its new revision and
+  the courses that moved, in the curriculum's order. The order of the years, and that none is listed
+  twice, are only tested. The function never refuses, provided that each saved curriculum has a
+  route.
+- (10, 11, 14) A course that's handed over keeps its assessments, claims and challenges, and its
+  claims are unconfirmed. Every other course keeps those, its lead and its confirmations. Both rest
+  on no evidence having been stored outside a year's own courses and outcomes.
 - Setting or removing an assessment, a claim or a challenge changes that one, and nothing else in
   the course's evidence, except that a claim that's saved or withdrawn is no longer unconfirmed.
 - (10) A course's claims are confirmed together only after a check of the revision that was sent,
@@ -172,7 +203,8 @@ The numbers are those of the rules in NOTES.md. The proofs trust the library tha
 - They end at the value that a function returns. Reading a request, passing it to that function,
   loading and saving the evidence that a lead or a member edits, and writing the status and the JSON
   are only tested, except that an approval is proved to be decided for the year and the revision
-  that were sent, and a curriculum for the year and the `drop`.
+  that were sent, a curriculum for the year and the `drop`, and a handover for the person in its
+  path. That both people in a handover have to be known is only tested.
 - They know an outcome or a course by its code. The administrator can change a course's title or an
   outcome's required level, and its claims stay confirmed. A lead who saves one claim names no
   revision, so that confirms it for the wording at that moment, whichever one they read.
@@ -193,12 +225,12 @@ request, even for a covered map, and approve nothing.
 - (10) That data from before confirmations opens with its claims confirmed, by test/old_data.py.
 - Signing in, and that a request saves nothing if its token is revoked while it waits to write.
 - That no token is saved or logged, and that what a member is sent doesn't depend on someone else's.
-- That edits, confirmations, challenges, approvals, a new curriculum and a revocation are right when
-  they race.
-- (7) That what was acknowledged survives crashes, power losses and disk faults, and that a change
-  is saved whole or not at all. That's tried on an approval, a copy, a claim that's sent once or
-  twice, a curriculum that drops evidence or rewords an outcome, a challenge, and a revoked
-  or replaced token.
+- That edits, confirmations, challenges, approvals, a new curriculum, handovers and a revocation are
+  right when they race.
+- (7, 13) That what was acknowledged survives crashes, power losses and disk faults, and that a
+  change is saved whole or not at all. That's tried on an approval, a copy, a claim that's sent once
+  or twice, a curriculum that drops evidence or rewords an outcome, a challenge, a handover of two
+  years, and a revoked or replaced token.
 - The limits. test/largest.py runs the largest curriculum through the built server, and
   slow/fullest.sh does that with the most evidence and challenges too, and with 60 reports or
-  approvals at once.
+  approvals at once. Both hand over the largest year, and more than can be saved at once.
