@@ -153,12 +153,10 @@ The numbers are those of the rules in NOTES.md. The proofs trust the library tha
 - (11) A challenge is set, replaced or lifted only by a member who doesn't lead that course, and is
   set in that member's name. The administrator can only copy one into a new year, or end it by
   leaving out its course or outcome.
-- Each year has both a status and a curriculum, and has assessments, claims and challenges only for
-  its own courses and outcomes. That's true of a new store, and each change keeps it true, but
-  nothing checks the rows that are there. The next two rest on it.
+- A year has assessments, claims and challenges only for its own courses and outcomes.
 - (10) Only a request from the course's lead makes a claim confirmed in a year. A claim is never
   still confirmed after its outcome is reworded or its lead changes, and nothing else unconfirms it.
-- Each change to a curriculum records its revision, and no other change alters that record.
+- A year remembers the revision at which its curriculum last changed.
 
 **Proved of the function that does each job:**
 - (1, 5) A member who names the current revision of a draft gets it approved if it's covered, and
@@ -169,48 +167,49 @@ The numbers are those of the rules in NOTES.md. The proofs trust the library tha
   is in some gap.
 - (3, 5) The map and the coverage report are those of the revision that they name. The report lists
   each outcome, and calls it covered exactly when every route reaches it.
-- (12) The to-do list has each claim that adds nothing to the coverage at the revision that it
-  names, and no other, for one lead or for all. Each has its course's lead, and just the reasons
-  that apply. The order, and that nothing is listed twice, are only tested.
+- (12) The to-do list has each claim that counts for nothing at the revision that it names, and no
+  other, for one lead or for all. Each has its course's lead, and just the reasons that apply. A
+  claim whose level is too low still counts, so an empty list doesn't mean that the year is covered.
 - A new curriculum keeps all the evidence and challenges for the courses and outcomes that it lists,
   and drops the rest. It's refused if the year is approved or nobody could graduate. Otherwise it's
   saved exactly when `drop` names everything at stake, and the refusal lists just that, in the saved
   order. A refusal changes nothing, and nor does the curriculum that's already there.
 - (8, 11) A new curriculum deletes evidence and challenges only for the courses and outcomes in
-  `drop`, provided that none was stored outside a year's own courses and outcomes. It leaves other
-  years' evidence alone.
-- Any year that has a route can be copied to a new one. The copy has just the curriculum, the
-  evidence and the challenges of its source, with every claim unconfirmed, provided that no evidence
-  was stored outside a year's own courses and outcomes.
-- (14) A handover to another person gives them just the old lead's courses in each draft, and
-  changes nothing else in its curriculum. Each such year rises by one revision, and every other year
-  and every person stays as it was. The reply has just those years, each with its new revision and
-  the courses that moved, in the curriculum's order. The order of the years, and that none is listed
-  twice, are only tested. The function never refuses, provided that each saved curriculum has a
-  route.
+  `drop`. It leaves other years' evidence alone.
+- Any year can be copied to a new one. The copy has just the curriculum, the evidence and the
+  challenges of its source, with every claim unconfirmed.
+- (14) A handover changes just the drafts in which the old lead has a course. In each, those courses
+  get the new lead, the rest of the curriculum stays as it was, and the revision rises by one.
+  Nobody's token or place on the committee changes.
+- (14) A handover's reply has just the years that changed, each with its new revision and the
+  courses that moved, in the curriculum's order.
 - (10, 11, 14) A course that's handed over keeps its assessments, claims and challenges, and its
-  claims are unconfirmed. Every other course keeps those, its lead and its confirmations. Both rest
-  on no evidence having been stored outside a year's own courses and outcomes.
+  claims become unconfirmed. Every other course keeps its lead, evidence, challenges and
+  confirmations.
 - Setting or removing an assessment, a claim or a challenge changes that one, and nothing else in
   the course's evidence, except that a claim that's saved or withdrawn is no longer unconfirmed.
-- (10) A course's claims are confirmed together only after a check of the revision that was sent,
-  which passes exactly from the curriculum's recorded revision to the current one.
+- (10) A course's claims are confirmed together only after a check of the revision that was sent. It
+  passes exactly when that revision is no older than the curriculum, and not above the current one.
 - The check at the start of a change refuses a person's token exactly when it's no longer theirs.
 
 **Where the proofs stop:**
 - They take the caller from sign-in. The administrator issues every token, and so could act as
   anyone.
+- They assume that the stored data began as a new store, and was changed only under these rules.
+  The server doesn't check the data that it opens against them.
 - They end at the value that a function returns. Reading a request, passing it to that function,
-  loading and saving the evidence that a lead or a member edits, and writing the status and the JSON
-  are only tested, except that an approval is proved to be decided for the year and the revision
-  that were sent, a curriculum for the year and the `drop`, and a handover for the person in its
-  path. That both people in a handover have to be known is only tested.
+  loading and saving what a lead or a member edits, and writing the reply are only tested. So it's
+  only tested that a handover goes to the `to` that was sent, that both people have to be known, and
+  that a confirmation is checked against its own year's revisions. It is proved that an approval
+  uses the year and the revision that were sent, a curriculum the year and the `drop`, and a
+  handover the person in its path.
 - They know an outcome or a course by its code. The administrator can change a course's title or an
   outcome's required level, and its claims stay confirmed. A lead who saves one claim names no
   revision, so that confirms it for the wording at that moment, whichever one they read.
 - They don't cover restoring a backup. That undoes later approvals and revocations, and uses
   revisions again, so members have to review afresh.
-- They say nothing of a request that panics, or that runs out of time or memory.
+- They don't promise that a request finishes. It could panic, run out of time or memory, or be too
+  large to save, as a handover of two of the largest years is.
 
 **Checked as it runs:** the matching itself isn't proved. All that's said above about routes rests
 on a proved check of each of its answers, which is made on every call. A wrong answer would fail the
@@ -222,6 +221,7 @@ request, even for a covered map, and approve nothing.
   That includes the 200 for a save that changes nothing, and that `unconfirmed` lists only claims,
   in the curriculum's order. That a curriculum with a repeated or unknown code is refused, and which
   refusal comes first, by examples.
+- That the to-do list and a handover's `years` are in order, and list nothing twice.
 - (10) That data from before confirmations opens with its claims confirmed, by test/old_data.py.
 - Signing in, and that a request saves nothing if its token is revoked while it waits to write.
 - That no token is saved or logged, and that what a member is sent doesn't depend on someone else's.
