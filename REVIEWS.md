@@ -30,3 +30,36 @@ None of these breaks a rule, but each could hurt someone.
 4. **The only member can be handed a course that they've challenged.** They then get 403
    `own_course`, so the claim counts for nothing until there's another member or another lead.
    Should the handover warn of that?
+
+## 2027-01-07, a second look (6582a1e)
+**No bug found.** This went where the review above didn't, again on the built server:
+- **Upgrading.** Data from the build before confirmations (9b0c831) was approved, handed over and
+  confirmed. That build then refused it and left it whole. It does still open data in which only an
+  assessment was added, though README.md says that it refuses any changed map. Nothing is lost.
+- **Storage.** About 340 flipped bits, and each file removed or emptied: the server either refused
+  to start or had all of the data. With a file that can't grow, a handover got 507, and an approval
+  and a revocation were still saved. Short of memory, large requests failed, and a restart had the
+  same years and revisions.
+- **Stopping while busy.** 131,000 saves by 12 callers at once, through 24 kills and stops. None
+  that was acknowledged was lost, and a copy of the folder taken during each run opened whole.
+- **The limits.** The fullest year, with the longest names, levels and kinds and 450 required
+  courses, was copied and handed over in 0.8 s each. So were 50 such curricula with no evidence, in
+  one handover of 2.3 s. Dropping outcomes that nobody claims took 0.1 s. Copying the fullest year
+  after 20 others that differ from it in one claim took 1.8 s.
+- **Requests.** Idempotency keys on tokens, across a crash, after a refusal and from another caller.
+  Odd `lead` queries, paths and methods, years whose names begin alike, and a new `ADMIN_TOKEN`.
+
+### For the owner to decide
+These go on from the four above, which are still open.
+
+5. **A `drop` that's sent back also deletes what was added since the refusal.** Leave out `field`,
+   and get 409 with it in `drop`. Ann then adds an assessment to `field`. Sending that `drop` gets
+   200, and her new assessment is gone too. That follows NOTES.md, where whole courses are at stake.
+   But README.md says "If a lead has put more at stake in the meantime, you're refused again", which
+   holds only for another course or outcome. Should new evidence in a named course be refused too?
+6. **`/healthz` says `ok` when nothing can be saved.** Remove or replace the data folder while the
+   server runs. Writes then get 503, but reads and `/healthz` get 200, so a monitor sees nothing
+   wrong. If the folder was removed, the next start is an empty store. Should the check fail then?
+7. **README.md says to take a backup, but not how.** The server's log points to
+   `stet deploy backup`, which this review didn't try. Putting back a copy of the folder worked, and
+   a token that had been revoked since worked again, as README.md warns. Should it give the steps?
