@@ -1448,6 +1448,39 @@ test "a claim that races its course's handover is never left confirmed" with sce
   })
 }
 
+// ## A curriculum that was fetched earlier
+
+// README.md's example, as far as revision 5 of 2027, and with Di added. Returns Cy and Di.
+fn start_example() -> (TestClient, TestClient) {
+  (ann, cy) = (add_person("ann"), add_person("cy", true))
+  expect_saved(put_curriculum("2027", example(["intro", "lab", "field"], ["design"])), 1)
+  for course in ["lab", "field"] { examine(ann, course, "design") }
+  (cy, add_person("di"))
+}
+
+fn fetch_curriculum(year: Str = "2027") -> Text { admin().get("/years/{year}/curriculum").body }
+
+// Gives "intro" this title, in the JSON of the example's curriculum.
+fn retitled(curriculum: Str, title: Str) -> Text {
+  curriculum.replace(`"intro","title":"A course`, "\"intro\",\"title\":\"{title}")
+}
+
+test "a curriculum that was fetched before a handover doesn't undo it" with scenarios {
+  with_server(() => {
+    (_, di) = start_example()
+    old_copy = fetch_curriculum()
+    expect moved(hand_over("ann", "di")) == ["2027 at 6: intro lab field"]
+    expect_saved(confirm(di, "lab", 6), 7)
+    expect_saved(confirm(di, "field", 6), 8)
+    before = di.get("/years/2027/map").body
+
+    expect_refused(put_curriculum("2027", retitled(old_copy, "Basics")), 409, "map_changed")
+    map = di.get("/years/2027/map")
+    expect map.body == before and map.int_at("status.revision") == 8 and is_covered()
+    for at in 0..3 { expect map.text_at("curriculum.courses.{at}.lead") == "di" }
+  })
+}
+
 // ## Permissions that end during a request
 
 // Sends a request's headers, which sign the caller in, and holds back its body until `meanwhile` is
