@@ -270,6 +270,11 @@ fn drop_of(courses: [Text], outcomes: [Text]) -> Text {
 // Adds a `drop` to a curriculum. Both are JSON.
 fn dropping(curriculum: Str, drop: Str) -> Text { "{curriculum.trim_suffix("}")},\"drop\":{drop}}" }
 
+// Adds a `revision` to a curriculum's JSON, as fetching it does.
+fn naming(curriculum: Str, revision: Int) -> Text {
+  "{curriculum.trim_suffix("}")},\"revision\":{revision}}"
+}
+
 test "a new curriculum keeps the evidence, except for what it drops" with scenarios {
   with_server(() => {
     Department { ann, bo, .. } = set_up_department()
@@ -1602,7 +1607,7 @@ fn drop_json(drop: model.Drop) -> Text {
   drop_of(drop.courses.map(course => course.name), drop.outcomes.map(outcome => outcome.name))
 }
 
-// Sends a random curriculum to both, with a random `drop` or none.
+// Sends a random curriculum to both, with a random `drop` or none, and a `revision` or none.
 fn send_plan(edit rng: random.Rng, edit expected: model.Department, year: model.Year) {
   plan = pick(edit rng, model.Plan.all)
   var body = json.encode(plan.curriculum()), drop = model.Drop {}
@@ -1618,10 +1623,18 @@ fn send_plan(edit rng: random.Rng, edit expected: model.Department, year: model.
     body = dropping(body, drop_json(drop))
   }
 
+  current = expected.years.get(year)?.revision else 0
+  seen = pick<Int?>(edit rng, [none, none, current, current - 1, rng.below(current + 2)])
+  if seen is some(named) { body = naming(body, named) }
+
   reply = admin().put("/years/{year.code()}/curriculum", body)
-  expect reply.status() == expected.set_up(year, plan, drop)
+  expect reply.status() == expected.set_up(year, plan, drop, seen)
   if reply.status() == 409 and expected.years.get(year) is some(map) and not map.is_approved {
-    expect reply.json_at("drop") == drop_json(map.at_stake(plan))
+    if seen is some(named) and map.is_out_of_date(named) {
+      expect reply.text_at("error") == "map_changed"
+    } else {
+      expect reply.json_at("drop") == drop_json(map.at_stake(plan))
+    }
   }
 }
 

@@ -146,14 +146,25 @@ pub fn YearMap.at_stake(self, plan: Plan) -> Drop {
   }
 }
 
+pub fn YearMap.is_out_of_date(self, seen: Int) -> Bool {
+  seen > @revision or @replanned_at.any(at => at > seen)
+}
+
 // Each of its methods, but for `hand_over`, returns the status that the server should reply with.
 pub data Department { years: Map<Year, YearMap> = Map() }
 
-pub fn Department.set_up(edit self, year: Year, plan: Plan, drop: Drop = Drop {}) -> Int {
+pub fn Department.set_up(
+  edit self,
+  year: Year,
+  plan: Plan,
+  drop: Drop = Drop {},
+  seen: Int? = none,
+) -> Int {
   is_new = not @years.has(year)
   edit map = @years.get_or_insert(year, YearMap { plan, leads: plan.leads() })
   if map.is_approved { return 409 }
   if not is_new and map.plan == plan and map.leads == plan.leads() { return 200 }
+  if not is_new and seen is some(named) and map.is_out_of_date(named) { return 409 }
 
   at_stake = map.at_stake(plan)
   if at_stake.courses.any(course => not drop.courses.has(course)) { return 409 }
@@ -257,7 +268,7 @@ pub fn Department.change(
     }
     :withdraw(outcome) => if map.claims.swap_remove((course, outcome)) is none { return 404 }
     :confirm(seen) => {
-      if seen > map.revision or map.replanned_at.any(at => at > seen) { return 409 }
+      if map.is_out_of_date(seen) { return 409 }
       waiting = Outcome.all.filter(outcome => map.is_unconfirmed(course, outcome))
       if waiting.is_empty() { return 200 }
       for outcome in waiting { map.confirmed.add((course, outcome)) }

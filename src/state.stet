@@ -167,8 +167,18 @@ pub type Saving = saved(Status) | would_drop(Drop)
 
 // The evidence for a course or an outcome is dropped along with it, so that it can't come back if
 // its code is used for something else. Nothing is saved unless `drop` names all of those.
-pub fn State.set_curriculum(edit self, year: Str, new: Curriculum, drop: Drop) -> Saving {
-  claim succeeds == (not (old self).is_approved(year) and graduation.has_route(new))
+// `seen` is the revision that the curriculum is based on, if it names one.
+pub fn State.set_curriculum(
+  edit self,
+  year: Str,
+  new: Curriculum,
+  drop: Drop,
+  seen: Int? = none,
+) -> Saving {
+  claim succeeds
+    == (not (old self).is_approved(year)
+      and graduation.has_route(new)
+      and not (old self).is_out_of_date(year, new, seen))
   claim if succeeds and result is :saved(_) { @curricula.row(year) == new }
   claim if succeeds and result is :saved(status) and (old self).is_valid() {
     @years.row(year) == status
@@ -191,6 +201,15 @@ pub fn State.set_curriculum(edit self, year: Str, new: Curriculum, drop: Drop) -
     every course: Text { @keeps_unnamed(old self, (year, course), drop) }
   }
 
+  // Whatever is taken to be out of date, it replaces only the curriculum that its sender fetched.
+  claim every fetched: State {
+    if fetched.years.row(year) is some(then)
+        and then.revision == seen
+        and remembers_changes(fetched, old self, year) {
+      (old @curricula).row(year) == fetched.curricula.row(year) or identical(self, old self)
+    }
+  }
+
   claim every key: (Text, Text) {
     key.0 == year or identical(@evidence.row(key), (old @evidence).row(key))
   }
@@ -205,6 +224,13 @@ pub fn State.set_curriculum(edit self, year: Str, new: Curriculum, drop: Drop) -
   @fit_evidence(year, new)
   @curricula.put(year, new)
   :saved(@revise(year, is_new_curriculum: true))
+}
+
+// The year has another curriculum than `new`, and has got it since `seen` or hasn't reached `seen`.
+spec fn State.is_out_of_date(self, year: Str, new: Curriculum, seen: Int?) -> Bool {
+  named = seen else return false
+  status = @years.row(year) else return false
+  @curricula.row(year) != new and (status.curriculum_revision > named or named > status.revision)
 }
 
 // What `new` leaves out that has evidence, in the order of the year's saved curriculum.
@@ -708,6 +734,25 @@ spec fn dates_curriculum(before: State, after: State, year: Str) -> Bool {
   } else {
     status.curriculum_revision == before.years.row(year)?.curriculum_revision
   }
+}
+
+// Either the year has the curriculum that it had `earlier`, or its status says that it has changed
+// since. That's so of a state and itself.
+spec fn remembers_changes(earlier: State, later: State, year: Str) -> Bool {
+  was = earlier.years.row(year) else return true
+  now = later.years.row(year) else return false
+  now.revision >= was.revision
+    and (now.curriculum_revision > was.revision
+      or (later.curricula.row(year) == earlier.curricula.row(year)
+        and now.curriculum_revision == was.curriculum_revision))
+}
+
+// By this it stays so through any run of changes, on whichever routes, since the rules hold of
+// each.
+pub proof fn changes_are_remembered(first: State, second: State, third: State, year: Str) {
+  require remembers_changes(first, second, year)
+  require keeps_revisions(second, third, year), dates_curriculum(second, third, year)
+  claim remembers_changes(first, first, year) and remembers_changes(first, third, year)
 }
 
 // Whether all that the change adds to the evidence is in a new year, and is what the same courses

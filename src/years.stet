@@ -42,22 +42,29 @@ fn show_curriculum(_: SignedIn<Text>, request: Request, year: Code) -> Response 
   reads.reply(request, state => error.found(state.curricula.get(year)))
 }
 
-// A curriculum's fields, and beside them the evidence that it may delete.
-data Proposal is Json {
+// A curriculum's fields, and beside them the evidence that it may delete and the revision that it's
+// based on.
+data Proposal {
   outcomes: Outcomes,
   courses: Courses,
   required: Codes,
   electives: ElectiveGroups,
   drop: Drop = Drop.nothing(),
+  revision: Int? = none,
 }
+
+// A null isn't taken for no revision, which would save the curriculum unchecked.
+Proposal is Json { null_is_none = false }
 
 // This has the fields of the server's other errors, and a `drop` that can be sent back.
 data Refusal is Json { error: Text, message: Text, drop: Drop }
 
 fn set_curriculum(admin: Staff<Text>, request: Request, year: Code, sent: Proposal) -> Response {
-  claim before State.set_curriculum(_, changed, _, named) { changed == year and named == sent.drop }
+  claim before State.set_curriculum(_, changed, _, named, seen) {
+    changed == year and named == sent.drop and seen == sent.revision
+  }
 
-  Proposal { outcomes, courses, required, electives, drop } = sent
+  Proposal { outcomes, courses, required, electives, drop, revision } = sent
   new = Curriculum { outcomes, courses, required, electives }
   new.check_codes()
   database.write(request, admin, (state, tx) => {
@@ -66,7 +73,7 @@ fn set_curriculum(admin: Staff<Text>, request: Request, year: Code, sent: Propos
       fail bad_field("courses[{at}].lead", "isn't a known person")
     }
 
-    match state.set_curriculum(year, new, drop) {
+    match state.set_curriculum(year, new, drop, revision) {
       :saved(status) => http.json_of(200, summary(year, status))
       :would_drop(at_stake) => {
         message = "this would delete evidence that `drop` doesn't name"
