@@ -18,6 +18,7 @@
 12. The to-do list has exactly the claims that count for nothing at the revision that it names.
 13. A handover is saved whole or not at all, even if there's a crash.
 14. A handover changes no course that someone else leads, and its reply lists exactly the courses that it moved.
+15. A curriculum that names a revision never undoes a change that was made to the curriculum after it.
 
 ## Other rules that a user would notice
 - There is one administrator, named `admin`, who can't claim, confirm, challenge or approve, but can issue anyone's token.
@@ -36,11 +37,12 @@
 - A course that a new curriculum leaves out is at stake if it has an assessment, a claim or a challenge in that year. An outcome that's left out is at stake if any of the year's courses has a claim or a challenge on it, even a claim that counts for nothing, and even if that course is left out too. This goes by the evidence at the moment of saving.
 - A curriculum is saved only if `drop` names everything at stake, and that evidence is then deleted for good. Otherwise it gets 409 `would_drop_evidence`, with everything at stake in the order of the saved curriculum. Any other refusal comes first.
 - Other codes in `drop`, and repeats, are ignored. A `drop` that's null, lacks a list or holds something that isn't a code gets 400.
+- A curriculum's `map_changed` comes after every refusal but `would_drop_evidence`. A curriculum that was changed and changed back has changed. A `revision` that's null gets 400, and one below 1 is older than any curriculum, as in a confirmation.
 - A course that gets a new lead keeps its evidence, and claims follow an outcome's code, even if it's reworded.
 - A claim becomes unconfirmed when it's copied into a new year, when its outcome's title changes, or when its course gets another lead. Changing those back doesn't confirm it, and nothing else unconfirms it.
 - A claim that's unconfirmed or challenged stays on the map, and doesn't itself block approval.
 - Only the course's lead confirms: one claim by saving it, even as it stands, or all of the course's by naming the revision that they read. That gets 409 `map_changed` if the curriculum has changed since, or if the revision is above the current one. Other changes don't matter.
-- Data from before there were confirmations doesn't say when a curriculum last changed. Until it next does, a confirmation there may name any revision from 1 to the current one, and has nothing to confirm.
+- Data from before there were confirmations doesn't say when a curriculum last changed. Until it next does, a confirmation or a curriculum there may name any revision from 1 to the current one. The confirmation has nothing to confirm, and a curriculum that was fetched with its revision names one that's late enough.
 - A confirmation's refusals come in this order: 400, 404, `not_lead`, `year_approved`, `map_changed`.
 - Any member may challenge a claim or lift anyone's challenge, except on a course that they lead. A claim has one challenge at most, and a later one replaces it. The same reason from another member is a change.
 - A challenge stays when the lead changes, confirms or withdraws the claim, and applies to that course's later claims on that outcome. It outlasts a new lead, a rewording and its member's leaving the committee, and is copied with its year. While the claim is withdrawn, the challenge can be lifted but not replaced.

@@ -104,7 +104,7 @@ fault. Only `/healthz` needs no token.
 | | `PUT /people/:name` | Sets `is_on_committee` |
 | | `POST`, `DELETE /people/:name/token` | Replaces or revokes a token |
 | | `POST /people/:name/handover` | Makes `to` the lead of all that person's courses, in every draft |
-| | `PUT /years/:year/curriculum` | Sets up a year, or replaces a draft's curriculum |
+| | `PUT /years/:year/curriculum` | Sets up a year, or replaces a draft's curriculum unless its `revision` is out of date |
 | | `POST /years` | Starts a draft with a copy of another year's curriculum, evidence and challenges, and every claim unconfirmed |
 | The course's lead | `PUT`, `DELETE /years/:year/courses/:course/assessments/:code` | Sets or removes an `exam`, `coursework`, `practical`, `project`, `presentation` or `other` |
 | | `PUT`, `DELETE /years/:year/courses/:course/claims/:outcome` | Makes and confirms a claim, or withdraws it |
@@ -112,11 +112,18 @@ fault. Only `/healthz` needs no token.
 | Committee | `POST /years/:year/approval` | Locks the `revision` that was reviewed, or gets 409 `not_covered`, `map_changed` or `year_approved` |
 | | `PUT`, `DELETE /years/:year/courses/:course/claims/:outcome/challenge` | Challenges a claim with a `reason`, or lifts the challenge. The course's own lead gets 403 `own_course` |
 | Anyone signed in | `GET /years` | Lists the years |
-| | `GET /years/:year/curriculum` | Shows what was set up |
+| | `GET /years/:year/curriculum` | Shows what was set up, and the year's `revision` |
 | | `GET /years/:year/courses/:course` | Shows one course's `assessments`, `claims`, `unconfirmed` claims and `challenges` |
 | | `GET /years/:year/map` | Shows the `status`, the curriculum and all of the evidence |
 | | `GET /years/:year/coverage` | Shows the `status`, whether each outcome is covered, and the gaps |
 | | `GET /years/:year/todo` | Shows the `status`, and the `claims` that count for nothing. `?lead=NAME` keeps one lead's |
+
+To edit a curriculum, fetch it and send it back with the `revision` that it came with. If the
+curriculum has changed since, as by a handover, or the revision is above the current one, it gets
+409 `map_changed` and changes nothing, so fetch it again. Other changes to the map don't matter. Nor
+does the revision, if the year isn't set up yet or already has exactly that curriculum. The field
+isn't saved. **A curriculum with no `revision` isn't checked,** and can undo any change to the
+curriculum, even a handover.
 
 A curriculum that leaves out a course or an outcome deletes its evidence and challenges, but only if
 you say so. Otherwise nothing changes, and the 409 lists everything at stake:

@@ -149,7 +149,7 @@ test "the administrator sets up a year, which everyone who is signed in can read
   with_server(() => {
     Department { ann, cy, .. } = set_up_department()
     body = json.encode(biology())
-    expect ann.get("/years/2027/curriculum").body == body
+    expect ann.get("/years/2027/curriculum").body == naming(body, 1)
     expect ann.get("/years").text_at("years.0.year") == "2027"
     expect ann.get("/years/2028/curriculum").status() == 404
     expect anonymous().get("/years/2027/curriculum").status() == 401
@@ -345,7 +345,7 @@ test "a refusal lists all that's at stake, in the saved order, and can be sent b
     }
 
     expect admin().put("/years/2027/curriculum", dropping(renamed, at_stake)).status() == 200
-    expect ann.get("/years/2027/curriculum").body == renamed
+    expect ann.get("/years/2027/curriculum").body == naming(renamed, 6)
     expect ann.get("/years/2027/map").json_at("evidence") == `{}`
   })
 }
@@ -614,7 +614,7 @@ test "a list in another order is a change, and so is changing it back" with scen
 
     for at, body in [json.encode(reordered), json.encode(biology())] {
       expect admin().put("/years/2027/curriculum", body).int_at("revision") == 12 + at
-      expect ann.get("/years/2027/curriculum").body == body
+      expect ann.get("/years/2027/curriculum").body == naming(body, 12 + at)
     }
   })
 }
@@ -1088,7 +1088,7 @@ test "evidence goes only when it's named, and a review only when the map changes
       expect_saved(put_curriculum("2028", dropping(only_lab, drop_of(["field"], []))), 3)
     }
 
-    expect cy.get("/years/2028/curriculum").body == only_lab
+    expect cy.get("/years/2028/curriculum").body == naming(only_lab, 3)
     expect not cy.get("/years/2028/map").contains("field")
     expect cy.get("/years/2027/courses/field").json_at("claims.design") == cited
 
@@ -1408,9 +1408,9 @@ test "when two handovers race, all of the courses go to just one of the two" wit
     winner = if replies[0].is_empty() { 1 } else { 0 }
     expect replies[winner] == ["2027 at 8: intro lab field", "2028 at 2: intro lab field"]
     expect replies[1 - winner] == []
-    for year in ["2027", "2028"] {
-      expect admin().get("/years/{year}/curriculum").body
-        == json.encode(biology()).replace("ann", successors[winner])
+    for (year, revision) in [("2027", 8), ("2028", 2)] {
+      expect fetch_curriculum(year)
+        == naming(json.encode(biology()).replace("ann", successors[winner]), revision)
     }
   })
 }
@@ -1424,7 +1424,7 @@ test "when a handover races an approval, the year is approved as it was reviewed
 
     if approved.status() == 200 {
       expect moved(handed) == [] and revision_now() == 7 and is_covered()
-      expect cy.get("/years/2027/curriculum").body == json.encode(biology())
+      expect cy.get("/years/2027/curriculum").body == naming(json.encode(biology()), 7)
     } else {
       expect_refused(approved, 409, "map_changed")
       expect moved(handed) == ["2027 at 8: intro lab field"] and not is_covered()
@@ -1470,19 +1470,125 @@ fn retitled(curriculum: Str, title: Str) -> Text {
   curriculum.replace(`"intro","title":"A course`, "\"intro\",\"title\":\"{title}")
 }
 
+// Hands Ann's courses to Di, who confirms them. Returns the curriculum as it was fetched before.
+fn fetch_and_hand_over(di: TestClient) -> Text {
+  old_copy = fetch_curriculum()
+  expect old_copy == naming(example(["intro", "lab", "field"], ["design"]), 5)
+  expect moved(hand_over("ann", "di")) == ["2027 at 6: intro lab field"]
+  expect_saved(confirm(di, "lab", 6), 7)
+  expect_saved(confirm(di, "field", 6), 8)
+  old_copy
+}
+
 test "a curriculum that was fetched before a handover doesn't undo it" with scenarios {
   with_server(() => {
     (_, di) = start_example()
-    old_copy = fetch_curriculum()
-    expect moved(hand_over("ann", "di")) == ["2027 at 6: intro lab field"]
-    expect_saved(confirm(di, "lab", 6), 7)
-    expect_saved(confirm(di, "field", 6), 8)
+    old_copy = fetch_and_hand_over(di)
     before = di.get("/years/2027/map").body
 
     expect_refused(put_curriculum("2027", retitled(old_copy, "Basics")), 409, "map_changed")
+
+    // That comes before `would_drop_evidence`, whatever `drop` names, and after the other refusals.
+    no_field = naming(example(["intro", "lab"], ["design"]), 5)
+    for body in [no_field, dropping(no_field, drop_of(["field"], []))] {
+      expect_refused(put_curriculum("2027", body), 409, "map_changed")
+    }
+
+    mistakes = [
+      (`"ann"},{"code":"lab"`, `"nobody"},{"code":"lab"`, "courses[0].lead"),
+      (`["intro"]`, `["maths"]`, "required[0]"),
+      (`"pick":1`, `"pick":3`, "electives"),
+    ]
+
+    for (right, wrong, field) in mistakes {
+      reply = put_curriculum("2027", old_copy.replace(right, wrong))
+      expect reply.status() == 400 and reply.text_at("field") == field
+    }
+
     map = di.get("/years/2027/map")
     expect map.body == before and map.int_at("status.revision") == 8 and is_covered()
     for at in 0..3 { expect map.text_at("curriculum.courses.{at}.lead") == "di" }
+  })
+}
+
+test "a curriculum's revision has to be a whole number, and only matters if it would replace another"
+    with scenarios {
+  with_server(() => {
+    (cy, di) = start_example()
+    old_copy = fetch_and_hand_over(di)
+    led_by_di = example(["intro", "lab", "field"], ["design"]).replace(`"ann"`, `"di"`)
+    expect fetch_curriculum() == naming(led_by_di, 8)
+
+    basics = retitled(led_by_di, "Basics")
+    for seen in [9, 5, 0, -1] {
+      expect_refused(put_curriculum("2027", naming(basics, seen)), 409, "map_changed")
+    }
+
+    for odd in [`"8"`, "8.5", "null", "true", "[8]"] {
+      reply = put_curriculum("2027", naming(basics, 8).replace(":8}", ":{odd}}"))
+      expect reply.status() == 400 and reply.text_at("field") == "revision"
+    }
+
+    expect_saved(di.put("/years/2027/courses/intro/assessments/exam", exam), 9)
+    for seen in [8, 8, 99, -1] {
+      expect_saved(put_curriculum("2027", naming(basics, seen)), 10)
+    }
+
+    expect di.get("/years/2027/map").json_at("curriculum") == basics
+    expect_saved(put_curriculum("2027", retitled(led_by_di, "First steps")), 11)
+
+    expect_saved(approve(cy, 11), 11)
+    expect_refused(put_curriculum("2027", old_copy), 409, "year_approved")
+    expect_saved(put_curriculum("2030", old_copy), 1)
+  })
+}
+
+test "a curriculum that was changed and changed back has changed, even after a crash"
+    with scenarios {
+  with_server(() => {
+    _ = start_example()
+    old_copy = fetch_curriculum()
+    expect moved(hand_over("ann", "di")).size == 1 and moved(hand_over("di", "ann")).size == 1
+    kill()
+    start([])
+    expect_refused(put_curriculum("2027", retitled(old_copy, "Basics")), 409, "map_changed")
+    expect_saved(put_curriculum("2027", old_copy), 7)
+  })
+}
+
+test "of two edits of one fetched curriculum that race, just one is saved" with scenarios {
+  with_server(() => {
+    _ = start_example()
+    edits = ["Basics", "First steps"].map(title => retitled(fetch_curriculum(), title))
+    replies = simulate(only: [], () => tasks.map(edits, body => put_curriculum("2027", body)))
+
+    winner = if replies[0].status() == 200 { 0 } else { 1 }
+    expect_saved(replies[winner], 6)
+    expect_refused(replies[1 - winner], 409, "map_changed")
+    expect fetch_curriculum() == edits[winner].replace(":5}", ":6}")
+  })
+}
+
+test "a curriculum that's fetched and sent back while a handover races it never undoes that"
+    with scenarios {
+  with_server(() => {
+    _ = start_example()
+    (edited, handed) = simulate(
+      only: [],
+      () => tasks.all(
+        () => put_curriculum("2027", retitled(fetch_curriculum(), "Basics")),
+        () => hand_over("ann", "di"),
+      ),
+    )
+
+    expect moved(handed).size == 1
+    led_by_di = example(["intro", "lab", "field"], ["design"]).replace(`"ann"`, `"di"`)
+    if edited.status() == 200 {
+      expect fetch_curriculum() == naming(retitled(led_by_di, "Basics"), 7)
+    } else {
+      expect_refused(edited, 409, "map_changed")
+      expect fetch_curriculum() == naming(led_by_di, 6)
+    }
   })
 }
 

@@ -31,7 +31,7 @@ pub data Approval is Json { member: Text, time: Moment }
 // to have got one at revision 1.
 pub data Status { revision: Int, approval: Approval? = none, curriculum_revision: Int = 1 }
 
-// Fails unless the curriculum is still that of the revision that a lead has read.
+// Fails unless the curriculum is still that of the revision that the caller has read.
 pub fn Status.check_same_curriculum(self, seen: Int) {
   claim succeeds == (@curriculum_revision <= seen <= @revision)
 
@@ -217,6 +217,7 @@ pub fn State.set_curriculum(
   status = @draft_status(year)
   check_has_route(new)
   if @curricula.get(year) == new { return :saved(status) }
+  if seen is some(named) and @years.has(year) { status.check_same_curriculum(named) }
 
   at_stake = @at_stake(year, new)
   if not drop.names_all_of(at_stake) { return :would_drop(at_stake) }

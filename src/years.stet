@@ -1,5 +1,6 @@
 // The routes for setting up each year, and for reading what was set up.
 import error
+import format { Flat }
 import json { Json }
 import server/http { Request, Response, SignedIn, Staff }
 import server/verbs { Verbs }
@@ -38,8 +39,24 @@ fn list_years(_: SignedIn<Text>, request: Request) -> Response {
   })
 }
 
+data CurriculumReply is Json { curriculum: Flat<Curriculum>, revision: Int }
+
 fn show_curriculum(_: SignedIn<Text>, request: Request, year: Code) -> Response {
-  reads.reply(request, state => error.found(state.curricula.get(year)))
+  reads.reply(request, state => curriculum_reply(state, year))
+}
+
+// This can be edited and sent back, so the revision has to be that of the curriculum beside it.
+fn curriculum_reply(state: State, year: Str) -> CurriculumReply {
+  claim if state.is_valid() { succeeds == (state.years.row(year) is not none) }
+  claim if succeeds {
+    state.curricula.row(year) == result.curriculum.value
+      and state.years.row(year)?.revision == result.revision
+  }
+
+  CurriculumReply {
+    curriculum: Flat(error.found(state.curricula.get(year))),
+    revision: error.found(state.years.get(year)).revision,
+  }
 }
 
 // A curriculum's fields, and beside them the evidence that it may delete and the revision that it's

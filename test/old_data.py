@@ -47,6 +47,8 @@ def check_routes():
     curriculum["outcomes"][0]["title"] = "Plan an experiment"
     call(ADMIN, "PUT", "/years/2028/curriculum", curriculum)
     assert left_to_do("2028") == both
+    curriculum["outcomes"][0]["title"] = "Run an experiment"
+    assert call(ADMIN, "PUT", "/years/2028/curriculum", curriculum, 409)["error"] == "map_changed"
     call(ann, "POST", path, {"revision": 1}, 409)
     assert call(ann, "POST", path, {"revision": 2})["revision"] == 3
 
