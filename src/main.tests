@@ -1592,6 +1592,44 @@ test "a curriculum that's fetched and sent back while a handover races it never 
   })
 }
 
+// ## A lead who has left
+
+fn copy_year(source: Str, year: Str) -> Reply {
+  admin().post("/years", json.object().put("year", year).put("copy_of", source).finish())
+}
+
+fn revoke(name: Str) {
+  expect admin().delete("/people/{name}/token").status() == 204
+}
+
+test "a handover names the approved years that it passes over, and a copy the leads who have left"
+    with scenarios {
+  with_server(() => {
+    (cy, di) = start_example()
+    _ = fetch_and_hand_over(di)
+    expect_saved(approve(cy, 8), 8)
+
+    revoke("di")
+    expect hand_over("di", "ann").body == `{"years":[],"approved_years":["2027"]}`
+    copied = copy_year("2027", "2028")
+    expect copied.status() == 201
+    expect copied.body
+      == `{"year":"2028","revision":1,"approval":null,"leads_without_token":["di"]}`
+    expect hand_over("di", "ann").body
+      == `{"years":[{"year":"2028","revision":2,"courses":["intro","lab","field"]}],`
+        + `"approved_years":["2027"]}`
+    expect copy_year("2028", "2029").json_at("leads_without_token") == "[]"
+
+    var plan = json.decode<Curriculum>(fetch_curriculum("2029"))
+    for at in [0, 2] { plan.courses[at].lead = "di" }
+    expect_saved(put_curriculum("2029", json.encode(plan)), 2)
+    revoke("ann")
+    expect copy_year("2029", "2031").json_at("leads_without_token") == `["di","ann"]`
+    _ = new_token("di")
+    expect copy_year("2029", "2032").json_at("leads_without_token") == `["ann"]`
+  })
+}
+
 // ## Permissions that end during a request
 
 // Sends a request's headers, which sign the caller in, and holds back its body until `meanwhile` is
