@@ -1782,14 +1782,40 @@ fn send_plan(edit rng: random.Rng, edit expected: model.Department, year: model.
   }
 }
 
-// Sends one random request to both, and expects the same status.
-fn take_step(edit rng: random.Rng, edit expected: model.Department, people: Department) {
+// Has both copy the year while some people's tokens are revoked, and then issues them new ones.
+fn send_copy(
+  edit rng: random.Rng,
+  edit expected: model.Department,
+  edit clients: List<TestClient>,
+) {
+  var revoked = List<model.Caller>()
+  for person in model.Caller.all {
+    if person is not :admin and rng.below(2) == 0 { revoked.push(person) }
+  }
+
+  for person in revoked { revoke(person.name) }
+  reply = admin().post("/years", next_year)
+  expect reply.status() == expected.copy_forward()
+  if reply.status() == 201 and expected.years.get(:next_year) is some(map) {
+    expect reply.json_at("leads_without_token") == json.encode(map.leads_without_token(revoked))
+  }
+
+  for person in revoked {
+    clients[Int(person)] = with_token(person.name, new_token(person.name))
+  }
+}
+
+// Sends one random request to both, and expects the same status. There's a client for each Caller.
+fn take_step(
+  edit rng: random.Rng,
+  edit expected: model.Department,
+  edit clients: List<TestClient>,
+) {
   year = pick(edit rng, model.Year.all)
   caller = pick<model.Caller>(edit rng, [:ann, :ann, :ann, :bo, :bo, :cy, :admin])
-  clients = [admin(), people.ann, people.bo, people.cy]
   match rng.below(23) {
     0 | 4 => send_plan(edit rng, edit expected, year)
-    1 => expect admin().post("/years", next_year).status() == expected.copy_forward()
+    1 => send_copy(edit rng, edit expected, edit clients)
     2 | 3 => {
       member = pick<model.Caller>(edit rng, [:cy, :cy, caller])
       revision = (expected.years.get(year)?.revision else 0) + pick(edit rng, [0, 0, 0, -1, 1])
@@ -1813,7 +1839,10 @@ fn take_step(edit rng: random.Rng, edit expected: model.Department, people: Depa
       (from, to) = (pick(edit rng, model.Caller.all), pick(edit rng, model.Caller.all))
       reply = hand_over(from.name, to.name, clients[Int(sender)])
       expect reply.status() == model.handover_status(sender, from, to)
-      if reply.status() == 200 { expect moved(reply) == expected.hand_over(from, to) }
+      if reply.status() == 200 {
+        expect moved(reply) == expected.hand_over(from, to)
+        expect reply.json_at("approved_years") == json.encode(expected.approved_years(from))
+      }
     }
     else => {
       (course, outcome) = (pick(edit rng, model.Course.all), pick(edit rng, model.Outcome.all))
@@ -1884,8 +1913,9 @@ test "the server agrees with a plain model, and still does after a power loss" (
       _ = expected.change(:ann, :this_year, course, :make_claim(outcome, made))
     }
 
+    var clients: List<TestClient> = [admin(), people.ann, people.bo, people.cy]
     for step in 1..=60 {
-      take_step(edit rng, edit expected, people)
+      take_step(edit rng, edit expected, edit clients)
       if step % 30 == 0 {
         power_loss()
         start([])

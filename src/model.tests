@@ -150,7 +150,17 @@ pub fn YearMap.is_out_of_date(self, seen: Int) -> Bool {
   seen > @revision or @replanned_at.any(at => at > seen)
 }
 
-// Each of its methods, but for `hand_over`, returns the status that the server should reply with.
+// Call this with a copy that has just been made.
+pub fn YearMap.leads_without_token(self, revoked: [Caller]) -> List<Text> {
+  var names = List<Text>()
+  for course in Course.all {
+    if @leads.get(course) is some(lead) and revoked.has(lead) { names.push_unique(lead.name) }
+  }
+
+  names
+}
+
+// Each of its methods that returns an Int gives the status that the server should reply with.
 pub data Department { years: Map<Year, YearMap> = Map() }
 
 pub fn Department.set_up(
@@ -232,6 +242,16 @@ pub fn Department.hand_over(edit self, from: Caller, to: Caller) -> List<Text> {
   }
 
   lines
+}
+
+pub fn Department.approved_years(self, lead: Caller) -> List<Text> {
+  var codes = List<Text>()
+  for year in Year.all {
+    map = @years.get(year) else continue
+    if map.is_approved and map.leads.values().has(lead) { codes.push(year.code()) }
+  }
+
+  codes
 }
 
 pub fn Department.change(
