@@ -1,7 +1,7 @@
 # Notes
 
 ## Open questions about the spec
-- Should a handover reach approved years? It was asked for "whichever year they're in", but rule 4 says that an approved map never changes, and that rule wins. So a handover moves the courses in every draft and passes over approved years, which go on naming the old lead. So does a copy that's made of one later, until the handover is sent again.
+None.
 
 ## Rules that must always hold
 1. A year is never approved while some route to graduation misses an outcome.
@@ -19,6 +19,7 @@
 13. A handover is saved whole or not at all, even if there's a crash.
 14. A handover changes no course that someone else leads, and its reply lists exactly the courses that it moved.
 15. A curriculum that names a revision never undoes a change that was made to the curriculum after it.
+16. A handover names exactly the approved years in which the person leads a course, and a copy names exactly its leads who have no token.
 
 ## Other rules that a user would notice
 - There is one administrator, named `admin`, who can't claim, confirm, challenge or approve, but can issue anyone's token.
@@ -48,7 +49,7 @@
 - A challenge stays when the lead changes, confirms or withdraws the claim, and applies to that course's later claims on that outcome. It outlasts a new lead, a rewording and its member's leaving the committee, and is copied with its year. While the claim is withdrawn, the challenge can be lifted but not replaced.
 - A challenge's refusals come in this order: 400, `not_on_committee`, 404 for the year or the course, `own_course`, `year_approved`, 404 for the claim or the challenge.
 - The to-do list includes courses that are on no route, and an approved year has one too. Any `lead` that leads no course gives an empty list, even one that's empty or couldn't be a name.
-- A handover is one change to the curriculum of each draft in which the person leads a course, even a course that has no evidence or is on no route. If they lead courses only in approved years, it gets 200 with no `years`.
+- A handover is one change to the curriculum of each draft in which the person leads a course, even a course that has no evidence or is on no route. If they lead courses only in approved years, it gets 200 with no `years`. It passes over approved years, and a copy names the same leads as its source, even those who have left.
 - A handover's refusals come in this order: `forbidden`, 404 for the name whatever the body holds, 400, and then that it's too much to save at once. `admin` isn't a known person in either place, and someone whose token is revoked is.
 - A handover changes nobody's token or place on the committee. A member may be handed a course that they've challenged. The challenge stays, and they can't lift it while they lead the course.
 - The gaps are enough routes to show every uncovered outcome, and not every route that falls short.

@@ -78,12 +78,21 @@ One request gives all of a person's courses to someone else, in every draft:
     call $ADMIN_TOKEN POST /people '{"name": "di", "is_on_committee": false}'
     call $ADMIN_TOKEN POST /people/ann/handover '{"to": "di"}'
 
-    {"years": [{"year": "2028", "revision": 4, "courses": ["intro", "lab", "field"]}]}
+    {"years": [{"year": "2028", "revision": 4, "courses": ["intro", "lab", "field"]}],
+     "approved_years": ["2027"]}
 
-The reply has each year that changed, in the order of `GET /years`, with its new revision and the
+`years` has each year that changed, in the order of `GET /years`, with its new revision and the
 courses that moved. They keep their evidence and challenges, and their claims wait for Di to confirm
-them. **An approved year never changes,** so 2027 still names Ann. If you copy it again, send the
-handover again too.
+them. **An approved year never changes,** so 2027 still names Ann. `approved_years` has each such
+year, in the same order, whoever `to` is. If you copy one of those, send the handover again too.
+
+A copy names the same leads as its source. Its reply's `leads_without_token` has each of them whose
+token is revoked, once, in the order of their first course. The copy is made all the same:
+
+    call $ADMIN_TOKEN DELETE /people/ann/token
+    call $ADMIN_TOKEN POST /years '{"year": "2029", "copy_of": "2027"}'
+
+    {"year": "2029", "revision": 1, "approval": null, "leads_without_token": ["ann"]}
 
 A handover is saved whole or not at all, and **may rewrite 64 MiB.** That counts the curriculum of
 each year that changes, and the evidence of each moved course that has a confirmed claim. One year
@@ -103,9 +112,9 @@ fault. Only `/healthz` needs no token.
 | Administrator | `GET`, `POST /people` | Lists people, or adds one and shows their token once |
 | | `PUT /people/:name` | Sets `is_on_committee` |
 | | `POST`, `DELETE /people/:name/token` | Replaces or revokes a token |
-| | `POST /people/:name/handover` | Makes `to` the lead of all that person's courses, in every draft |
+| | `POST /people/:name/handover` | Makes `to` the lead of all that person's courses in every draft, and lists their `approved_years` |
 | | `PUT /years/:year/curriculum` | Sets up a year, or replaces a draft's curriculum unless its `revision` is out of date |
-| | `POST /years` | Starts a draft with a copy of another year's curriculum, evidence and challenges, and every claim unconfirmed |
+| | `POST /years` | Starts a draft with a copy of another year's curriculum, evidence and challenges, and every claim unconfirmed. Lists its `leads_without_token` |
 | The course's lead | `PUT`, `DELETE /years/:year/courses/:course/assessments/:code` | Sets or removes an `exam`, `coursework`, `practical`, `project`, `presentation` or `other` |
 | | `PUT`, `DELETE /years/:year/courses/:course/claims/:outcome` | Makes and confirms a claim, or withdraws it |
 | | `POST /years/:year/courses/:course/confirmation` | Confirms all of the course's claims, or gets 409 `map_changed` if `revision` is older than the curriculum or above the current one |

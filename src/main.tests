@@ -1285,8 +1285,8 @@ fn hand_anns_courses_to_di(di: TestClient) {
   expect admin().delete("/people/ann/token").status() == 204
   expect hand_over("ann", "di").body
     == `{"years":[{"year":"2027","revision":6,"courses":["intro","lab","field"]},`
-      + `{"year":"2028","revision":5,"courses":["intro","field"]}]}`
-  expect hand_over("ann", "di").body == `{"years":[]}`
+      + `{"year":"2028","revision":5,"courses":["intro","field"]}],"approved_years":[]}`
+  expect hand_over("ann", "di").body == `{"years":[],"approved_years":[]}`
 
   expect left_to_do("2027") == ["lab di design: unconfirmed", "field di design: unconfirmed"]
   expect left_to_do("2028") == ["field di design: unconfirmed challenged"]
@@ -1424,10 +1424,12 @@ test "when a handover races an approval, the year is approved as it was reviewed
 
     if approved.status() == 200 {
       expect moved(handed) == [] and revision_now() == 7 and is_covered()
+      expect handed.json_at("approved_years") == `["2027"]`
       expect cy.get("/years/2027/curriculum").body == naming(json.encode(biology()), 7)
     } else {
       expect_refused(approved, 409, "map_changed")
       expect moved(handed) == ["2027 at 8: intro lab field"] and not is_covered()
+      expect handed.json_at("approved_years") == "[]"
     }
   })
 }
@@ -1474,7 +1476,9 @@ fn retitled(curriculum: Str, title: Str) -> Text {
 fn fetch_and_hand_over(di: TestClient) -> Text {
   old_copy = fetch_curriculum()
   expect old_copy == naming(example(["intro", "lab", "field"], ["design"]), 5)
-  expect moved(hand_over("ann", "di")) == ["2027 at 6: intro lab field"]
+  expect hand_over("ann", "di").body
+    == `{"years":[{"year":"2027","revision":6,"courses":["intro","lab","field"]}],`
+      + `"approved_years":[]}`
   expect_saved(confirm(di, "lab", 6), 7)
   expect_saved(confirm(di, "field", 6), 8)
   old_copy
@@ -1627,6 +1631,45 @@ test "a handover names the approved years that it passes over, and a copy the le
     expect copy_year("2029", "2031").json_at("leads_without_token") == `["di","ann"]`
     _ = new_token("di")
     expect copy_year("2029", "2032").json_at("leads_without_token") == `["ann"]`
+  })
+}
+
+test "a handover names approved years as `GET /years` lists them, whoever it's to" with scenarios {
+  with_server(() => {
+    Department { ann, cy, .. } = set_up_department()
+
+    // Bo's one course is on no route here, and he has none in 2028.
+    plan = json.encode(Curriculum { ..biology(), electives: [] })
+    for (year, body) in [("999", plan), ("2028", plan.replace(`"bo"`, `"ann"`)), ("2026", plan)] {
+      expect_saved(put_curriculum(year, body), 1)
+      for outcome in ["design", "write"] { examine(ann, "intro", outcome, year) }
+      expect_saved(approve(cy, 4, year), 4)
+    }
+
+    for to in ["bo", "cy", "ann"] {
+      expect hand_over("bo", to).json_at("approved_years") == `["2026","999"]`
+    }
+
+    expect hand_over("cy", "bo").json_at("approved_years") == "[]"
+  })
+}
+
+test "a copy that races a revocation names the lead if the revocation came first" with scenarios {
+  with_server(() => {
+    _ = set_up_department()
+    (copied, is_copied_by_then) = simulate(
+      only: [],
+      () => tasks.all(
+        () => copy_year("2027", "2028"),
+        () => {
+          revoke("bo")
+          admin().get("/years").int_at("years.size") == 2
+        },
+      ),
+    )
+
+    warned = copied.json_at("leads_without_token")
+    expect warned == `["bo"]` or (is_copied_by_then and warned == "[]")
   })
 }
 

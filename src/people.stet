@@ -101,7 +101,7 @@ fn change_person(
 }
 
 data Successor is Json { to: Code }
-data Handover is Json { years: List<HandedYear> }
+data Handover is Json { years: List<HandedYear>, approved_years: List<Text> }
 
 // The body is read late, so that an unknown name gets 404 whatever `to` is.
 fn hand_over(
@@ -111,6 +111,7 @@ fn hand_over(
   sent: http.Later<Successor>,
 ) -> Response {
   claim before State.hand_over(_, from, _) { from == name }
+  claim before State.approved_years_of(_, lead) { lead == name }
 
   database.write(request, admin, (state, tx) => {
     check_admin(tx)
@@ -119,6 +120,7 @@ fn hand_over(
     Successor { to } = sent.read()
     if not state.people.has(to) { fail bad_field("to", "isn't a known person") }
 
-    http.json_of(200, Handover { years: state.hand_over(name, to) })
+    years = state.hand_over(name, to)
+    http.json_of(200, Handover { years, approved_years: state.approved_years_of(name) })
   })
 }

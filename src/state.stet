@@ -560,6 +560,41 @@ spec fn State.is_handed_year(self, listed: HandedYear, from: Code, to: Code) -> 
     and listed.courses == curriculum.courses_led_by(from)
 }
 
+// The years that a handover of this lead's courses passes over.
+pub fn State.approved_years_of(self, lead: Code) -> List<Text> {
+  claim every year: Text {
+    result.has(year)
+      == (@years.row(year) is some(status)
+        and status.approval is not none
+        and @curricula.row(year) is some(curriculum)
+        and any course in curriculum.courses { course.lead == lead })
+  }
+
+  @years.all().keys().filter(year => {
+    @is_approved(year)
+      and @curricula.read(year, plan => plan.courses.any(course => course.lead == lead)) == true
+  })
+}
+
+// The year's leads who can't sign in, in the order of their first courses.
+pub fn State.leads_without_token(self, year: Str) -> List<Code> {
+  claim result.all_distinct(name => name)
+  claim every name: Code {
+    result.has(name)
+      == (@people.row(name)?.token_hash is none
+        and @curricula.row(year) is some(curriculum)
+        and any course in curriculum.courses { course.lead == name })
+  }
+
+  curriculum = @curricula.get(year) else return []
+  var leads = List<Code>()
+  for course in curriculum.courses {
+    if @people.get(course.lead)?.token_hash is none { leads.push_unique(course.lead) }
+  }
+
+  leads
+}
+
 // Starts a year as a draft with its own copy of another's curriculum and evidence. Its claims are
 // all unconfirmed.
 pub fn State.copy_year(edit self, source: Str, year: Str) -> Status {

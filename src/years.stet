@@ -105,10 +105,15 @@ fn set_curriculum(admin: Staff<Text>, request: Request, year: Code, sent: Propos
 }
 
 data NewYear is Json { year: Code, copy_of: Code }
+data CopyReply is Json { status: Flat<Summary>, leads_without_token: List<Code> }
 
 fn copy_year(admin: Staff<Text>, request: Request, new: NewYear) -> Response {
   database.write(request, admin, (state, tx) => {
     check_admin(tx)
-    http.json_of(201, summary(new.year, state.copy_year(new.copy_of, new.year)))
+    status = state.copy_year(new.copy_of, new.year)
+    http.json_of(201, CopyReply {
+      status: Flat(summary(new.year, status)),
+      leads_without_token: state.leads_without_token(new.year),
+    })
   })
 }
