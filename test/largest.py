@@ -261,15 +261,16 @@ def check_routes():
     return ann, approved, call(ann, "GET", "/years/2029/map")
 
 
-server = start()
-try:
-    ann, approved, challenged = check_routes()
-    server.kill()
-    server.wait()
+if __name__ == "__main__":
     server = start()
-    assert timed(ann, "GET", "/years/2027/map") == approved, "the approved map has changed"
-    assert timed(ann, "GET", "/years/2029/map") == challenged, "the challenged map has changed"
-    server.terminate()
-    assert server.wait(20) == 0, "the server didn't stop cleanly"
-finally:
-    server.kill()
+    try:
+        ann, approved, challenged = check_routes()
+        server.kill()
+        server.wait()
+        server = start()
+        assert timed(ann, "GET", "/years/2027/map") == approved, "the approved map has changed"
+        assert timed(ann, "GET", "/years/2029/map") == challenged, "the challenged map has changed"
+        server.terminate()
+        assert server.wait(20) == 0, "the server didn't stop cleanly"
+    finally:
+        server.kill()
