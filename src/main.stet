@@ -9,12 +9,17 @@ import system
 import server/config
 import server/http
 import server/saved_state
+import server/verbs { Verbs }
 import ./courses
 import ./people
 import ./review
 import ./state { admin_role, database }
 import ./todo_list
+import ./writes
 import ./years
+
+// No route that writes is left with the usual CPU limit.
+claim before Verbs.write(_, _, _) inside writes.add_routes { true }
 
 fn add_routes(edit router: http.Router<Text>) {
   people.add_routes(edit router)

@@ -10,6 +10,7 @@ import ./curriculum { bad_field }
 import ./names { Code }
 import ./reads
 import ./state { admin_name, admin_role, check_admin, database, HandedYear, Person, State }
+import ./writes
 
 // A person is never removed, since the maps of past years name them. Revoke their token instead.
 pub fn add_routes(edit router: http.Router<Text>) {
@@ -20,10 +21,7 @@ pub fn add_routes(edit router: http.Router<Text>) {
   router.write("DELETE /people/:name/token", revoke_token)
 
   // This may rewrite all of a year's evidence, as a new curriculum may.
-  router.with(
-    http.Options { cpu: 10s },
-    group => group.write("POST /people/:name/handover", hand_over),
-  )
+  writes.add_routes(edit router, group => group.write("POST /people/:name/handover", hand_over))
 }
 
 pub fn sign_in(request: http.SignInRequest, admin_token: keys.Key) -> auth.SignIn<Text> {

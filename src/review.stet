@@ -9,6 +9,7 @@ import ./evidence { Evidence }
 import ./names { Code }
 import ./reads
 import ./state { database, State }
+import ./writes
 import ./years { Summary }
 
 pub fn add_routes(edit router: http.Router<Text>) {
@@ -21,10 +22,7 @@ pub fn add_routes(edit router: http.Router<Text>) {
 
   // The routes are searched inside the change, so that the map that's checked is the one that's
   // locked. The hardest map can take over a second.
-  router.with(
-    http.Options { cpu: 10s },
-    group => group.write("POST /years/:year/approval", approve),
-  )
+  writes.add_routes(edit router, group => group.write("POST /years/:year/approval", approve))
 }
 
 data MapReply is Json { status: Summary, curriculum: Curriculum, evidence: Map<Code, Evidence> }

@@ -8,6 +8,7 @@ import ./curriculum { bad_field, Codes, Courses, Curriculum, Drop, ElectiveGroup
 import ./names { Code }
 import ./reads
 import ./state { Approval, check_admin, database, State, Status }
+import ./writes
 
 pub fn add_routes(edit router: http.Router<Text>) {
   router.read("GET /years", list_years)
@@ -15,12 +16,15 @@ pub fn add_routes(edit router: http.Router<Text>) {
 
   // The largest curriculum is over 1 MB, and each of these may rewrite all of a year's evidence.
   // That's up to 62 MiB with its challenges, and the store lets one change write 64.
-  router.with(http.Options { max_body: 4_000_000, cpu: 10s }, group => {
-    group.write("POST /years", copy_year)
+  router.with(
+    http.Options { max_body: 4_000_000 },
+    large => writes.add_routes(edit large, group => {
+      group.write("POST /years", copy_year)
 
-    // allow(mass-assignment): the administrator sets every field of a curriculum.
-    group.write("PUT /years/:year/curriculum", set_curriculum)
-  })
+      // allow(mass-assignment): the administrator sets every field of a curriculum.
+      group.write("PUT /years/:year/curriculum", set_curriculum)
+    }),
+  )
 }
 
 // This is also the reply to each change of a year.
