@@ -148,7 +148,8 @@ a claim may cite 10, and a challenge's reason may have 500 bytes. With all of th
 a coverage report or an approval takes about 0.2 seconds, or over a second for the hardest elective
 lists that we could make. Copying that year, rewording its outcomes or handing over its courses
 takes about a second, and other writes wait for those and for an approval. Its map can be 260 MB of
-JSON, and its to-do list 160 MB.
+JSON, and its to-do list 160 MB. With several such years stored, any save may now and then take
+0.3 seconds, while it does part of rewriting the store's files. Every save may compute for 10.
 
 ## What's proved, and what isn't
 
@@ -250,3 +251,4 @@ request, even for a covered map, and approve nothing.
 - The limits. test/largest.py runs the largest curriculum through the built server, and
   slow/fullest.sh does that with the most evidence and challenges too, and with 60 reports or
   approvals at once. Both hand over the largest year, and more than can be saved at once.
+  slow/confirmations.py makes 50,000 confirmations with three of the fullest years stored.

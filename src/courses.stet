@@ -10,22 +10,25 @@ import ./evidence { Assessment, Challenge, Claim, Evidence }
 import ./names { Code, Title }
 import ./reads
 import ./state { admin_name, database, State, Status }
+import ./writes
 import ./years
 
 pub fn add_routes(edit router: http.Router<Text>) {
   router.read("GET /years/:year/courses/:course", show_evidence)
 
-  // allow(mass-assignment): the lead sets every field of an assessment.
-  router.write("PUT /years/:year/courses/:course/assessments/:code", set_assessment)
-  router.write("DELETE /years/:year/courses/:course/assessments/:code", remove_assessment)
+  writes.add_routes(edit router, group => {
+    // allow(mass-assignment): the lead sets every field of an assessment.
+    group.write("PUT /years/:year/courses/:course/assessments/:code", set_assessment)
+    group.write("DELETE /years/:year/courses/:course/assessments/:code", remove_assessment)
 
-  // allow(mass-assignment): the lead sets every field of a claim.
-  router.write("PUT /years/:year/courses/:course/claims/:outcome", set_claim)
-  router.write("DELETE /years/:year/courses/:course/claims/:outcome", remove_claim)
-  router.write("POST /years/:year/courses/:course/confirmation", confirm_claims)
+    // allow(mass-assignment): the lead sets every field of a claim.
+    group.write("PUT /years/:year/courses/:course/claims/:outcome", set_claim)
+    group.write("DELETE /years/:year/courses/:course/claims/:outcome", remove_claim)
+    group.write("POST /years/:year/courses/:course/confirmation", confirm_claims)
 
-  router.write("PUT /years/:year/courses/:course/claims/:outcome/challenge", set_challenge)
-  router.write("DELETE /years/:year/courses/:course/claims/:outcome/challenge", lift_challenge)
+    group.write("PUT /years/:year/courses/:course/claims/:outcome/challenge", set_challenge)
+    group.write("DELETE /years/:year/courses/:course/claims/:outcome/challenge", lift_challenge)
+  })
 }
 
 fn show_evidence(_: SignedIn<Text>, request: Request, year: Code, course: Code) -> Response {

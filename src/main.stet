@@ -18,7 +18,7 @@ import ./todo_list
 import ./writes
 import ./years
 
-// No route that writes is left with the usual CPU limit.
+// No `write` route is left with the usual CPU limit.
 claim before Verbs.write(_, _, _) inside writes.add_routes { true }
 
 fn add_routes(edit router: http.Router<Text>) {

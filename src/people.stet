@@ -15,13 +15,13 @@ import ./writes
 // A person is never removed, since the maps of past years name them. Revoke their token instead.
 pub fn add_routes(edit router: http.Router<Text>) {
   router.read("GET /people", list_people)
-  router.write("POST /people", add_person)
-  router.write("PUT /people/:name", set_membership)
-  router.write("POST /people/:name/token", replace_token)
-  router.write("DELETE /people/:name/token", revoke_token)
-
-  // This may rewrite all of a year's evidence, as a new curriculum may.
-  writes.add_routes(edit router, group => group.write("POST /people/:name/handover", hand_over))
+  writes.add_routes(edit router, group => {
+    group.write("POST /people", add_person)
+    group.write("PUT /people/:name", set_membership)
+    group.write("POST /people/:name/token", replace_token)
+    group.write("DELETE /people/:name/token", revoke_token)
+    group.write("POST /people/:name/handover", hand_over)
+  })
 }
 
 pub fn sign_in(request: http.SignInRequest, admin_token: keys.Key) -> auth.SignIn<Text> {

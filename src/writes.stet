@@ -1,4 +1,4 @@
-// How a route that writes is added. A claim in main.stet lets no such route be added another way.
+// How a route that writes is added. By a claim in main.stet, no `write` is added anywhere else.
 import server/http
 
 // Gives each of these routes 10 s of CPU time, in place of the usual 250 ms.
