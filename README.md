@@ -14,11 +14,13 @@ answer is exact however many there are, even if the groups' lists overlap.
 
     stet build
     export ADMIN_TOKEN=$(head -c 24 /dev/urandom | base64)
-    tmp/main &
+    tmp/main & SERVER=$!
+    curl -s --retry 30 --retry-delay 1 --retry-connrefused 127.0.0.1:8080/healthz
 
-`ADMIN_TOKEN` is the administrator's token, of at least 16 bytes. One that ends in a space or a
-newline can't be used to sign in. The server listens on `HOST` and `PORT` (127.0.0.1:8080), and
-keeps its data in the folder `DATA` (data/). In the same shell:
+The last line waits until the server answers. `ADMIN_TOKEN` is the administrator's token, of at
+least 16 bytes. One that ends in a space or a newline can't be used to sign in. The server listens
+on `HOST` and `PORT` (127.0.0.1:8080), and keeps its data in the folder `DATA` (data/). In the same
+shell:
 
     call() { curl -s -H "Authorization: Bearer $1" -X "$2" "127.0.0.1:8080$3" ${4:+--json} ${4:+"$4"}; echo; }
     token() { sed 's/.*"token":"\([^"]*\)".*/\1/'; }
@@ -68,8 +70,8 @@ claim challenges it, and it then counts for nothing until a member lifts the cha
     call $ANN POST /years/2028/courses/lab/confirmation '{"revision": 1}'
     call $CY PUT /years/2028/courses/field/claims/design/challenge '{"reason": "Not an experiment"}'
 
-Data from before there were confirmations opens with every claim confirmed. Take a backup first,
-since the older build refuses the data once this one has changed a map.
+Data from before there were confirmations opens with every claim confirmed. Take a
+[backup](#backups) first, since the older build may refuse the data once this one has changed a map.
 
 ## When a lead leaves
 
@@ -100,6 +102,41 @@ that's at every limit fits, at about 62 MiB, but two don't. With no evidence, 50
 curricula fit, and 60 don't. A handover that's too large gets 413 `too_large`, or 413 `over_memory`
 if it first uses up a request's 256 MiB, and one that computes for 10 seconds gets 422. Nothing has
 changed then, so change the lead in some years' curricula yourself, and send it again for the rest.
+
+## Backups
+
+A backup is a copy of the data folder, made while the server is stopped. These steps are for Linux.
+Run them in the shell that started the server, with `DATA`, `HOST` and `PORT` exported if you use
+them, and your own address in the last line. If you started it some other way, stop it and wait for
+it to exit in place of the first line, and start it your way in place of the last two.
+
+To take one:
+
+    kill $SERVER; wait $SERVER
+    BACKUP=backups/$(date +%Y%m%d-%H%M%S)
+    mkdir -p backups && cp -a "${DATA:-data}/." "$BACKUP.part" && sync &&
+      mv -T "$BACKUP.part" "$BACKUP" && echo "Saved $BACKUP"
+    DATA_THERE=1 tmp/main & SERVER=$!
+    curl -s --retry 30 --retry-delay 1 --retry-connrefused 127.0.0.1:8080/healthz
+
+It's complete only if that says `Saved`. Copy the folder to another machine too, and keep it
+private. It has every year and every person, but not `ADMIN_TOKEN`.
+
+To put one back, set `BACKUP` to its folder, if it isn't the one that you've just taken:
+
+    kill $SERVER; wait $SERVER
+    FOLDER=$(realpath -m "${DATA:-data}") NOW=$(date +%Y%m%d-%H%M%S-%N)
+    cp -a "${BACKUP:?}/." "$FOLDER.new-$NOW" && sync && mkdir -p "$FOLDER" &&
+      mv "$FOLDER" "$FOLDER.old-$NOW" && mv "$FOLDER.new-$NOW" "$FOLDER" && echo "Restored $BACKUP"
+    DATA_THERE=1 tmp/main & SERVER=$!
+    curl -s --retry 30 --retry-delay 1 --retry-connrefused 127.0.0.1:8080/healthz
+
+The data that it replaces is kept beside it, in a folder such as data.old-…, until you remove that.
+`DATA_THERE=1` keeps the server from starting empty if there's no data.
+
+**Everything since the backup is undone,** even approvals. Tokens are as they were, so revoke again
+any that you had revoked or replaced. Revisions are used again, so members have to review afresh,
+leads have to read again before they confirm, and you have to fetch a curriculum again.
 
 ## The API
 
@@ -223,8 +260,7 @@ The numbers are those of the rules in NOTES.md. The proofs trust the library tha
 - They know an outcome or a course by its code. The administrator can change a course's title or an
   outcome's required level, and its claims stay confirmed. A lead who saves one claim names no
   revision, so that confirms it for the wording at that moment, whichever one they read.
-- They don't cover restoring a backup. That undoes later approvals and revocations, and uses
-  revisions again, so members have to review afresh.
+- They don't cover putting back a backup, which undoes later changes and uses revisions again.
 - They don't promise that a request finishes. It could panic, run out of time or memory, or be too
   large to save, as a handover of two of the largest years is.
 
@@ -240,6 +276,7 @@ request, even for a covered map, and approve nothing.
   refusal comes first, by examples.
 - That the to-do list and a handover's `years` are in order, and list nothing twice.
 - (10) That data from before confirmations opens with its claims confirmed, by test/old_data.py.
+- That the steps for backups work as they're shown, by test/backup.py.
 - Signing in, and that a request saves nothing if its token is revoked while it waits to write.
 - That no token is saved or logged, and that what a member is sent doesn't depend on someone else's.
 - That edits, confirmations, challenges, approvals, a new curriculum, handovers and a revocation are

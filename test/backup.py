@@ -16,8 +16,8 @@ with open(os.path.join(os.path.dirname(__file__), "..", "README.md")) as readme:
 
 def blocks(heading):
     """The section's blocks of commands. One that begins with a brace is a reply."""
-    assert f"\n## {heading}\n" in README, f"README.md has no section on {heading}"
-    section = README.split(f"\n## {heading}\n")[1].split("\n## ")[0]
+    assert f"\n## {heading}" in README, f"README.md has no section on {heading}"
+    section = README.split(f"\n## {heading}")[1].split("\n## ")[0]
     found = [textwrap.dedent(block) for block in re.findall(r"(?<=\n\n)(?:    .*\n)+", section)]
     return [block for block in found if not block.startswith("{")]
 
