@@ -178,7 +178,9 @@ you say so. Otherwise nothing changes, and the 409 lists everything at stake:
      "drop": {"courses": ["field"], "outcomes": ["design"]}}
 
 To go ahead, send the curriculum again with that `drop` as one more field. It isn't saved as part of
-the curriculum. If a lead has put more at stake in the meantime, you're refused again.
+the curriculum. It deletes all that those courses and outcomes have at that moment, **even what was
+added since you were refused.** You're refused again only if another course or outcome has come to
+be at stake.
 
 A year may have 100 outcomes, 500 courses and 50 elective groups. A course may have 50 assessments,
 a claim may cite 10, and a challenge's reason may have 500 bytes. With all of those at their limits,

@@ -350,6 +350,27 @@ test "a refusal lists all that's at stake, in the saved order, and can be sent b
   })
 }
 
+test "a `drop` deletes what its courses have gained since the refusal, but nothing of another's"
+    with scenarios {
+  with_server(() => {
+    Department { ann, bo, .. } = set_up_covered_year()
+    original = json.encode(biology())
+    changed = original.replace(`"field"`, `"museum"`).replace(`"essay"`, `"thesis"`)
+    expect_at_stake(put_curriculum("2027", changed), ["field"], [])
+    sent_back = dropping(changed, drop_of(["field"], []))
+
+    essay = "/years/2027/courses/essay/assessments/exam"
+    expect_saved(bo.put(essay, exam), 8)
+    expect_at_stake(put_curriculum("2027", sent_back), ["field", "essay"], [])
+    expect_saved(bo.delete(essay), 9)
+
+    expect_saved(ann.put("/years/2027/courses/field/assessments/quiz", exam), 10)
+    expect_saved(put_curriculum("2027", sent_back), 11)
+    expect_saved(put_curriculum("2027", original), 12)
+    expect ann.get("/years/2027/courses/field").body == no_evidence
+  })
+}
+
 test "other codes in `drop`, and any number of repeats, delete nothing" with scenarios {
   with_server(() => {
     Department { ann, .. } = set_up_covered_year()
