@@ -184,6 +184,7 @@ def hand_over(name, to, status=200):
     if status != 200:
         assert call(ADMIN, "GET", "/years") == before
         return None
+    assert reply["approved_years"] == (["2027"] if name == "ann" else [])
     assert all(changed["courses"] == COURSES for changed in reply["years"])
     return [changed["year"] for changed in reply["years"]]
 
@@ -229,6 +230,19 @@ def check_many_drafts(largest):
     hand_over(second, first, 413)
 
 
+def check_departed_leads():
+    """Gives each course of 2029 a lead of its own who has no token, and copies that year."""
+    leads = codes("l", 500)[::-1]
+    fetched = timed(ADMIN, "GET", "/years/2029/curriculum")
+    changed = dict(fetched, courses=[dict(course, lead=lead) for course, lead in zip(fetched["courses"], leads)])
+    for lead in leads:
+        add_member(lead)
+        send(ADMIN, "DELETE", f"/people/{lead}/token", status=204)
+    timed(ADMIN, "PUT", "/years/2029/curriculum", changed)
+    assert timed(ADMIN, "PUT", "/years/2029/curriculum", fetched, 409)["error"] == "map_changed"
+    assert timed(ADMIN, "POST", "/years", {"year": "2030", "copy_of": "2029"}, 201)["leads_without_token"] == leads
+
+
 def check_routes():
     ann = add_member("ann")
     committee = [add_member(name) for name in codes("m", 8)]
@@ -256,6 +270,7 @@ def check_routes():
     timed(ADMIN, "POST", "/years", {"year": "2028", "copy_of": "2027"}, 201)
     check_review(ann, committee, all_but_one, is_full)
     check_handovers(ann, committee, is_full)
+    check_departed_leads()
     check_many_drafts(all_but_one)
     check_dropping("2028", all_but_one)
     return ann, approved, call(ann, "GET", "/years/2029/map")
