@@ -1,7 +1,7 @@
 # Notes
 
 ## Open questions about the spec
-None.
+- Should a curriculum be refused if it names a revision from before there were confirmations? Data from then doesn't say when its curriculum last changed, so rule 15 can't be checked against changes that were made back then. A fetched curriculum never names such a revision, and only one that's typed in could. It's accepted, since that data can't be told from a year whose curriculum has never changed, where other changes mustn't matter.
 
 ## Rules that must always hold
 1. A year is never approved while some route to graduation misses an outcome.
@@ -43,7 +43,7 @@ None.
 - A claim becomes unconfirmed when it's copied into a new year, when its outcome's title changes, or when its course gets another lead. Changing those back doesn't confirm it, and nothing else unconfirms it.
 - A claim that's unconfirmed or challenged stays on the map, and doesn't itself block approval.
 - Only the course's lead confirms: one claim by saving it, even as it stands, or all of the course's by naming the revision that they read. That gets 409 `map_changed` if the curriculum has changed since, or if the revision is above the current one. Other changes don't matter.
-- Data from before there were confirmations doesn't say when a curriculum last changed. Until it next does, a confirmation or a curriculum there may name any revision from 1 to the current one. The confirmation has nothing to confirm, and a curriculum that was fetched with its revision names one that's late enough.
+- Data from before there were confirmations doesn't say when a curriculum last changed. Until it next does, a confirmation or a curriculum there may name any revision from 1 to the current one. The confirmation has nothing to confirm.
 - A confirmation's refusals come in this order: 400, 404, `not_lead`, `year_approved`, `map_changed`.
 - Any member may challenge a claim or lift anyone's challenge, except on a course that they lead. A claim has one challenge at most, and a later one replaces it. The same reason from another member is a change.
 - A challenge stays when the lead changes, confirms or withdraws the claim, and applies to that course's later claims on that outcome. It outlasts a new lead, a rewording and its member's leaving the committee, and is copied with its year. While the claim is withdrawn, the challenge can be lifted but not replaced.
@@ -51,5 +51,6 @@ None.
 - The to-do list includes courses that are on no route, and an approved year has one too. Any `lead` that leads no course gives an empty list, even one that's empty or couldn't be a name.
 - A handover is one change to the curriculum of each draft in which the person leads a course, even a course that has no evidence or is on no route. If they lead courses only in approved years, it gets 200 with no `years`. It passes over approved years, and a copy names the same leads as its source, even those who have left.
 - A handover's refusals come in this order: `forbidden`, 404 for the name whatever the body holds, 400, and then that it's too much to save at once. `admin` isn't a known person in either place, and someone whose token is revoked is.
+- A handover can't be undone by sending it the other way, since that moves the new lead's own courses too.
 - A handover changes nobody's token or place on the committee. A member may be handed a course that they've challenged. The challenge stays, and they can't lift it while they lead the course.
 - The gaps are enough routes to show every uncovered outcome, and not every route that falls short.

@@ -142,7 +142,8 @@ leads have to read again before they confirm, and you have to fetch a curriculum
 
 Each save to a year replies with its `year`, `revision` and `approval`. One that changes nothing
 keeps the revision. An error has an `error` code and a `message`, and names the `field` if one is at
-fault. Only `/healthz` needs no token.
+fault. Only `/healthz` needs no token. It says that the server is answering, and not that it can
+save.
 
 | Who | Request | What it does |
 |-|-|-|
@@ -188,7 +189,8 @@ a coverage report or an approval takes about 0.2 seconds, or over a second for t
 lists that we could make. Copying that year, rewording its outcomes or handing over its courses
 takes about a second, and other writes wait for those and for an approval. Its map can be 260 MB of
 JSON, and its to-do list 160 MB. With several such years stored, any save may now and then take
-0.3 seconds, while it does part of rewriting the store's files. Every save may compute for 10.
+0.3 seconds, while it does part of rewriting the store's files. A save may compute for 10
+seconds.
 
 ## What's proved, and what isn't
 
@@ -227,9 +229,12 @@ The numbers are those of the rules in NOTES.md. The proofs trust the library tha
   other, for one lead or for all. Each has its course's lead, and just the reasons that apply. A
   claim whose level is too low still counts, so an empty list doesn't mean that the year is covered.
 - A new curriculum keeps all the evidence and challenges for the courses and outcomes that it lists,
-  and drops the rest. It's refused if the year is approved or nobody could graduate. Otherwise it's
+  and drops the rest. It's refused if the year is approved or nobody could graduate, or if it would
+  replace another and its `revision` is older than that one or above the current one. Otherwise it's
   saved exactly when `drop` names everything at stake, and the refusal lists just that, in the saved
   order. A refusal changes nothing, and nor does the curriculum that's already there.
+- (15) A fetched curriculum comes with the year's revision at that moment. One that names a revision
+  can only replace the curriculum that the year had at that revision, whatever was done in between.
 - (8, 11) A new curriculum deletes evidence and challenges only for the courses and outcomes in
   `drop`. It leaves other years' evidence alone.
 - Any year can be copied to a new one. The copy has just the curriculum, the evidence and the
@@ -239,6 +244,8 @@ The numbers are those of the rules in NOTES.md. The proofs trust the library tha
   Nobody's token or place on the committee changes.
 - (14) A handover's reply has just the years that changed, each with its new revision and the
   courses that moved, in the curriculum's order.
+- (16) A handover's `approved_years` are just the approved years in which the person leads a course.
+  A copy's `leads_without_token` are just the year's leads who have no token, each once.
 - (10, 11, 14) A course that's handed over keeps its assessments, claims and challenges, and its
   claims become unconfirmed. Every other course keeps its lead, evidence, challenges and
   confirmations.
@@ -252,13 +259,15 @@ The numbers are those of the rules in NOTES.md. The proofs trust the library tha
 - They take the caller from sign-in. The administrator issues every token, and so could act as
   anyone.
 - They assume that the stored data began as a new store, and was changed only under these rules.
-  The server doesn't check the data that it opens against them.
+  The server doesn't check the data that it opens against them. Data from before confirmations
+  doesn't say when its curriculum last changed, so a `revision` isn't checked against the changes
+  that were made back then.
 - They end at the value that a function returns. Reading a request, passing it to that function,
   loading and saving what a lead or a member edits, and writing the reply are only tested. So it's
-  only tested that a handover goes to the `to` that was sent, that both people have to be known, and
-  that a confirmation is checked against its own year's revisions. It is proved that an approval
-  uses the year and the revision that were sent, a curriculum the year and the `drop`, and a
-  handover the person in its path.
+  only tested that a handover goes to the `to` that was sent, that both people have to be known,
+  that a copy lists the new year's leads, and that a confirmation is checked against its own year's
+  revisions. It is proved that an approval uses the year and the revision that were sent, a
+  curriculum the year, the `drop` and the `revision`, and a handover the person in its path.
 - They know an outcome or a course by its code. The administrator can change a course's title or an
   outcome's required level, and its claims stay confirmed. A lead who saves one claim names no
   revision, so that confirms it for the wording at that moment, whichever one they read.
@@ -276,13 +285,14 @@ request, even for a covered map, and approve nothing.
   That includes the 200 for a save that changes nothing, and that `unconfirmed` lists only claims,
   in the curriculum's order. That a curriculum with a repeated or unknown code is refused, and which
   refusal comes first, by examples.
-- That the to-do list and a handover's `years` are in order, and list nothing twice.
+- That the to-do list, a handover's `years` and `approved_years` and a copy's `leads_without_token`
+  are in order, and that the first three list nothing twice.
 - (10) That data from before confirmations opens with its claims confirmed, by test/old_data.py.
 - That the steps for backups work as they're shown, by test/backup.py.
 - Signing in, and that a request saves nothing if its token is revoked while it waits to write.
 - That no token is saved or logged, and that what a member is sent doesn't depend on someone else's.
-- That edits, confirmations, challenges, approvals, a new curriculum, handovers and a revocation are
-  right when they race.
+- That edits, confirmations, challenges, approvals, new curricula, copies, handovers and a
+  revocation are right when they race.
 - (7, 13) That what was acknowledged survives crashes, power losses and disk faults, and that a
   change is saved whole or not at all. That's tried on an approval, a copy, a claim that's sent once
   or twice, a curriculum that drops evidence or rewords an outcome, a challenge, a handover of two

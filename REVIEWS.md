@@ -1,5 +1,8 @@
 # Reviews
 
+The owner has decided questions 1 to 7 below. 3, 4 and 6 stand as they are, and for 5 the program
+stands and README.md was corrected. README.md has the answers to 1, 2 and 7.
+
 ## 2027-01-07, after the handover (3db8a30)
 **No bug found.** All of this was tried on the built server:
 - The ticket's cases, strangers and wrong roles, odd names, titles, bodies and revisions, and
