@@ -1062,6 +1062,15 @@ fn example(courses: [Code], outcomes: [Code]) -> Text {
   })
 }
 
+// Follows the example until Ann has saved the claim of "field". 2027 is then a covered draft at
+// revision 5, in which Ann leads every course. Returns Ann, and Cy, who is on the committee.
+fn start_example() -> (TestClient, TestClient) {
+  (ann, cy) = (add_person("ann"), add_person("cy", true))
+  expect_saved(put_curriculum("2027", example(["intro", "lab", "field"], ["design"])), 1)
+  for course in ["lab", "field"] { examine(ann, course, "design") }
+  (ann, cy)
+}
+
 fn put_curriculum(year: Str, body: Str) -> Reply { admin().put("/years/{year}/curriculum", body) }
 
 fn expect_saved(reply: Reply, revision: Int) {
@@ -1075,10 +1084,8 @@ fn expect_at_stake(reply: Reply, courses: [Text], outcomes: [Text]) {
 
 test "evidence goes only when it's named, and a review only when the map changes" with scenarios {
   with_server(() => {
-    (ann, cy) = (add_person("ann"), add_person("cy", true))
+    (ann, cy) = start_example()
     original = example(["intro", "lab", "field"], ["design"])
-    expect_saved(put_curriculum("2027", original), 1)
-    for course in ["lab", "field"] { examine(ann, course, "design") }
     seen = cy.get("/years/2027/map").body
 
     // A mistyped code deletes nothing.
@@ -1131,11 +1138,9 @@ test "evidence goes only when it's named, and a review only when the map changes
 
 // ## README.md's example, and the next year's review
 
-// 2027 is approved at revision 5, and 2028 is its copy. Returns Ann and Cy.
+// Follows the example to its end, where 2027 is approved at revision 5 and 2028 is its copy.
 fn run_example() -> (TestClient, TestClient) {
-  (ann, cy) = (add_person("ann"), add_person("cy", true))
-  expect_saved(put_curriculum("2027", example(["intro", "lab", "field"], ["design"])), 1)
-  for course in ["lab", "field"] { examine(ann, course, "design") }
+  (ann, cy) = start_example()
   expect_saved(approve(cy, 5), 5)
   expect admin().post("/years", next_year).status() == 201
   (ann, cy)
@@ -1323,10 +1328,8 @@ fn hand_anns_courses_to_di(di: TestClient) {
 test "a lead's courses are handed over in each year, and wait for the new lead to confirm them"
     with scenarios {
   with_server(() => {
-    (ann, cy) = (add_person("ann"), add_person("cy", true))
+    (ann, cy) = start_example()
     (bob, di) = (add_person("bob"), add_person("di", true))
-    expect_saved(put_curriculum("2027", example(["intro", "lab", "field"], ["design"])), 1)
-    for course in ["lab", "field"] { examine(ann, course, "design") }
     expect admin().post("/years", next_year).int_at("revision") == 1
     expect_saved(edit_2028(plan => plan.courses[1].lead = "bob"), 2)
     expect_saved(confirm(bob, "lab", 2, "2028"), 3)
@@ -1478,14 +1481,6 @@ test "a claim that races its course's handover is never left confirmed" with sce
 
 // ## A curriculum that was fetched earlier
 
-// README.md's example, as far as revision 5 of 2027, and with Di added. Returns Cy and Di.
-fn start_example() -> (TestClient, TestClient) {
-  (ann, cy) = (add_person("ann"), add_person("cy", true))
-  expect_saved(put_curriculum("2027", example(["intro", "lab", "field"], ["design"])), 1)
-  for course in ["lab", "field"] { examine(ann, course, "design") }
-  (cy, add_person("di"))
-}
-
 fn fetch_curriculum(year: Str = "2027") -> Text { admin().get("/years/{year}/curriculum").body }
 
 // Gives "intro" this title, in the JSON of the example's curriculum.
@@ -1507,7 +1502,8 @@ fn fetch_and_hand_over(di: TestClient) -> Text {
 
 test "a curriculum that was fetched before a handover doesn't undo it" with scenarios {
   with_server(() => {
-    (_, di) = start_example()
+    _ = start_example()
+    di = add_person("di")
     old_copy = fetch_and_hand_over(di)
     before = di.get("/years/2027/map").body
 
@@ -1539,7 +1535,8 @@ test "a curriculum that was fetched before a handover doesn't undo it" with scen
 test "a curriculum's revision has to be a whole number, and only matters if it would replace another"
     with scenarios {
   with_server(() => {
-    (cy, di) = start_example()
+    (_, cy) = start_example()
+    di = add_person("di")
     old_copy = fetch_and_hand_over(di)
     led_by_di = example(["intro", "lab", "field"], ["design"]).replace(`"ann"`, `"di"`)
     expect fetch_curriculum() == naming(led_by_di, 8)
@@ -1572,6 +1569,7 @@ test "a curriculum that was changed and changed back has changed, even after a c
     with scenarios {
   with_server(() => {
     _ = start_example()
+    _ = add_person("di")
     old_copy = fetch_curriculum()
     expect moved(hand_over("ann", "di")).size == 1 and moved(hand_over("di", "ann")).size == 1
     kill()
@@ -1598,6 +1596,7 @@ test "a curriculum that's fetched and sent back while a handover races it never 
     with scenarios {
   with_server(() => {
     _ = start_example()
+    _ = add_person("di")
     (edited, handed) = simulate(
       only: [],
       () => tasks.all(
@@ -1630,7 +1629,8 @@ fn revoke(name: Str) {
 test "a handover names the approved years that it passes over, and a copy the leads who have left"
     with scenarios {
   with_server(() => {
-    (cy, di) = start_example()
+    (_, cy) = start_example()
+    di = add_person("di")
     _ = fetch_and_hand_over(di)
     expect_saved(approve(cy, 8), 8)
 
