@@ -40,8 +40,7 @@ fn add_person(name: Str, is_on_committee: Bool = false) -> TestClient {
 test "only the administrator adds people, and their tokens outlast a crash" with scenarios {
   with_server(() => {
     ann = add_person("ann")
-    kill()
-    start([])
+    restart()
     expect ann.post("/people", profile("bo")).status() == 403
     expect anonymous().post("/people", profile("bo")).status() == 401
     expect with_token("eve", "a-token-that-nobody-issued").post("/people", profile("bo")).status()
@@ -53,7 +52,7 @@ test "a name is used once, and the administrator's is taken" with scenarios {
   with_server(() => {
     _ = add_person("ann")
     for name in ["ann", "admin"] {
-      expect admin().post("/people", profile(name)).text_at("error") == "name_taken"
+      expect_refused(admin().post("/people", profile(name)), 409, "name_taken")
     }
 
     expect admin().post("/people", profile("a/b")).status() == 400
@@ -63,11 +62,11 @@ test "a name is used once, and the administrator's is taken" with scenarios {
 test "a token stops working once it's replaced or revoked" with scenarios {
   with_server(() => {
     first = add_person("ann")
-    second = with_token("ann", admin().post("/people/ann/token", "").text_at("token"))
+    second = with_token("ann", new_token("ann"))
     expect first.get("/people").status() == 401
     expect second.get("/people").status() == 403  // She's known, but isn't the administrator.
 
-    expect admin().delete("/people/ann/token").status() == 204
+    revoke("ann")
     expect second.get("/people").status() == 401
     expect admin().post("/people/bo/token", "").status() == 404
   })
@@ -76,7 +75,7 @@ test "a token stops working once it's replaced or revoked" with scenarios {
 test "the administrator sees who is on the committee, and can change that" with scenarios {
   with_server(() => {
     _ = add_person("ann")
-    expect admin().put("/people/ann", `{"is_on_committee":true}`).status() == 204
+    set_membership("ann", is_on_committee: true)
     expect admin().get("/people").body
       == `{"people":[{"name":"ann","is_on_committee":true,"has_token":true}]}`
   })
@@ -126,11 +125,11 @@ test "no reply to anyone but the administrator depends on a person's token" with
       electives: [],
     }
 
-    expect admin().put("/years/ann/curriculum", json.encode(curriculum)).status() == 200
+    expect put_curriculum("ann", json.encode(curriculum)).status() == 200
     _ = worlds.secretly(owner: admin(), outsiders: [cy], () => admin().delete("/people/ann/token"))
     expect cy.put("/years/ann/courses/ann/assessments/ann", exam).status() == 403
-    expect cy.post("/years", `{"year":"cy","copy_of":"ann"}`).status() == 403
-    expect approve(cy, 1, "ann").text_at("error") == "not_covered"
+    expect copy_year("ann", "cy", cy).status() == 403
+    expect_refused(approve(cy, 1, "ann"), 409, "not_covered")
   })
 }
 
@@ -141,7 +140,7 @@ data Department { ann: TestClient, bo: TestClient, cy: TestClient }
 // Sets up biology for 2027. Ann and Bo lead its courses, and Cy is on the committee.
 fn set_up_department() -> Department {
   people = Department { ann: add_person("ann"), bo: add_person("bo"), cy: add_person("cy", true) }
-  expect admin().put("/years/2027/curriculum", json.encode(biology())).status() == 200
+  expect put_curriculum("2027", json.encode(biology())).status() == 200
   people
 }
 
@@ -154,12 +153,9 @@ test "the administrator sets up a year, which everyone who is signed in can read
     expect ann.get("/years/2028/curriculum").status() == 404
     expect anonymous().get("/years/2027/curriculum").status() == 401
 
-    for other in [ann, cy] {
-      expect other.put("/years/2027/curriculum", body).status() == 403
-    }
+    for other in [ann, cy] { expect put_curriculum("2027", body, other).status() == 403 }
 
-    expect admin().put("/years/2027/curriculum", body.replace("Essay", "Thesis")).int_at("revision")
-      == 2
+    expect_saved(put_curriculum("2027", body.replace("Essay", "Thesis")), 2)
   })
 }
 
@@ -186,12 +182,11 @@ test "a mistake in a curriculum is refused, and its field is named" with scenari
     ]
 
     for (right, wrong, field) in mistakes {
-      reply = admin().put("/years/2028/curriculum", json.encode(biology()).replace(right, wrong))
-      expect reply.status() == 400 and reply.text_at("field") == field
+      expect_bad_field(put_curriculum("2028", json.encode(biology()).replace(right, wrong)), field)
     }
 
     no_outcomes = `{"outcomes":[],"courses":[],"required":[],"electives":[]}`
-    expect admin().put("/years/2028/curriculum", no_outcomes).text_at("field") == "outcomes"
+    expect_bad_field(put_curriculum("2028", no_outcomes), "outcomes")
     expect admin().get("/years").int_at("years.size") == 1
   })
 }
@@ -225,7 +220,7 @@ test "only a course's lead gives or withdraws its evidence" with scenarios {
       expect other.delete("{lab}/assessments/exam").status() == 403
     }
 
-    expect ann.delete("{lab}/assessments/exam").text_at("error") == "assessment_cited"
+    expect_refused(ann.delete("{lab}/assessments/exam"), 409, "assessment_cited")
     for path in ["{lab}/claims/design", "{lab}/assessments/exam"] {
       expect ann.delete(path).status() == 200
       expect ann.delete(path).status() == 404
@@ -241,8 +236,7 @@ test "a claim is for one of the year's outcomes, and cites the course's own asse
     Department { ann, .. } = set_up_department()
     examine(ann, "lab", "design")
     cited = citing("mastered", ["exam"])
-    expect ann.put("/years/2027/courses/field/claims/design", cited).text_at("field")
-      == "assessments[0]"
+    expect_bad_field(ann.put("/years/2027/courses/field/claims/design", cited), "assessments[0]")
     expect ann.put("/years/2027/courses/lab/claims/design", citing("mastered", ["exam", "exam"]))
         .status()
       == 400
@@ -258,7 +252,7 @@ test "a course has at most 50 assessments" with scenarios {
     Department { ann, .. } = set_up_department()
     path = "/years/2027/courses/lab/assessments"
     for number in 1..=50 { expect ann.put("{path}/{number}", exam).status() == 200 }
-    expect ann.put("{path}/51", exam).text_at("error") == "too_many_assessments"
+    expect_refused(ann.put("{path}/51", exam), 409, "too_many_assessments")
     expect ann.put("{path}/50", exam).status() == 200
   })
 }
@@ -285,11 +279,11 @@ test "a new curriculum keeps the evidence, except for what it drops" with scenar
     changed =
       original.replace(`"write"`, `"speak"`).replace(`"field"`, `"museum"`).replace("ann", "bo")
     drop = drop_of(["field"], ["write"])
-    expect admin().put("/years/2027/curriculum", dropping(changed, drop)).status() == 200
+    expect put_curriculum("2027", dropping(changed, drop)).status() == 200
     expect ann.delete("/years/2027/courses/lab/claims/design").status() == 403
     expect bo.put("/years/2027/courses/lab/assessments/exam", exam).status() == 200
 
-    expect admin().put("/years/2027/curriculum", original).status() == 200
+    expect put_curriculum("2027", original).status() == 200
     expect ann.get("/years/2027/courses/lab").json_at("claims")
       == `{"design":{"level":"mastered","assessments":["exam"]}}`
     expect ann.get("/years/2027/courses/field").body == no_evidence
@@ -338,13 +332,13 @@ test "a refusal lists all that's at stake, in the saved order, and can be sent b
     ]
 
     for body in too_little {
-      refusal = admin().put("/years/2027/curriculum", body)
-      expect refusal.status() == 409 and refusal.text_at("error") == "would_drop_evidence"
+      refusal = put_curriculum("2027", body)
+      expect_refused(refusal, 409, "would_drop_evidence")
       expect refusal.json_at("drop") == at_stake and refusal.text_at("message") != ""
       expect ann.get("/years/2027/map").body == before
     }
 
-    expect admin().put("/years/2027/curriculum", dropping(renamed, at_stake)).status() == 200
+    expect put_curriculum("2027", dropping(renamed, at_stake)).status() == 200
     expect ann.get("/years/2027/curriculum").body == naming(renamed, 6)
     expect ann.get("/years/2027/map").json_at("evidence") == `{}`
   })
@@ -377,22 +371,21 @@ test "other codes in `drop`, and any number of repeats, delete nothing" with sce
     before = ann.get("/years/2027/map")
     changed = json.encode(biology()).replace(`"field"`, `"museum"`)
     drop = drop_of(List.filled<Text>(600, "lab") + ["field", "field", "nope"], ["write", "design"])
-    expect admin().put("/years/2027/curriculum", dropping(changed, drop)).status() == 200
+    expect put_curriculum("2027", dropping(changed, drop)).status() == 200
     for course in ["intro", "lab"] {
       expect ann.get("/years/2027/courses/{course}").body == before.json_at("evidence.{course}")
     }
 
-    expect admin().put("/years/2028/curriculum", dropping(changed, drop)).int_at("revision") == 1
+    expect_saved(put_curriculum("2028", dropping(changed, drop)), 1)
   })
 }
 
 test "every other refusal comes before `would_drop_evidence`" with scenarios {
   with_server(() => {
     Department { ann, cy, .. } = set_up_covered_year()
-    path = "/years/2027/curriculum"
     slip = json.encode(biology()).replace(`"design"`, `"Design"`)
     no_route = slip.replace(`"pick":2`, `"pick":4`)
-    expect ann.put(path, slip).status() == 403
+    expect put_curriculum("2027", slip, ann).status() == 403
     mistakes: List<(Text, Text)> = [
       (no_route, "electives"),
       (slip.replace(`"bo"`, `"eve"`), "courses[3].lead"),
@@ -403,14 +396,11 @@ test "every other refusal comes before `would_drop_evidence`" with scenarios {
       (dropping(slip, drop_of([], ["design", "a b"])), "drop.outcomes[1]"),
     ]
 
-    for (body, field) in mistakes {
-      reply = admin().put(path, body)
-      expect reply.status() == 400 and reply.text_at("field") == field
-    }
+    for (body, field) in mistakes { expect_bad_field(put_curriculum("2027", body), field) }
 
     expect approve(cy, revision_now()).status() == 200
     for body in [slip, no_route, dropping(slip, drop_of([], ["design"]))] {
-      expect admin().put(path, body).text_at("error") == "year_approved"
+      expect_refused(put_curriculum("2027", body), 409, "year_approved")
     }
   })
 }
@@ -425,7 +415,7 @@ test "when a claim races a curriculum that has no place for it, just one is save
       only: [],
       () => tasks.all(
         () => ann.put("/years/2027/courses/field/claims/design", citing("mastered", [])),
-        () => admin().put("/years/2027/curriculum", changed),
+        () => put_curriculum("2027", changed),
       ),
     )
 
@@ -499,7 +489,7 @@ test "approval is refused while one route falls short, and the refusal shows it"
       == 200
 
     refusal = approve(cy, revision_now())
-    expect refusal.status() == 409 and refusal.text_at("error") == "not_covered"
+    expect_refused(refusal, 409, "not_covered")
     expect refusal.json_at("gaps.0.route.electives.0.courses") == `["lab","essay"]`
     expect refusal.text_at("gaps.0.misses.0.outcome.code") == "design"
     expect refusal.text_at("gaps.0.misses.0.reached_level") == "practiced"
@@ -518,9 +508,9 @@ test "only a member of the committee approves, and only the revision that they s
     expect approve(cy, seen, "2028").status() == 404
 
     examine(bo, "essay", "write")
-    expect approve(cy, seen).text_at("error") == "map_changed"
+    expect_refused(approve(cy, seen), 409, "map_changed")
 
-    expect admin().put("/people/cy", `{"is_on_committee":false}`).status() == 204
+    set_membership("cy", is_on_committee: false)
     expect approve(cy, revision_now()).status() == 403
   })
 }
@@ -533,8 +523,8 @@ test "an approved map refuses every change" with scenarios {
 
     lab = "/years/2027/courses/lab"
     refusals = [
-      admin().put("/years/2027/curriculum", json.encode(biology())),
-      admin().put("/years/2027/curriculum", json.encode(biology()).replace("Essay", "Thesis")),
+      put_curriculum("2027", json.encode(biology())),
+      put_curriculum("2027", json.encode(biology()).replace("Essay", "Thesis")),
       ann.put("{lab}/assessments/exam", exam),
       ann.put("{lab}/assessments/quiz", exam),
       ann.put("{lab}/claims/design", citing("mastered", ["exam"])),
@@ -549,9 +539,7 @@ test "an approved map refuses every change" with scenarios {
       approve(cy, revision_now()),
     ]
 
-    for reply in refusals {
-      expect reply.status() == 409 and reply.text_at("error") == "year_approved"
-    }
+    for reply in refusals { expect_refused(reply, 409, "year_approved") }
 
     expect cy.get("/years/2027/map").body == approved
   })
@@ -601,14 +589,14 @@ test "a save that changes nothing keeps the revision, so a review still stands" 
     replies = [
       ann.put("{lab}/assessments/exam", exam),
       ann.put("{lab}/claims/design", citing("mastered", ["exam"])),
-      admin().put("/years/2027/curriculum", json.pretty(json.encode(biology()))),
+      put_curriculum("2027", json.pretty(json.encode(biology()))),
     ]
 
     for reply in replies {
       expect reply.status() == 200 and reply.body == seen.json_at("status")
     }
 
-    expect bo.put("{lab}/assessments/exam", exam).text_at("error") == "not_lead"
+    expect_refused(bo.put("{lab}/assessments/exam", exam), 403, "not_lead")
     expect cy.get("/years/2027/map").body == seen.body
     expect approve(cy, seen.int_at("status.revision")).status() == 200
   })
@@ -618,11 +606,11 @@ test "a list in another order is a change, and so is changing it back" with scen
   with_server(() => {
     Department { ann, .. } = set_up_covered_year()
     lab = "/years/2027/courses/lab"
-    expect ann.put("{lab}/assessments/quiz", exam).int_at("revision") == 8
+    expect_saved(ann.put("{lab}/assessments/quiz", exam), 8)
     orders: List<List<Text>> = [["exam", "quiz"], ["quiz", "exam"], ["exam", "quiz"]]
     for at, cited in orders {
       claimed = citing("mastered", cited)
-      expect ann.put("{lab}/claims/design", claimed).int_at("revision") == 9 + at
+      expect_saved(ann.put("{lab}/claims/design", claimed), 9 + at)
       expect ann.get(lab).json_at("claims.design") == claimed
     }
 
@@ -634,15 +622,13 @@ test "a list in another order is a change, and so is changing it back" with scen
     }
 
     for at, body in [json.encode(reordered), json.encode(biology())] {
-      expect admin().put("/years/2027/curriculum", body).int_at("revision") == 12 + at
+      expect_saved(put_curriculum("2027", body), 12 + at)
       expect ann.get("/years/2027/curriculum").body == naming(body, 12 + at)
     }
   })
 }
 
 // ## The next year
-
-const next_year = `{"year":"2028","copy_of":"2027"}`
 
 // The evidence of `set_up_covered_year`, as a copy should have it.
 fn as_copied(evidence: Str) -> Text {
@@ -657,7 +643,7 @@ test "the next year starts as a copy, and editing it leaves the approved map alo
     expect approve(cy, revision_now()).status() == 200
     approved = ["map", "coverage"].map(page => cy.get("/years/2027/{page}").body)
 
-    expect admin().post("/years", next_year).json_at("approval") == "null"
+    expect copy_year("2027", "2028").json_at("approval") == "null"
     (source, copied) = (cy.get("/years/2027/map"), cy.get("/years/2028/map"))
     expect copied.json_at("curriculum") == source.json_at("curriculum")
     expect copied.json_at("evidence") == as_copied(source.json_at("evidence"))
@@ -668,15 +654,14 @@ test "the next year starts as a copy, and editing it leaves the approved map alo
       == 200
     changed = json.encode(biology()).replace(`"field"`, `"museum"`).replace("ann", "bo")
     drop = drop_of(["field"], [])
-    expect admin().put("/years/2028/curriculum", dropping(changed, drop)).status() == 200
-    expect approve(cy, revision_now("2028"), "2028").text_at("error") == "not_covered"
+    expect put_curriculum("2028", dropping(changed, drop)).status() == 200
+    expect_refused(approve(cy, revision_now("2028"), "2028"), 409, "not_covered")
     for course in ["lab", "museum"] { examine(bo, course, "design", "2028") }
     examine(bo, "intro", "write", "2028")
     expect approve(cy, revision_now("2028"), "2028").status() == 200
 
-    expect admin().delete("/people/ann/token").status() == 204
-    kill()
-    start([])
+    revoke("ann")
+    restart()
     expect ["map", "coverage"].map(page => cy.get("/years/2027/{page}").body) == approved
   })
 }
@@ -684,10 +669,10 @@ test "the next year starts as a copy, and editing it leaves the approved map alo
 test "only the administrator copies a year, and never over another" with scenarios {
   with_server(() => {
     Department { ann, .. } = set_up_covered_year()
-    expect ann.post("/years", next_year).status() == 403
-    expect admin().post("/years", `{"year":"2028","copy_of":"1999"}`).text_at("field") == "copy_of"
-    expect admin().post("/years", next_year).status() == 201
-    expect admin().post("/years", next_year).text_at("error") == "year_exists"
+    expect copy_year("2027", "2028", ann).status() == 403
+    expect_bad_field(copy_year("1999", "2028"), "copy_of")
+    start_next_year()
+    expect_refused(copy_year("2027", "2028"), 409, "year_exists")
   })
 }
 
@@ -705,7 +690,7 @@ test "a copied claim counts for nothing until its lead saves it" with scenarios 
   with_server(() => {
     Department { ann, .. } = set_up_covered_year()
     examine(ann, "intro", "design")
-    expect admin().post("/years", next_year).status() == 201
+    start_next_year()
     expect unconfirmed("intro", "2028") == `["design","write"]`  // They were claimed the other way.
     expect unconfirmed("intro") == "[]" and is_covered() and not is_covered("2028")
 
@@ -753,7 +738,7 @@ test "unconfirmed claims follow the curriculum's order when it changes" with sce
   with_server(() => {
     Department { ann, .. } = set_up_covered_year()
     examine(ann, "lab", "write")
-    expect admin().post("/years", next_year).status() == 201
+    start_next_year()
 
     var reordered = biology()
     reordered.outcomes.reverse()
@@ -782,8 +767,7 @@ test "a lead confirms a course's claims together, unless the curriculum has chan
     examine(bo, "essay", "write")
     expect_saved(put_curriculum("2027", reworded), 11)
     expect_at_stake(put_curriculum("2027", reworded.replace(`"field"`, `"museum"`)), ["field"], [])
-    kill()
-    start([])
+    restart()
 
     for seen in [-1, 0, 8, 12] {
       expect_refused(confirm(ann, "lab", seen), 409, "map_changed")
@@ -808,7 +792,7 @@ test "leads who confirm at once all succeed" with scenarios {
   with_server(() => {
     Department { ann, bo, .. } = set_up_covered_year()
     examine(bo, "essay", "write")
-    expect admin().post("/years", next_year).status() == 201
+    start_next_year()
     courses = [(ann, "intro"), (ann, "lab"), (ann, "field"), (bo, "essay")]
     revisions = simulate(only: [], () => tasks.map(courses, ((lead, course)) => {
       confirm(lead, course, 1, "2028").int_at("revision")
@@ -821,7 +805,7 @@ test "leads who confirm at once all succeed" with scenarios {
 test "a confirmation that races a rewording never confirms the new wording" with scenarios {
   with_server(() => {
     Department { ann, .. } = set_up_covered_year()
-    expect admin().post("/years", next_year).status() == 201
+    start_next_year()
     reworded = json.encode(biology()).replace("Design an", "Plan an")
     (confirmed, replaced) = simulate(
       only: [],
@@ -874,7 +858,7 @@ test "any member but the course's lead sets, replaces or lifts a challenge" with
     expect_saved(challenge(di, "lab", "design"), 9)
     expect challenges("lab") == design_challenged("di")
 
-    expect admin().put("/people/ann", `{"is_on_committee":true}`).status() == 204
+    set_membership("ann", is_on_committee: true)
     refusals = [(ann, "own_course"), (bo, "not_on_committee"), (admin(), "not_on_committee")]
     for (other, code) in refusals {
       for outcome in ["design", "write"] {
@@ -896,7 +880,7 @@ test "any member but the course's lead sets, replaces or lifts a challenge" with
       expect lift(cy, course, outcome, year).status() == 404
     }
 
-    expect challenge(cy, "lab", "design", reason: "x".repeat(501)).text_at("field") == "reason"
+    expect_bad_field(challenge(cy, "lab", "design", reason: "x".repeat(501)), "reason")
     expect_saved(challenge(cy, "lab", "design", reason: "x".repeat(500)), 10)
     expect_saved(lift(di, "lab", "design"), 11)
     expect challenges("lab") == `{}` and is_covered()
@@ -912,14 +896,14 @@ test "a challenge outlasts its claim, its lead, its wording and its member, and 
     expect challenge(cy, "lab", "design").status() == 404
     examine(ann, "lab", "design")
 
-    expect admin().put("/people/cy", `{"is_on_committee":false}`).status() == 204
+    set_membership("cy", is_on_committee: false)
     expect_refused(lift(cy, "lab", "design"), 403, "not_on_committee")
     changed = json.encode(biology()).replace("ann", "bo").replace("Design an", "Plan an")
     expect_saved(put_curriculum("2027", changed), 11)
     for course in ["intro", "lab", "field"] { expect confirm(bo, course, 11).status() == 200 }
     expect challenges("lab") == design_challenged("cy") and not is_covered()
 
-    expect admin().post("/years", next_year).status() == 201
+    start_next_year()
     expect_saved(lift(add_person("di", true), "lab", "design"), 15)
     expect is_covered() and challenges("lab", "2028") == design_challenged("cy")
   })
@@ -969,7 +953,7 @@ test "when a challenge races an approval that needs the claim, just one succeeds
 test "a challenge and a confirmation that race are both kept" with scenarios {
   with_server(() => {
     Department { ann, cy, .. } = set_up_covered_year()
-    expect admin().post("/years", next_year).status() == 201
+    start_next_year()
     (confirmed, challenged) = simulate(
       only: [],
       () => tasks.all(
@@ -1002,7 +986,7 @@ test "the to-do list has each claim that counts for nothing, in the curriculum's
     expect_saved(bo.put("/years/2027/courses/essay/claims/write", citing("mastered", [])), 8)
     expect_saved(challenge(cy, "essay", "write"), 9)
     examine(ann, "intro", "design")
-    expect admin().post("/years", next_year).status() == 201
+    start_next_year()
     expect_saved(confirm(ann, "lab", 1, "2028"), 2)
 
     anns: List<Text> = [
@@ -1030,7 +1014,7 @@ test "the to-do list has each claim that counts for nothing, in the curriculum's
 test "a to-do list that races a confirmation is that of the revision that it names" with scenarios {
   with_server(() => {
     Department { ann, cy, .. } = set_up_covered_year()
-    expect admin().post("/years", next_year).status() == 201
+    start_next_year()
     (list, _) = simulate(
       only: [],
       () => tasks.all(() => cy.get("/years/2028/todo"), () => confirm(ann, "lab", 1, "2028")),
@@ -1071,14 +1055,36 @@ fn start_example() -> (TestClient, TestClient) {
   (ann, cy)
 }
 
-fn put_curriculum(year: Str, body: Str) -> Reply { admin().put("/years/{year}/curriculum", body) }
+fn set_membership(name: Str, is_on_committee: Bool) {
+  body = json.object().put("is_on_committee", is_on_committee).finish()
+  expect admin().put("/people/{name}", body).status() == 204
+}
+
+fn restart() {
+  kill()
+  start([])
+}
+
+fn restart_after_power_loss() {
+  power_loss()
+  start([])
+}
+
+// The request got 400, and its reply names this field.
+fn expect_bad_field(reply: Reply, field: Str) {
+  expect reply.status() == 400 and reply.text_at("field") == field
+}
+
+fn put_curriculum(year: Str, body: Str, caller: TestClient = admin()) -> Reply {
+  caller.put("/years/{year}/curriculum", body)
+}
 
 fn expect_saved(reply: Reply, revision: Int) {
   expect reply.status() == 200 and reply.int_at("revision") == revision
 }
 
 fn expect_at_stake(reply: Reply, courses: [Text], outcomes: [Text]) {
-  expect reply.status() == 409 and reply.text_at("error") == "would_drop_evidence"
+  expect_refused(reply, 409, "would_drop_evidence")
   expect reply.json_at("drop") == drop_of(courses, outcomes)
 }
 
@@ -1092,8 +1098,10 @@ test "evidence goes only when it's named, and a review only when the map changes
     expect_at_stake(put_curriculum("2027", original.replace("design", "Design")), [], ["design"])
     half_named = dropping(example(["intro", "lab"], ["Design"]), drop_of(["field"], []))
     expect_at_stake(put_curriculum("2027", half_named), ["field"], ["design"])
-    no_route = put_curriculum("2027", half_named.replace(`"pick":1`, `"pick":2`))
-    expect no_route.status() == 400 and no_route.text_at("field") == "electives"
+    expect_bad_field(
+      put_curriculum("2027", half_named.replace(`"pick":1`, `"pick":2`)),
+      "electives",
+    )
 
     // Nor do saves that change nothing, and they leave the review standing.
     (lab, cited) = ("/years/2027/courses/lab", citing("mastered", ["exam"]))
@@ -1105,10 +1113,10 @@ test "evidence goes only when it's named, and a review only when the map changes
     )
     expect cy.get("/years/2027/map").body == seen
     expect_saved(approve(cy, 5), 5)
-    expect ann.put("{lab}/claims/design", cited).text_at("error") == "year_approved"
+    expect_refused(ann.put("{lab}/claims/design", cited), 409, "year_approved")
 
     // A course with no evidence just goes, and one with some goes once it's named.
-    expect admin().post("/years", next_year).status() == 201
+    start_next_year()
     expect_saved(put_curriculum("2028", example(["lab", "field"], ["design"])), 2)
     only_lab = example(["lab"], ["design"])
     expect_at_stake(put_curriculum("2028", only_lab), ["field"], [])
@@ -1132,7 +1140,7 @@ test "evidence goes only when it's named, and a review only when the map changes
     final = "/years/2028/courses/lab/assessments/exam"
     expect_saved(ann.put(final, exam.replace("Final", "Oral")), 8)
     expect_saved(ann.put(final, exam), 9)
-    expect approve(cy, 7, "2028").text_at("error") == "map_changed"
+    expect_refused(approve(cy, 7, "2028"), 409, "map_changed")
   })
 }
 
@@ -1142,7 +1150,7 @@ test "evidence goes only when it's named, and a review only when the map changes
 fn run_example() -> (TestClient, TestClient) {
   (ann, cy) = start_example()
   expect_saved(approve(cy, 5), 5)
-  expect admin().post("/years", next_year).status() == 201
+  start_next_year()
   (ann, cy)
 }
 
@@ -1174,7 +1182,7 @@ fn confirm_the_copy(ann: TestClient, cy: TestClient) {
 }
 
 fn edit_2028(change: fn(edit Curriculum)) -> Reply {
-  var curriculum = json.decode<Curriculum>(admin().get("/years/2028/curriculum").body)
+  var curriculum = json.decode<Curriculum>(fetch_curriculum("2028"))
   change(edit curriculum)
   put_curriculum("2028", json.encode(curriculum))
 }
@@ -1245,7 +1253,7 @@ fn challenge_fieldwork(ann: TestClient, cy: TestClient, di: TestClient) {
 }
 
 fn copy_and_approve(ann: TestClient, cy: TestClient, di: TestClient) {
-  expect admin().post("/years", `{"year":"2029","copy_of":"2028"}`).status() == 201
+  expect copy_year("2028", "2029").status() == 201
   copied: List<Text> = ["lab ann design: unconfirmed", "field di design: unconfirmed challenged"]
   expect left_to_do("2029") == copied
   expect_saved(lift(cy, "field", "design", "2028"), 18)
@@ -1299,8 +1307,7 @@ fn refuse_handovers(ann: TestClient, cy: TestClient) {
 
   for unknown in ["nobody", "admin"] {
     for to in ["di", "nobody"] { expect hand_over(unknown, to).status() == 404 }
-    refusal = hand_over("ann", unknown)
-    expect refusal.status() == 400 and refusal.text_at("field") == "to"
+    expect_bad_field(hand_over("ann", unknown), "to")
   }
 
   expect moved(hand_over("ann", "ann")) == [] and moved(hand_over("cy", "di")) == []
@@ -1308,7 +1315,7 @@ fn refuse_handovers(ann: TestClient, cy: TestClient) {
 }
 
 fn hand_anns_courses_to_di(di: TestClient) {
-  expect admin().delete("/people/ann/token").status() == 204
+  revoke("ann")
   expect hand_over("ann", "di").body
     == `{"years":[{"year":"2027","revision":6,"courses":["intro","lab","field"]},`
       + `{"year":"2028","revision":5,"courses":["intro","field"]}],"approved_years":[]}`
@@ -1330,7 +1337,7 @@ test "a lead's courses are handed over in each year, and wait for the new lead t
   with_server(() => {
     (ann, cy) = start_example()
     (bob, di) = (add_person("bob"), add_person("di", true))
-    expect admin().post("/years", next_year).int_at("revision") == 1
+    start_next_year()
     expect_saved(edit_2028(plan => plan.courses[1].lead = "bob"), 2)
     expect_saved(confirm(bob, "lab", 2, "2028"), 3)
     expect_saved(challenge(cy, "field", "design", "2028"), 4)
@@ -1344,8 +1351,7 @@ test "a lead's courses are handed over in each year, and wait for the new lead t
     expect_saved(lift(di, "field", "design", "2028"), 7)
 
     before = both_maps()
-    kill()
-    start([])
+    restart()
     expect both_maps() == before
   })
 }
@@ -1359,7 +1365,7 @@ test "a handover passes over an approved year, and has to be sent again for a la
     expect moved(hand_over("ann", "di")) == ["2028 at 2: intro lab field"]
     expect moved(hand_over("ann", "di")) == []
 
-    expect admin().post("/years", `{"year":"2029","copy_of":"2027"}`).status() == 201
+    expect copy_year("2027", "2029").status() == 201
     expect left_to_do("2029") == both_unconfirmed
     expect moved(hand_over("ann", "di")) == ["2029 at 2: intro lab field"]
     expect admin().get("/years/2027/map").body == approved
@@ -1397,8 +1403,7 @@ test "an unknown name is refused before a handover's body is read" with scenario
         expect admin().post("/people/{name}/handover", body).status() == 404
       }
 
-      refusal = admin().post("/people/ann/handover", body)
-      expect refusal.status() == 400 and refusal.text_at("field") == "to"
+      expect_bad_field(admin().post("/people/ann/handover", body), "to")
     }
 
     expect hand_over("nobody", "nobody").status() == 404
@@ -1410,7 +1415,7 @@ test "a handover leaves tokens, the committee and the new lead's own challenge a
   with_server(() => {
     Department { ann, cy, .. } = set_up_covered_year()
     expect_saved(challenge(cy, "lab", "design"), 8)
-    expect admin().delete("/people/cy/token").status() == 204
+    revoke("cy")
     people = admin().get("/people").body
 
     expect moved(hand_over("ann", "cy")) == ["2027 at 9: intro lab field"]
@@ -1425,7 +1430,7 @@ test "a handover leaves tokens, the committee and the new lead's own challenge a
 test "when two handovers race, all of the courses go to just one of the two" with scenarios {
   with_server(() => {
     _ = set_up_covered_year()
-    expect admin().post("/years", next_year).status() == 201
+    start_next_year()
     successors: List<Text> = ["bo", "cy"]
     replies = simulate(only: [], () => tasks.map(successors, to => moved(hand_over("ann", to))))
 
@@ -1522,8 +1527,7 @@ test "a curriculum that was fetched before a handover doesn't undo it" with scen
     ]
 
     for (right, wrong, field) in mistakes {
-      reply = put_curriculum("2027", old_copy.replace(right, wrong))
-      expect reply.status() == 400 and reply.text_at("field") == field
+      expect_bad_field(put_curriculum("2027", old_copy.replace(right, wrong)), field)
     }
 
     map = di.get("/years/2027/map")
@@ -1547,8 +1551,10 @@ test "a curriculum's revision has to be a whole number, and only matters if it w
     }
 
     for odd in [`"8"`, "8.5", "null", "true", "[8]"] {
-      reply = put_curriculum("2027", naming(basics, 8).replace(":8}", ":{odd}}"))
-      expect reply.status() == 400 and reply.text_at("field") == "revision"
+      expect_bad_field(
+        put_curriculum("2027", naming(basics, 8).replace(":8}", ":{odd}}")),
+        "revision",
+      )
     }
 
     expect_saved(di.put("/years/2027/courses/intro/assessments/exam", exam), 9)
@@ -1572,8 +1578,7 @@ test "a curriculum that was changed and changed back has changed, even after a c
     _ = add_person("di")
     old_copy = fetch_curriculum()
     expect moved(hand_over("ann", "di")).size == 1 and moved(hand_over("di", "ann")).size == 1
-    kill()
-    start([])
+    restart()
     expect_refused(put_curriculum("2027", retitled(old_copy, "Basics")), 409, "map_changed")
     expect_saved(put_curriculum("2027", old_copy), 7)
   })
@@ -1618,8 +1623,14 @@ test "a curriculum that's fetched and sent back while a handover races it never 
 
 // ## A lead who has left
 
-fn copy_year(source: Str, year: Str) -> Reply {
-  admin().post("/years", json.object().put("year", year).put("copy_of", source).finish())
+fn copy_year(source: Str, year: Str, caller: TestClient = admin()) -> Reply {
+  caller.post("/years", json.object().put("year", year).put("copy_of", source).finish())
+}
+
+// Starts 2028 as a copy of 2027.
+fn start_next_year() {
+  reply = copy_year("2027", "2028")
+  expect reply.status() == 201 and reply.int_at("revision") == 1
 }
 
 fn revoke(name: Str) {
@@ -1724,15 +1735,11 @@ test "a token that ends while its request is waiting saves nothing" with scenari
     )
 
     reply = send_slowly(new_token(name), request_line, body, () => {
-      if each(false, true) {
-        _ = new_token(name)
-      } else {
-        expect admin().delete("/people/{name}/token").status() == 204
-      }
+      if each(false, true) { _ = new_token(name) } else { revoke(name) }
     })
 
     // A token that had already ended at sign-in would get another code.
-    expect reply.status() == 401 and reply.text_at("error") == "token_revoked"
+    expect_refused(reply, 401, "token_revoked")
     expect admin().get("/years/2027/map").body == before
     expect send_slowly(new_token(name), request_line, body, () => {}).status() == 200
   })
@@ -1745,24 +1752,20 @@ test "nor does a lead or a member who is replaced while their request is waiting
       new_token("cy"),
       "POST /years/2027/approval",
       reviewed(revision_now()),
-      () => {
-        expect admin().put("/people/cy", `{"is_on_committee":false}`).status() == 204
-      },
+      () => set_membership("cy", is_on_committee: false),
     )
 
-    expect approval.text_at("error") == "not_on_committee"
+    expect_refused(approval, 403, "not_on_committee")
 
     led_by_bo = json.encode(biology()).replace("ann", "bo")
     assessment = send_slowly(
       new_token("ann"),
       "PUT /years/2027/courses/lab/assessments/quiz",
       exam,
-      () => {
-        expect admin().put("/years/2027/curriculum", led_by_bo).status() == 200
-      },
+      () => { expect put_curriculum("2027", led_by_bo).status() == 200 },
     )
 
-    expect assessment.text_at("error") == "not_lead"
+    expect_refused(assessment, 403, "not_lead")
   })
 }
 
@@ -1776,7 +1779,7 @@ test "when a claim races the revoking of its token, it's saved first or not at a
         () => ann.put("/years/2027/courses/lab/claims/write", citing("mastered", ["exam"]))
           .status(),
         () => {
-          expect admin().delete("/people/ann/token").status() == 204
+          revoke("ann")
           revision_now()
         },
       ),
@@ -1835,11 +1838,11 @@ fn send_plan(edit rng: random.Rng, edit expected: model.Department, year: model.
   seen = pick<Int?>(edit rng, [none, none, current, current - 1, rng.below(current + 2)])
   if seen is some(named) { body = naming(body, named) }
 
-  reply = admin().put("/years/{year.code()}/curriculum", body)
+  reply = put_curriculum(year.code(), body)
   expect reply.status() == expected.set_up(year, plan, drop, seen)
   if reply.status() == 409 and expected.years.get(year) is some(map) and not map.is_approved {
     if seen is some(named) and map.is_out_of_date(named) {
-      expect reply.text_at("error") == "map_changed"
+      expect_refused(reply, 409, "map_changed")
     } else {
       expect reply.json_at("drop") == drop_json(map.at_stake(plan))
     }
@@ -1858,7 +1861,7 @@ fn send_copy(
   }
 
   for person in revoked { revoke(person.name) }
-  reply = admin().post("/years", next_year)
+  reply = copy_year("2027", "2028")
   expect reply.status() == expected.copy_forward()
   if reply.status() == 201 and expected.years.get(:next_year) is some(map) {
     expect reply.json_at("leads_without_token") == json.encode(map.leads_without_token(revoked))
@@ -1963,7 +1966,7 @@ test "the server agrees with a plain model, and still does after a power loss" (
   with_server(() => {
     // It starts from a covered year, or few runs would get as far as an approval.
     people = set_up_covered_year()
-    expect admin().put("/people/bo", `{"is_on_committee":true}`).status() == 204
+    set_membership("bo", is_on_committee: true)
     var rng = random.new(seed), expected = model.Department {}
     _ = expected.set_up(:this_year, :full)
     examined: List<(model.Course, model.Outcome)> = [
@@ -1980,10 +1983,7 @@ test "the server agrees with a plain model, and still does after a power loss" (
     var clients: List<TestClient> = [admin(), people.ann, people.bo, people.cy]
     for step in 1..=60 {
       take_step(edit rng, edit expected, edit clients)
-      if step % 30 == 0 {
-        power_loss()
-        start([])
-      }
+      if step % 30 == 0 { restart_after_power_loss() }
 
       if step % 4 == 0 {
         for year, map in expected.years { expect_map(year, map) }
@@ -1997,8 +1997,7 @@ test "the server agrees with a plain model, and still does after a power loss" (
 // A failed sync may leave bytes that only look saved. This builds on them, and then cuts the power.
 fn write_and_lose_power() {
   _ = add_person("di")
-  power_loss()
-  start([])
+  restart_after_power_loss()
 }
 
 // Each of these runs many times, with a crash, a power loss, a full disk or a failed sync at each
@@ -2009,7 +2008,7 @@ test "whatever fails, what was acknowledged is kept, and a copy is whole or abse
     Department { cy, .. } = set_up_covered_year()
     seen = revision_now()
     evidence = cy.get("/years/2027/map").json_at("evidence")
-    (approval, copied) = simulate(() => (approve(cy, seen), admin().post("/years", next_year)))
+    (approval, copied) = simulate(() => (approve(cy, seen), copy_year("2027", "2028")))
 
     map = cy.get("/years/2027/map")
     expect map.json_at("evidence") == evidence
@@ -2058,8 +2057,7 @@ test "whatever fails, a claim that's sent twice at once is one change, and kept 
       ann.put("/years/2027/courses/lab/claims/design", claimed)
     }))
 
-    power_loss()
-    start([])
+    restart_after_power_loss()
     map = cy.get("/years/2027/map")
     is_saved = map.json_at("evidence.lab.claims.design") == claimed
     expect map.int_at("status.revision") == if is_saved { seen + 1 } else { seen }
@@ -2077,7 +2075,7 @@ test "whatever fails, a new curriculum drops its evidence all at once or not at 
     before = cy.get("/years/2027/map")
     changed = json.encode(biology()).replace(`"write"`, `"speak"`).replace(`"field"`, `"museum"`)
     drop = drop_of(["field"], ["write"])
-    reply = simulate(() => admin().put("/years/2027/curriculum", dropping(changed, drop)))
+    reply = simulate(() => put_curriculum("2027", dropping(changed, drop)))
 
     map = cy.get("/years/2027/map")
     is_saved = reply.end is :status(200) or map.body != before.body
@@ -2092,7 +2090,7 @@ test "whatever fails, a new curriculum drops its evidence all at once or not at 
     expect cy.get("/years/2027/map").body == map.body
 
     // A map wouldn't show a row that was left behind for "field", until that course came back.
-    expect admin().put("/years/2027/curriculum", json.encode(biology())).status() == 200
+    expect put_curriculum("2027", json.encode(biology())).status() == 200
     expect ann.get("/years/2027/courses/field").body
       == if is_saved { no_evidence } else { before.json_at("evidence.field") }
   })
@@ -2128,7 +2126,7 @@ test "whatever fails, a handover is saved in every year or in none, and kept if 
   set_time_limit(5m)
   with_server(() => {
     Department { ann, cy, .. } = set_up_covered_year()
-    expect admin().post("/years", next_year).status() == 201
+    start_next_year()
     expect_saved(confirm(ann, "lab", 1, "2028"), 2)
     before = both_maps()
     evidence = cy.get("/years/2027/map").json_at("evidence")
@@ -2174,12 +2172,11 @@ fn set_up_customer(name: Str) -> Customer {
   (lead, member) = (add_person("{name}-lead"), add_person("{name}-member", true))
   (year, draft) = ("{name}-2027", "{name}-2028")
   curriculum = json.encode(biology()).replace(`"bo"`, `"ann"`).replace(`"ann"`, "\"{name}-lead\"")
-  expect admin().put("/years/{year}/curriculum", curriculum).status() == 200
+  expect put_curriculum(year, curriculum).status() == 200
   for outcome in ["design", "write"] { examine(lead, "intro", outcome, year) }
   expect approve(member, revision_now(year), year).status() == 200
 
-  copying = json.object().put("year", draft).put("copy_of", year).finish()
-  expect admin().post("/years", copying).status() == 201
+  expect copy_year(year, draft).status() == 201
   expect confirm(lead, "intro", 1, draft).status() == 200
   examine(lead, "lab", "design", draft)
   for outcome in ["design", "write"] {
