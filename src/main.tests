@@ -5,34 +5,31 @@ import tasks
 import server/access_test { Customer }
 import server/request_search
 import server/scenarios {
-  Reply, TestClient, anonymous, as_user, checkpoint, count_writes_containing, kill, power_loss,
-  run_command, start, wait, write,
+  Reply, TestClient, anonymous, checkpoint, count_writes_containing, run_command, wait, write,
 }
 import server/two_worlds
-import ./curriculum { Course, Curriculum, ElectiveGroup, Level, Outcome }
+import ./curriculum { Course, Curriculum, Level, Outcome }
 import ./evidence { Evidence }
-import ./names { Code }
 import ./model
+import ./names { Code }
 import ./samples { biology }
+import ./scenes/requests {
+  add_person, admin, approve, as_copied, challenge, challenges, citing, confirm, copy_year,
+  design_challenged, drop_of, dropping, exam, examine, expect_at_stake, expect_bad_field,
+  expect_refused, expect_saved, fetch_curriculum, hand_over, is_covered, left_to_do, lift, moved,
+  naming, new_token, no_evidence, profile, put_curriculum, restart, restart_after_power_loss,
+  reviewed, revision_now, revoke, set_membership, start_next_year, unconfirmed, with_token,
+  write_and_lose_power,
+}
+import ./scenes/setups {
+  Department, both_unconfirmed, edit_2028, example, fetch_and_hand_over, run_example,
+  set_up_covered_year, set_up_department, start_example,
+}
 
-const admin_token = "the-administrator's-token"
+pub const admin_token = "the-administrator's-token"
 
-fn with_server(scene: fn()) {
+pub fn with_server(scene: fn()) {
   scenarios.run(main, settings: ["ADMIN_TOKEN={admin_token}"], scene)
-}
-
-fn with_token(name: Str, token: Str) -> TestClient {
-  as_user(name).with_header("authorization", "Bearer {token}")
-}
-
-fn admin() -> TestClient { with_token("admin", admin_token) }
-
-fn profile(name: Str, is_on_committee: Bool = false) -> Text {
-  json.object().put("name", name).put("is_on_committee", is_on_committee).finish()
-}
-
-fn add_person(name: Str, is_on_committee: Bool = false) -> TestClient {
-  with_token(name, admin().post("/people", profile(name, is_on_committee)).text_at("token"))
 }
 
 // ## People
@@ -135,15 +132,6 @@ test "no reply to anyone but the administrator depends on a person's token" with
 
 // ## Setting up a year
 
-data Department { ann: TestClient, bo: TestClient, cy: TestClient }
-
-// Sets up biology for 2027. Ann and Bo lead its courses, and Cy is on the committee.
-fn set_up_department() -> Department {
-  people = Department { ann: add_person("ann"), bo: add_person("bo"), cy: add_person("cy", true) }
-  expect put_curriculum("2027", json.encode(biology())).status() == 200
-  people
-}
-
 test "the administrator sets up a year, which everyone who is signed in can read" with scenarios {
   with_server(() => {
     Department { ann, cy, .. } = set_up_department()
@@ -193,20 +181,6 @@ test "a mistake in a curriculum is refused, and its field is named" with scenari
 
 // ## Evidence
 
-const exam = `{"title":"Final exam","kind":"exam"}`
-const no_evidence = `{"assessments":{},"claims":{},"unconfirmed":[],"challenges":{}}`
-
-fn citing(level: Str, assessments: [Text]) -> Text {
-  json.object().put("level", level).put("assessments", assessments).finish()
-}
-
-// Gives a course an exam, and claims that it shows mastery of an outcome.
-fn examine(lead: TestClient, course: Str, outcome: Str, year: Str = "2027") {
-  path = "/years/{year}/courses/{course}"
-  expect lead.put("{path}/assessments/exam", exam).status() == 200
-  expect lead.put("{path}/claims/{outcome}", citing("mastered", ["exam"])).status() == 200
-}
-
 test "only a course's lead gives or withdraws its evidence" with scenarios {
   with_server(() => {
     Department { ann, bo, cy } = set_up_department()
@@ -255,18 +229,6 @@ test "a course has at most 50 assessments" with scenarios {
     expect_refused(ann.put("{path}/51", exam), 409, "too_many_assessments")
     expect ann.put("{path}/50", exam).status() == 200
   })
-}
-
-fn drop_of(courses: [Text], outcomes: [Text]) -> Text {
-  json.object().put("courses", courses).put("outcomes", outcomes).finish()
-}
-
-// Adds a `drop` to a curriculum. Both are JSON.
-fn dropping(curriculum: Str, drop: Str) -> Text { "{curriculum.trim_suffix("}")},\"drop\":{drop}}" }
-
-// Adds a `revision` to a curriculum's JSON, as fetching it does.
-fn naming(curriculum: Str, revision: Int) -> Text {
-  "{curriculum.trim_suffix("}")},\"revision\":{revision}}"
 }
 
 test "a new curriculum keeps the evidence, except for what it drops" with scenarios {
@@ -464,24 +426,6 @@ test "the committee sees the map, a route that falls short, and what it misses" 
 
 // ## Approving
 
-fn revision_now(year: Str = "2027") -> Int {
-  admin().get("/years/{year}/map").int_at("status.revision")
-}
-
-fn reviewed(revision: Int) -> Text { json.object().put("revision", revision).finish() }
-
-fn approve(member: TestClient, revision: Int, year: Str = "2027") -> Reply {
-  member.post("/years/{year}/approval", reviewed(revision))
-}
-
-// In this 2027, every route takes "intro", and at least one of "lab" and "field".
-fn set_up_covered_year() -> Department {
-  people = set_up_department()
-  examine(people.ann, "intro", "write")
-  for course in ["lab", "field"] { examine(people.ann, course, "design") }
-  people
-}
-
 test "approval is refused while one route falls short, and the refusal shows it" with scenarios {
   with_server(() => {
     Department { ann, cy, .. } = set_up_covered_year()
@@ -630,13 +574,6 @@ test "a list in another order is a change, and so is changing it back" with scen
 
 // ## The next year
 
-// The evidence of `set_up_covered_year`, as a copy should have it.
-fn as_copied(evidence: Str) -> Text {
-  var copied = json.decode<Map<Text, Evidence>>(evidence)
-  for _, edit given in copied { given.unconfirmed = given.claims.keys() }
-  json.encode(copied)
-}
-
 test "the next year starts as a copy, and editing it leaves the approved map alone" with scenarios {
   with_server(() => {
     Department { ann, bo, cy } = set_up_covered_year()
@@ -677,14 +614,6 @@ test "only the administrator copies a year, and never over another" with scenari
 }
 
 // ## Confirming
-
-fn unconfirmed(course: Str, year: Str = "2027") -> Text {
-  admin().get("/years/{year}/courses/{course}").json_at("unconfirmed")
-}
-
-fn is_covered(year: Str = "2027") -> Bool {
-  admin().get("/years/{year}/coverage").json_at("is_covered") == "true"
-}
 
 test "a copied claim counts for nothing until its lead saves it" with scenarios {
   with_server(() => {
@@ -745,14 +674,6 @@ test "unconfirmed claims follow the curriculum's order when it changes" with sce
     expect_saved(put_curriculum("2028", json.encode(reordered)), 2)
     expect unconfirmed("lab", "2028") == `["write","design"]`
   })
-}
-
-fn confirm(lead: TestClient, course: Str, revision: Int, year: Str = "2027") -> Reply {
-  lead.post("/years/{year}/courses/{course}/confirmation", reviewed(revision))
-}
-
-fn expect_refused(reply: Reply, status: Int, code: Str) {
-  expect reply.status() == status and reply.text_at("error") == code
 }
 
 test "a lead confirms a course's claims together, unless the curriculum has changed since they read it"
@@ -823,31 +744,6 @@ test "a confirmation that races a rewording never confirms the new wording" with
 }
 
 // ## Challenging
-
-const doubt = "I doubt it"
-
-fn challenge(
-  member: TestClient,
-  course: Str,
-  outcome: Str,
-  year: Str = "2027",
-  reason: Str = doubt,
-) -> Reply {
-  path = "/years/{year}/courses/{course}/claims/{outcome}/challenge"
-  member.put(path, json.object().put("reason", reason).finish())
-}
-
-fn lift(member: TestClient, course: Str, outcome: Str, year: Str = "2027") -> Reply {
-  member.delete("/years/{year}/courses/{course}/claims/{outcome}/challenge")
-}
-
-fn challenges(course: Str, year: Str = "2027") -> Text {
-  admin().get("/years/{year}/courses/{course}").json_at("challenges")
-}
-
-fn design_challenged(member: Str, reason: Str = doubt) -> Text {
-  json.object().object("design", json.object().put("member", member).put("reason", reason)).finish()
-}
 
 test "any member but the course's lead sets, replaces or lifts a challenge" with scenarios {
   with_server(() => {
@@ -970,14 +866,6 @@ test "a challenge and a confirmation that race are both kept" with scenarios {
 
 // ## The to-do list
 
-data Listed is json.Json { course: Text, lead: Text, outcome: Outcome, reasons: List<Text> }
-
-// Writes each claim as "COURSE LEAD OUTCOME: REASONS".
-fn left_to_do(year: Str, query: Str = "") -> List<Text> {
-  claims = json.decode<List<Listed>>(admin().get("/years/{year}/todo{query}").json_at("claims"))
-  claims.map(each => "{each.course} {each.lead} {each.outcome.code}: {each.reasons.join(" ")}")
-}
-
 test "the to-do list has each claim that counts for nothing, in the curriculum's order"
     with scenarios {
   with_server(() => {
@@ -1025,68 +913,6 @@ test "a to-do list that races a confirmation is that of the revision that it nam
 }
 
 // ## README.md's example, and a year of slips after it
-
-// Its curriculum, with just these courses and outcomes.
-fn example(courses: [Code], outcomes: [Code]) -> Text {
-  json.encode(Curriculum {
-    outcomes: outcomes.map(code => Outcome {
-      code,
-      title: "An outcome",
-      required_level: :mastered,
-    }),
-    courses: courses.map(code => Course { code, title: "A course", lead: "ann" }),
-    required: courses.filter(code => code == "intro"),
-    electives: [
-      ElectiveGroup {
-        code: "practical",
-        pick: 1,
-        courses: courses.filter(code => code != "intro"),
-      },
-    ],
-  })
-}
-
-// Follows the example until Ann has saved the claim of "field". 2027 is then a covered draft at
-// revision 5, in which Ann leads every course. Returns Ann, and Cy, who is on the committee.
-fn start_example() -> (TestClient, TestClient) {
-  (ann, cy) = (add_person("ann"), add_person("cy", true))
-  expect_saved(put_curriculum("2027", example(["intro", "lab", "field"], ["design"])), 1)
-  for course in ["lab", "field"] { examine(ann, course, "design") }
-  (ann, cy)
-}
-
-fn set_membership(name: Str, is_on_committee: Bool) {
-  body = json.object().put("is_on_committee", is_on_committee).finish()
-  expect admin().put("/people/{name}", body).status() == 204
-}
-
-fn restart() {
-  kill()
-  start([])
-}
-
-fn restart_after_power_loss() {
-  power_loss()
-  start([])
-}
-
-// The request got 400, and its reply names this field.
-fn expect_bad_field(reply: Reply, field: Str) {
-  expect reply.status() == 400 and reply.text_at("field") == field
-}
-
-fn put_curriculum(year: Str, body: Str, caller: TestClient = admin()) -> Reply {
-  caller.put("/years/{year}/curriculum", body)
-}
-
-fn expect_saved(reply: Reply, revision: Int) {
-  expect reply.status() == 200 and reply.int_at("revision") == revision
-}
-
-fn expect_at_stake(reply: Reply, courses: [Text], outcomes: [Text]) {
-  expect_refused(reply, 409, "would_drop_evidence")
-  expect reply.json_at("drop") == drop_of(courses, outcomes)
-}
 
 test "evidence goes only when it's named, and a review only when the map changes" with scenarios {
   with_server(() => {
@@ -1146,19 +972,6 @@ test "evidence goes only when it's named, and a review only when the map changes
 
 // ## README.md's example, and the next year's review
 
-// Follows the example to its end, where 2027 is approved at revision 5 and 2028 is its copy.
-fn run_example() -> (TestClient, TestClient) {
-  (ann, cy) = start_example()
-  expect_saved(approve(cy, 5), 5)
-  start_next_year()
-  (ann, cy)
-}
-
-const both_unconfirmed: List<Text> = [
-  "lab ann design: unconfirmed",
-  "field ann design: unconfirmed",
-]
-
 fn confirm_the_copy(ann: TestClient, cy: TestClient) {
   expect unconfirmed("lab", "2028") == `["design"]` and challenges("lab", "2028") == `{}`
   expect left_to_do("2028") == both_unconfirmed
@@ -1179,12 +992,6 @@ fn confirm_the_copy(ann: TestClient, cy: TestClient) {
   }
 
   expect is_covered("2028") and left_to_do("2028") == []
-}
-
-fn edit_2028(change: fn(edit Curriculum)) -> Reply {
-  var curriculum = json.decode<Curriculum>(fetch_curriculum("2028"))
-  change(edit curriculum)
-  put_curriculum("2028", json.encode(curriculum))
 }
 
 fn reword_and_change_lead(ann: TestClient, di: TestClient) {
@@ -1281,19 +1088,6 @@ test "a copied year is approved once its leads have confirmed it, and its challe
 }
 
 // ## Handing over a lead's courses
-
-fn hand_over(from: Str, to: Str, caller: TestClient = admin()) -> Reply {
-  caller.post("/people/{from}/handover", json.object().put("to", to).finish())
-}
-
-data Handed is json.Json { year: Text, revision: Int, courses: List<Text> }
-
-// Writes each year as "YEAR at REVISION: COURSES".
-fn moved(reply: Reply) -> List<Text> {
-  expect reply.status() == 200
-  years = json.decode<List<Handed>>(reply.json_at("years"))
-  years.map(each => "{each.year} at {each.revision}: {each.courses.join(" ")}")
-}
 
 fn both_maps() -> List<Text> {
   ["2027", "2028"].map(year => admin().get("/years/{year}/map").body)
@@ -1486,23 +1280,9 @@ test "a claim that races its course's handover is never left confirmed" with sce
 
 // ## A curriculum that was fetched earlier
 
-fn fetch_curriculum(year: Str = "2027") -> Text { admin().get("/years/{year}/curriculum").body }
-
 // Gives "intro" this title, in the JSON of the example's curriculum.
 fn retitled(curriculum: Str, title: Str) -> Text {
   curriculum.replace(`"intro","title":"A course`, "\"intro\",\"title\":\"{title}")
-}
-
-// Hands Ann's courses to Di, who confirms them. Returns the curriculum as it was fetched before.
-fn fetch_and_hand_over(di: TestClient) -> Text {
-  old_copy = fetch_curriculum()
-  expect old_copy == naming(example(["intro", "lab", "field"], ["design"]), 5)
-  expect hand_over("ann", "di").body
-    == `{"years":[{"year":"2027","revision":6,"courses":["intro","lab","field"]}],`
-      + `"approved_years":[]}`
-  expect_saved(confirm(di, "lab", 6), 7)
-  expect_saved(confirm(di, "field", 6), 8)
-  old_copy
 }
 
 test "a curriculum that was fetched before a handover doesn't undo it" with scenarios {
@@ -1623,20 +1403,6 @@ test "a curriculum that's fetched and sent back while a handover races it never 
 
 // ## A lead who has left
 
-fn copy_year(source: Str, year: Str, caller: TestClient = admin()) -> Reply {
-  caller.post("/years", json.object().put("year", year).put("copy_of", source).finish())
-}
-
-// Starts 2028 as a copy of 2027.
-fn start_next_year() {
-  reply = copy_year("2027", "2028")
-  expect reply.status() == 201 and reply.int_at("revision") == 1
-}
-
-fn revoke(name: Str) {
-  expect admin().delete("/people/{name}/token").status() == 204
-}
-
 test "a handover names the approved years that it passes over, and a copy the leads who have left"
     with scenarios {
   with_server(() => {
@@ -1722,8 +1488,6 @@ fn send_slowly(token: Str, request_line: Str, body: Str, meanwhile: fn()) -> Rep
   meanwhile()
   write("slow", body, 1s)[0]
 }
-
-fn new_token(name: Str) -> Text { admin().post("/people/{name}/token", "").text_at("token") }
 
 test "a token that ends while its request is waiting saves nothing" with scenarios {
   with_server(() => {
@@ -1993,12 +1757,6 @@ test "the server agrees with a plain model, and still does after a power loss" (
 }
 
 // ## Faults, and requests that nobody thought of
-
-// A failed sync may leave bytes that only look saved. This builds on them, and then cuts the power.
-fn write_and_lose_power() {
-  _ = add_person("di")
-  restart_after_power_loss()
-}
 
 // Each of these runs many times, with a crash, a power loss, a full disk or a failed sync at each
 // write.
