@@ -1,5 +1,6 @@
 // A plain model of a department's maps, written from SPEC.md and NOTES.md. It calls none of the
-// server's code, and lists each curriculum's routes by hand. main.tests compares the two.
+// server's code, and lists each curriculum's routes by hand. scenes/against_model.tests
+// compares the two.
 import ./curriculum { Curriculum, ElectiveGroup, Level }
 import ./samples { biology }
 
