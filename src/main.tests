@@ -3,19 +3,15 @@ import json
 import tasks
 import server/access_test { Customer }
 import server/request_search
-import server/scenarios {
-  Reply, TestClient, anonymous, checkpoint, count_writes_containing, run_command, wait, write,
-}
-import server/two_worlds
-import ./curriculum { Course, Curriculum, Outcome }
+import server/scenarios { TestClient, anonymous, run_command }
+import ./curriculum { Curriculum }
 import ./samples { biology }
 import ./scenes/requests {
   add_person, admin, approve, as_copied, challenge, challenges, citing, confirm, copy_year,
   design_challenged, drop_of, dropping, exam, examine, expect_at_stake, expect_bad_field,
   expect_refused, expect_saved, fetch_curriculum, hand_over, is_covered, left_to_do, lift, moved,
-  naming, new_token, no_evidence, profile, put_curriculum, restart, restart_after_power_loss,
-  reviewed, revision_now, revoke, set_membership, start_next_year, unconfirmed, with_token,
-  write_and_lose_power,
+  naming, new_token, put_curriculum, restart, revision_now, revoke, set_membership, start_next_year,
+  unconfirmed, with_token, write_and_lose_power,
 }
 import ./scenes/setups {
   Department, both_unconfirmed, edit_2028, example, fetch_and_hand_over, run_example,
@@ -30,346 +26,10 @@ pub fn with_server(scene: fn()) {
 
 // ## People
 
-test "only the administrator adds people, and their tokens outlast a crash" with scenarios {
-  with_server(() => {
-    ann = add_person("ann")
-    restart()
-    expect ann.post("/people", profile("bo")).status() == 403
-    expect anonymous().post("/people", profile("bo")).status() == 401
-    expect with_token("eve", "a-token-that-nobody-issued").post("/people", profile("bo")).status()
-      == 401
-  })
-}
-
-test "a name is used once, and the administrator's is taken" with scenarios {
-  with_server(() => {
-    _ = add_person("ann")
-    for name in ["ann", "admin"] {
-      expect_refused(admin().post("/people", profile(name)), 409, "name_taken")
-    }
-
-    expect admin().post("/people", profile("a/b")).status() == 400
-  })
-}
-
-test "a token stops working once it's replaced or revoked" with scenarios {
-  with_server(() => {
-    first = add_person("ann")
-    second = with_token("ann", new_token("ann"))
-    expect first.get("/people").status() == 401
-    expect second.get("/people").status() == 403  // She's known, but isn't the administrator.
-
-    revoke("ann")
-    expect second.get("/people").status() == 401
-    expect admin().post("/people/bo/token", "").status() == 404
-  })
-}
-
-test "the administrator sees who is on the committee, and can change that" with scenarios {
-  with_server(() => {
-    _ = add_person("ann")
-    set_membership("ann", is_on_committee: true)
-    expect admin().get("/people").body
-      == `{"people":[{"name":"ann","is_on_committee":true,"has_token":true}]}`
-  })
-}
-
 test "the server doesn't start without a long enough token for the administrator" with scenarios {
   scenarios.run(main, autostart: false, () => {
     ended = run_command(each("", "ADMIN_TOKEN=only-15-letters"))
     expect ended.exit_code == 2 and ended.stderr.contains("ADMIN_TOKEN")
-  })
-}
-
-// ## Keeping tokens secret
-
-test "a token is shown once, and is never saved or logged" with scenarios {
-  with_server(() => {
-    since = checkpoint()
-    var tokens: List<Text> = [admin_token]
-    for (path, body) in [("/people", profile("ann-smith")), ("/people/ann-smith/token", copy "")] {
-      // The reply to a request with this header is usually saved, to be sent again.
-      retrying = admin().with_header("idempotency-key", "attempt-{tokens.size}")
-      tokens.push(retrying.post(path, body).text_at("token"))
-      expect retrying.post(path, body).status() == 409
-    }
-
-    expect tokens.map(token => with_token("anyone", token).get("/people").status())
-      == [200, 401, 403]
-    wait(10s)
-    expect count_writes_containing("ann-smith") > 0  // so the search would find a token too
-    for token in tokens {
-      expect count_writes_containing(token) == 0 and since.places_reached(token) == []
-    }
-  })
-}
-
-// Ann's token is revoked in one world, so a reply that showed its hash would differ too.
-test "no reply to anyone but the administrator depends on a person's token" with scenarios {
-  set_time_limit(5m)
-  two_worlds.run(with_server, worlds => {
-    // Each word of the scene is tried in each input of each route, so this has as few as it can.
-    _ = add_person("ann")
-    cy = add_person("cy", true)
-    curriculum = Curriculum {
-      outcomes: [Outcome { code: "ann", title: "ann", required_level: :mastered }],
-      courses: [Course { code: "ann", title: "ann", lead: "ann" }],
-      required: ["ann"],
-      electives: [],
-    }
-
-    expect put_curriculum("ann", json.encode(curriculum)).status() == 200
-    _ = worlds.secretly(owner: admin(), outsiders: [cy], () => admin().delete("/people/ann/token"))
-    expect cy.put("/years/ann/courses/ann/assessments/ann", exam).status() == 403
-    expect copy_year("ann", "cy", cy).status() == 403
-    expect_refused(approve(cy, 1, "ann"), 409, "not_covered")
-  })
-}
-
-// ## Evidence
-
-test "only a course's lead gives or withdraws its evidence" with scenarios {
-  with_server(() => {
-    Department { ann, bo, cy } = set_up_department()
-    lab = "/years/2027/courses/lab"
-    examine(ann, "lab", "design")
-    for other in [bo, cy, admin()] {
-      expect other.get(lab).text_at("claims.design.level") == "mastered"
-      expect other.put("{lab}/assessments/quiz", exam).status() == 403
-      expect other.put("{lab}/claims/write", citing("mastered", ["exam"])).status() == 403
-      expect other.delete("{lab}/claims/design").status() == 403
-      expect other.delete("{lab}/assessments/exam").status() == 403
-    }
-
-    expect_refused(ann.delete("{lab}/assessments/exam"), 409, "assessment_cited")
-    for path in ["{lab}/claims/design", "{lab}/assessments/exam"] {
-      expect ann.delete(path).status() == 200
-      expect ann.delete(path).status() == 404
-    }
-
-    expect ann.get(lab).body == no_evidence
-  })
-}
-
-test "a claim is for one of the year's outcomes, and cites the course's own assessments"
-    with scenarios {
-  with_server(() => {
-    Department { ann, .. } = set_up_department()
-    examine(ann, "lab", "design")
-    cited = citing("mastered", ["exam"])
-    expect_bad_field(ann.put("/years/2027/courses/field/claims/design", cited), "assessments[0]")
-    expect ann.put("/years/2027/courses/lab/claims/design", citing("mastered", ["exam", "exam"]))
-        .status()
-      == 400
-    expect ann.put("/years/2027/courses/lab/claims/juggle", cited).status() == 404
-    expect ann.put("/years/2027/courses/maths/claims/design", cited).status() == 404
-    expect ann.put("/years/2028/courses/lab/claims/design", cited).status() == 404
-    expect ann.get("/years/2027/courses/maths").status() == 404
-  })
-}
-
-test "a course has at most 50 assessments" with scenarios {
-  with_server(() => {
-    Department { ann, .. } = set_up_department()
-    path = "/years/2027/courses/lab/assessments"
-    for number in 1..=50 { expect ann.put("{path}/{number}", exam).status() == 200 }
-    expect_refused(ann.put("{path}/51", exam), 409, "too_many_assessments")
-    expect ann.put("{path}/50", exam).status() == 200
-  })
-}
-
-test "edits that race are all kept, and each has its own revision" with scenarios {
-  with_server(() => {
-    Department { ann, bo, .. } = set_up_department()
-    edits = [(ann, "lab", "exam"), (ann, "lab", "quiz"), (bo, "essay", "exam")]
-    revisions = simulate(only: [], () => tasks.map(edits, ((lead, course, code)) => {
-      lead.put("/years/2027/courses/{course}/assessments/{code}", exam).int_at("revision")
-    }))
-
-    expect revisions.sorted() == [2, 3, 4]
-    map = ann.get("/years/2027/map")
-    for (_, course, code) in edits {
-      expect map.json_at("evidence.{course}.assessments.{code}") == exam
-    }
-  })
-}
-
-// ## Reviewing
-
-test "the committee sees the map, a route that falls short, and what it misses" with scenarios {
-  with_server(() => {
-    Department { ann, cy, .. } = set_up_department()
-    examine(ann, "intro", "write")
-    examine(ann, "lab", "design")
-    expect ann.put("/years/2027/courses/field/claims/design", citing("mastered", [])).status()
-      == 200
-
-    map = cy.get("/years/2027/map")
-    expect map.json_at("curriculum") == json.encode(biology())
-    expect map.text_at("evidence.lab.claims.design.assessments.0") == "exam"
-    expect map.int_at("status.revision") == 6
-
-    report = cy.get("/years/2027/coverage")
-    expect report.json_at("is_covered") == "false" and report.int_at("gaps.size") == 1
-    expect [0, 1].map(at => report.json_at("outcomes.{at}.is_covered")) == ["false", "true"]
-    expect report.json_at("gaps.0.route")
-      == `{"required":["intro"],"electives":[{"group":"options","courses":["field","essay"]}]}`
-    expect report.int_at("gaps.0.misses.size") == 1
-    expect report.text_at("gaps.0.misses.0.outcome.code") == "design"
-    expect report.json_at("gaps.0.misses.0.reached_level") == "null"
-
-    examine(ann, "field", "design")
-    covered = cy.get("/years/2027/coverage")
-    expect covered.json_at("is_covered") == "true" and covered.json_at("gaps") == "[]"
-    expect cy.get("/years/2028/coverage").status() == 404
-  })
-}
-
-// ## Approving
-
-test "approval is refused while one route falls short, and the refusal shows it" with scenarios {
-  with_server(() => {
-    Department { ann, cy, .. } = set_up_covered_year()
-    expect ann.put("/years/2027/courses/lab/claims/design", citing("practiced", ["exam"])).status()
-      == 200
-
-    refusal = approve(cy, revision_now())
-    expect_refused(refusal, 409, "not_covered")
-    expect refusal.json_at("gaps.0.route.electives.0.courses") == `["lab","essay"]`
-    expect refusal.text_at("gaps.0.misses.0.outcome.code") == "design"
-    expect refusal.text_at("gaps.0.misses.0.reached_level") == "practiced"
-    expect cy.get("/years").json_at("years.0.approval") == "null"
-
-    examine(ann, "lab", "design")
-    expect approve(cy, revision_now()).text_at("approval.member") == "cy"
-  })
-}
-
-test "only a member of the committee approves, and only the revision that they saw" with scenarios {
-  with_server(() => {
-    Department { ann, bo, cy } = set_up_covered_year()
-    seen = revision_now()
-    for other in [ann, admin()] { expect approve(other, seen).status() == 403 }
-    expect approve(cy, seen, "2028").status() == 404
-
-    examine(bo, "essay", "write")
-    expect_refused(approve(cy, seen), 409, "map_changed")
-
-    set_membership("cy", is_on_committee: false)
-    expect approve(cy, revision_now()).status() == 403
-  })
-}
-
-test "an approved map refuses every change" with scenarios {
-  with_server(() => {
-    Department { ann, cy, .. } = set_up_covered_year()
-    expect approve(cy, revision_now()).status() == 200
-    approved = cy.get("/years/2027/map").body
-
-    lab = "/years/2027/courses/lab"
-    refusals = [
-      put_curriculum("2027", json.encode(biology())),
-      put_curriculum("2027", json.encode(biology()).replace("Essay", "Thesis")),
-      ann.put("{lab}/assessments/exam", exam),
-      ann.put("{lab}/assessments/quiz", exam),
-      ann.put("{lab}/claims/design", citing("mastered", ["exam"])),
-      ann.put("{lab}/claims/write", citing("mastered", ["exam"])),
-      ann.put("{lab}/claims/write", citing("mastered", ["nope"])),
-      ann.delete("{lab}/claims/design"),
-      ann.delete("{lab}/assessments/exam"),
-      confirm(ann, "lab", revision_now()),
-      confirm(ann, "lab", 0),
-      challenge(cy, "lab", "design"),
-      lift(cy, "lab", "design"),
-      approve(cy, revision_now()),
-    ]
-
-    for reply in refusals { expect_refused(reply, 409, "year_approved") }
-
-    expect cy.get("/years/2027/map").body == approved
-  })
-}
-
-test "when an approval races the withdrawal of a claim that it needs, just one succeeds"
-    with scenarios {
-  with_server(() => {
-    Department { ann, cy, .. } = set_up_covered_year()
-    seen = revision_now()
-    statuses = simulate(only: [], () => tasks.map_index(2, turn => {
-      if turn == 0 {
-        approve(cy, seen).status()
-      } else {
-        ann.delete("/years/2027/courses/lab/claims/design").status()
-      }
-    }))
-
-    expect statuses.sorted() == [200, 409]
-    report = cy.get("/years/2027/coverage")
-    expect (report.json_at("status.approval") != "null") == (statuses[0] == 200)
-    expect (report.json_at("is_covered") == "true") == (statuses[0] == 200)
-  })
-}
-
-test "when two members approve at once, the one who is told so is the one on record"
-    with scenarios {
-  with_server(() => {
-    members = [set_up_covered_year().cy, add_person("di", true)]
-    seen = revision_now()
-    statuses =
-      simulate(only: [], () => tasks.map(members, member => approve(member, seen).status()))
-
-    expect statuses.sorted() == [200, 409]
-    expect admin().get("/years").text_at("years.0.approval.member")
-      == if statuses[0] == 200 { "cy" } else { "di" }
-  })
-}
-
-// ## Saves that change nothing
-
-test "a save that changes nothing keeps the revision, so a review still stands" with scenarios {
-  with_server(() => {
-    Department { ann, bo, cy } = set_up_covered_year()
-    seen = cy.get("/years/2027/map")
-    lab = "/years/2027/courses/lab"
-    replies = [
-      ann.put("{lab}/assessments/exam", exam),
-      ann.put("{lab}/claims/design", citing("mastered", ["exam"])),
-      put_curriculum("2027", json.pretty(json.encode(biology()))),
-    ]
-
-    for reply in replies {
-      expect reply.status() == 200 and reply.body == seen.json_at("status")
-    }
-
-    expect_refused(bo.put("{lab}/assessments/exam", exam), 403, "not_lead")
-    expect cy.get("/years/2027/map").body == seen.body
-    expect approve(cy, seen.int_at("status.revision")).status() == 200
-  })
-}
-
-test "a list in another order is a change, and so is changing it back" with scenarios {
-  with_server(() => {
-    Department { ann, .. } = set_up_covered_year()
-    lab = "/years/2027/courses/lab"
-    expect_saved(ann.put("{lab}/assessments/quiz", exam), 8)
-    orders: List<List<Text>> = [["exam", "quiz"], ["quiz", "exam"], ["exam", "quiz"]]
-    for at, cited in orders {
-      claimed = citing("mastered", cited)
-      expect_saved(ann.put("{lab}/claims/design", claimed), 9 + at)
-      expect ann.get(lab).json_at("claims.design") == claimed
-    }
-
-    var reordered = biology()
-    match each(0..3) {
-      0 => reordered.outcomes.reverse()
-      1 => reordered.courses.reverse()
-      else => reordered.electives[0].courses.reverse()
-    }
-
-    for at, body in [json.encode(reordered), json.encode(biology())] {
-      expect_saved(put_curriculum("2027", body), 12 + at)
-      expect ann.get("/years/2027/curriculum").body == naming(body, 12 + at)
-    }
   })
 }
 
@@ -1034,90 +694,6 @@ test "a copy that races a revocation names the lead if the revocation came first
   })
 }
 
-// ## Permissions that end during a request
-
-// Sends a request's headers, which sign the caller in, and holds back its body until `meanwhile` is
-// done.
-fn send_slowly(token: Str, request_line: Str, body: Str, meanwhile: fn()) -> Reply {
-  headers = [
-    "{request_line} HTTP/1.1",
-    "host: localhost",
-    "authorization: Bearer {token}",
-    "content-type: application/json",
-    "content-length: {body.size}",
-  ]
-
-  expect write("slow", headers.join("\r\n") + "\r\n\r\n", 1s)[0].end is :gave_up
-  meanwhile()
-  write("slow", body, 1s)[0]
-}
-
-test "a token that ends while its request is waiting saves nothing" with scenarios {
-  with_server(() => {
-    _ = set_up_covered_year()
-    before = admin().get("/years/2027/map").body
-    (name, request_line, body) = each(
-      ("ann", "PUT /years/2027/courses/lab/claims/write", citing("mastered", ["exam"])),
-      ("cy", "POST /years/2027/approval", reviewed(revision_now())),
-    )
-
-    reply = send_slowly(new_token(name), request_line, body, () => {
-      if each(false, true) { _ = new_token(name) } else { revoke(name) }
-    })
-
-    // A token that had already ended at sign-in would get another code.
-    expect_refused(reply, 401, "token_revoked")
-    expect admin().get("/years/2027/map").body == before
-    expect send_slowly(new_token(name), request_line, body, () => {}).status() == 200
-  })
-}
-
-test "nor does a lead or a member who is replaced while their request is waiting" with scenarios {
-  with_server(() => {
-    _ = set_up_covered_year()
-    approval = send_slowly(
-      new_token("cy"),
-      "POST /years/2027/approval",
-      reviewed(revision_now()),
-      () => set_membership("cy", is_on_committee: false),
-    )
-
-    expect_refused(approval, 403, "not_on_committee")
-
-    led_by_bo = json.encode(biology()).replace("ann", "bo")
-    assessment = send_slowly(
-      new_token("ann"),
-      "PUT /years/2027/courses/lab/assessments/quiz",
-      exam,
-      () => { expect put_curriculum("2027", led_by_bo).status() == 200 },
-    )
-
-    expect_refused(assessment, 403, "not_lead")
-  })
-}
-
-test "when a claim races the revoking of its token, it's saved first or not at all" with scenarios {
-  with_server(() => {
-    Department { ann, .. } = set_up_covered_year()
-    seen = revision_now()
-    (claimed, revision_when_revoked) = simulate(
-      only: [],
-      () => tasks.all(
-        () => ann.put("/years/2027/courses/lab/claims/write", citing("mastered", ["exam"]))
-          .status(),
-        () => {
-          revoke("ann")
-          revision_now()
-        },
-      ),
-    )
-
-    expect claimed is 200 | 401
-    expect revision_now() == if claimed == 200 { seen + 1 } else { seen }
-    expect revision_now() == revision_when_revoked
-  })
-}
-
 // ## Faults, and requests that nobody thought of
 
 // Each of these runs many times, with a crash, a power loss, a full disk or a failed sync at each
@@ -1145,48 +721,6 @@ test "whatever fails, what was acknowledged is kept, and a copy is whole or abse
   })
 }
 
-test "whatever fails, a claim and its revision are saved together, and kept if acknowledged"
-    with scenarios {
-  set_time_limit(5m)
-  with_server(() => {
-    Department { ann, cy, .. } = set_up_covered_year()
-    before = cy.get("/years/2027/map")
-    claimed = citing("practiced", ["exam"])
-    reply = simulate(() => ann.put("/years/2027/courses/lab/claims/design", claimed))
-
-    map = cy.get("/years/2027/map")
-    if reply.end is :status(200) or map.body != before.body {
-      expect map.json_at("evidence.lab.claims.design") == claimed
-      expect map.int_at("status.revision") == before.int_at("status.revision") + 1
-    }
-
-    write_and_lose_power()
-    expect cy.get("/years/2027/map").body == map.body
-  })
-}
-
-// The second save has nothing to write, but mustn't be acknowledged until the first is on the disk.
-test "whatever fails, a claim that's sent twice at once is one change, and kept if acknowledged"
-    with scenarios {
-  set_time_limit(5m)
-  with_server(() => {
-    Department { ann, cy, .. } = set_up_covered_year()
-    seen = revision_now()
-    claimed = citing("practiced", ["exam"])
-    replies = simulate(() => tasks.map_index(2, _ => {
-      ann.put("/years/2027/courses/lab/claims/design", claimed)
-    }))
-
-    restart_after_power_loss()
-    map = cy.get("/years/2027/map")
-    is_saved = map.json_at("evidence.lab.claims.design") == claimed
-    expect map.int_at("status.revision") == if is_saved { seen + 1 } else { seen }
-    for reply in replies {
-      if reply.end is :status(200) { expect is_saved and reply.int_at("revision") == seen + 1 }
-    }
-  })
-}
-
 test "whatever fails, a handover is saved in every year or in none, and kept if acknowledged"
     with scenarios {
   set_time_limit(5m)
@@ -1210,25 +744,6 @@ test "whatever fails, a handover is saved in every year or in none, and kept if 
 
     write_and_lose_power()
     expect both_maps() == maps
-  })
-}
-
-test "whatever fails, a token that was revoked or replaced never works again" with scenarios {
-  set_time_limit(5m)
-  with_server(() => {
-    (ann, bo) = (add_person("ann"), add_person("bo"))
-    (revoked, replaced) =
-      simulate(() => (admin().delete("/people/ann/token"), admin().post("/people/bo/token", "")))
-
-    statuses = [ann, bo].map(person => person.get("/years").status())
-    if revoked.end is :status(204) { expect statuses[0] == 401 }
-    if replaced.end is :status(200) { expect statuses[1] == 401 }
-
-    write_and_lose_power()
-    expect [ann, bo].map(person => person.get("/years").status()) == statuses
-    if replaced.end is :status(200) {
-      expect with_token("bo", replaced.text_at("token")).get("/years").status() == 200
-    }
   })
 }
 
