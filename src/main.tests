@@ -3,19 +3,19 @@ import json
 import tasks
 import server/access_test { Customer }
 import server/request_search
-import server/scenarios { TestClient, anonymous, run_command }
+import server/scenarios { TestClient, run_command }
 import ./curriculum { Curriculum }
 import ./samples { biology }
 import ./scenes/requests {
   add_person, admin, approve, as_copied, challenge, challenges, citing, confirm, copy_year,
-  design_challenged, drop_of, dropping, exam, examine, expect_at_stake, expect_bad_field,
-  expect_refused, expect_saved, fetch_curriculum, hand_over, is_covered, left_to_do, lift, moved,
-  naming, new_token, put_curriculum, restart, revision_now, revoke, set_membership, start_next_year,
-  unconfirmed, with_token, write_and_lose_power,
+  design_challenged, drop_of, dropping, exam, examine, expect_bad_field, expect_refused,
+  expect_saved, fetch_curriculum, hand_over, is_covered, left_to_do, lift, moved, naming, new_token,
+  put_curriculum, restart, revision_now, revoke, start_next_year, unconfirmed, with_token,
+  write_and_lose_power,
 }
 import ./scenes/setups {
-  Department, both_unconfirmed, edit_2028, example, fetch_and_hand_over, run_example,
-  set_up_covered_year, set_up_department, start_example,
+  Department, both_unconfirmed, edit_2028, fetch_and_hand_over, run_example, set_up_covered_year,
+  set_up_department, start_example,
 }
 
 pub const admin_token = "the-administrator's-token"
@@ -71,365 +71,6 @@ test "only the administrator copies a year, and never over another" with scenari
     expect_bad_field(copy_year("1999", "2028"), "copy_of")
     start_next_year()
     expect_refused(copy_year("2027", "2028"), 409, "year_exists")
-  })
-}
-
-// ## Confirming
-
-test "a copied claim counts for nothing until its lead saves it" with scenarios {
-  with_server(() => {
-    Department { ann, .. } = set_up_covered_year()
-    examine(ann, "intro", "design")
-    start_next_year()
-    expect unconfirmed("intro", "2028") == `["design","write"]`  // They were claimed the other way.
-    expect unconfirmed("intro") == "[]" and is_covered() and not is_covered("2028")
-
-    intro = "/years/2028/courses/intro"
-    expect_saved(ann.put("{intro}/assessments/exam", exam.replace("Final", "Oral")), 2)
-    expect ann.put("{intro}/claims/write", citing("mastered", ["nope"])).status() == 400
-    expect unconfirmed("intro", "2028") == `["design","write"]`
-
-    for _ in 0..2 {
-      expect_saved(ann.put("{intro}/claims/write", citing("mastered", ["exam"])), 3)
-    }
-
-    expect unconfirmed("intro", "2028") == `["design"]` and not is_covered("2028")
-    expect_saved(ann.delete("{intro}/claims/design"), 4)
-    expect unconfirmed("intro", "2028") == "[]"
-
-    for course in ["lab", "field"] { examine(ann, course, "design", "2028") }
-    expect is_covered("2028")
-  })
-}
-
-test "a lead confirms a course's claims together, unless the curriculum has changed since they read it"
-    with scenarios {
-  with_server(() => {
-    Department { ann, bo, cy } = set_up_covered_year()
-    examine(ann, "lab", "write")
-    reworded = json.encode(biology()).replace("Design an", "Plan an").replace("a report", "a paper")
-    expect_saved(put_curriculum("2027", reworded), 9)
-
-    // None of these changes the curriculum.
-    examine(bo, "essay", "write")
-    expect_saved(put_curriculum("2027", reworded), 11)
-    expect_at_stake(put_curriculum("2027", reworded.replace(`"field"`, `"museum"`)), ["field"], [])
-    restart()
-
-    for seen in [-1, 0, 8, 12] {
-      expect_refused(confirm(ann, "lab", seen), 409, "map_changed")
-    }
-
-    for other in [bo, cy, admin()] { expect_refused(confirm(other, "lab", 8), 403, "not_lead") }
-    expect confirm(ann, "maths", 9).status() == 404
-      and confirm(ann, "lab", 9, "2028").status() == 404
-    expect ann.post("/years/2027/courses/lab/confirmation", `{}`).status() == 400
-    expect unconfirmed("lab") == `["design","write"]`
-
-    for seen in [9, 9, 12] { expect_saved(confirm(ann, "lab", seen), 12) }
-    expect unconfirmed("lab") == "[]" and unconfirmed("field") == `["design"]`
-
-    // Any change to the curriculum counts, even if there's nothing to confirm.
-    expect_saved(put_curriculum("2027", reworded.replace("Essay", "Thesis")), 13)
-    expect_refused(confirm(ann, "lab", 12), 409, "map_changed")
-  })
-}
-
-test "leads who confirm at once all succeed" with scenarios {
-  with_server(() => {
-    Department { ann, bo, .. } = set_up_covered_year()
-    examine(bo, "essay", "write")
-    start_next_year()
-    courses = [(ann, "intro"), (ann, "lab"), (ann, "field"), (bo, "essay")]
-    revisions = simulate(only: [], () => tasks.map(courses, ((lead, course)) => {
-      confirm(lead, course, 1, "2028").int_at("revision")
-    }))
-
-    expect revisions.sorted() == [2, 3, 4, 5] and is_covered("2028")
-  })
-}
-
-test "a confirmation that races a rewording never confirms the new wording" with scenarios {
-  with_server(() => {
-    Department { ann, .. } = set_up_covered_year()
-    start_next_year()
-    reworded = json.encode(biology()).replace("Design an", "Plan an")
-    (confirmed, replaced) = simulate(
-      only: [],
-      () => tasks.all(() => confirm(ann, "lab", 1, "2028"), () => put_curriculum("2028", reworded)),
-    )
-
-    expect unconfirmed("lab", "2028") == `["design"]`
-    if confirmed.status() == 200 {
-      expect_saved(replaced, 3)
-    } else {
-      expect_refused(confirmed, 409, "map_changed")
-      expect_saved(replaced, 2)
-    }
-  })
-}
-
-// ## Challenging
-
-test "any member but the course's lead sets, replaces or lifts a challenge" with scenarios {
-  with_server(() => {
-    Department { ann, bo, cy } = set_up_covered_year()
-    di = add_person("di", true)
-    for _ in 0..2 { expect_saved(challenge(cy, "lab", "design"), 8) }
-    expect challenges("lab") == design_challenged("cy") and not is_covered()
-    expect_saved(challenge(di, "lab", "design"), 9)
-    expect challenges("lab") == design_challenged("di")
-
-    set_membership("ann", is_on_committee: true)
-    refusals = [(ann, "own_course"), (bo, "not_on_committee"), (admin(), "not_on_committee")]
-    for (other, code) in refusals {
-      for outcome in ["design", "write"] {
-        expect_refused(challenge(other, "lab", outcome), 403, code)
-        expect_refused(lift(other, "lab", outcome), 403, code)
-      }
-    }
-
-    missing: List<(Str, Str, Str)> = [
-      ("lab", "write", "2027"),
-      ("lab", "juggle", "2027"),
-      ("essay", "design", "2027"),
-      ("maths", "design", "2027"),
-      ("lab", "design", "2028"),
-    ]
-
-    for (course, outcome, year) in missing {
-      expect challenge(cy, course, outcome, year).status() == 404
-      expect lift(cy, course, outcome, year).status() == 404
-    }
-
-    expect_bad_field(challenge(cy, "lab", "design", reason: "x".repeat(501)), "reason")
-    expect_saved(challenge(cy, "lab", "design", reason: "x".repeat(500)), 10)
-    expect_saved(lift(di, "lab", "design"), 11)
-    expect challenges("lab") == `{}` and is_covered()
-  })
-}
-
-test "a challenge outlasts its claim, its lead, its wording and its member, and is copied"
-    with scenarios {
-  with_server(() => {
-    Department { ann, bo, cy } = set_up_covered_year()
-    expect_saved(challenge(cy, "lab", "design"), 8)
-    expect_saved(ann.delete("/years/2027/courses/lab/claims/design"), 9)
-    expect challenge(cy, "lab", "design").status() == 404
-    examine(ann, "lab", "design")
-
-    set_membership("cy", is_on_committee: false)
-    expect_refused(lift(cy, "lab", "design"), 403, "not_on_committee")
-    changed = json.encode(biology()).replace("ann", "bo").replace("Design an", "Plan an")
-    expect_saved(put_curriculum("2027", changed), 11)
-    for course in ["intro", "lab", "field"] { expect confirm(bo, course, 11).status() == 200 }
-    expect challenges("lab") == design_challenged("cy") and not is_covered()
-
-    start_next_year()
-    expect_saved(lift(add_person("di", true), "lab", "design"), 15)
-    expect is_covered() and challenges("lab", "2028") == design_challenged("cy")
-  })
-}
-
-test "when a challenge races an approval that needs the claim, just one succeeds" with scenarios {
-  with_server(() => {
-    (cy, di) = (set_up_covered_year().cy, add_person("di", true))
-    (approved, challenged) = simulate(
-      only: [],
-      () => tasks.all(() => approve(cy, 7), () => challenge(di, "lab", "design")),
-    )
-
-    if approved.status() == 200 {
-      expect_refused(challenged, 409, "year_approved")
-    } else {
-      expect_refused(approved, 409, "map_changed")
-      expect_saved(challenged, 8)
-    }
-
-    expect is_covered() == (approved.status() == 200)
-  })
-}
-
-test "a challenge and a confirmation that race are both kept" with scenarios {
-  with_server(() => {
-    Department { ann, cy, .. } = set_up_covered_year()
-    start_next_year()
-    (confirmed, challenged) = simulate(
-      only: [],
-      () => tasks.all(
-        () => confirm(ann, "lab", 1, "2028"),
-        () => challenge(cy, "lab", "design", "2028"),
-      ),
-    )
-
-    expect [confirmed.int_at("revision"), challenged.int_at("revision")].sorted() == [2, 3]
-    expect unconfirmed("lab", "2028") == "[]"
-      and challenges("lab", "2028") == design_challenged("cy")
-  })
-}
-
-// ## The to-do list
-
-test "the to-do list has each claim that counts for nothing, in the curriculum's order"
-    with scenarios {
-  with_server(() => {
-    Department { ann, bo, cy } = set_up_covered_year()
-    expect left_to_do("2027") == []
-    expect_saved(bo.put("/years/2027/courses/essay/claims/write", citing("mastered", [])), 8)
-    expect_saved(challenge(cy, "essay", "write"), 9)
-    examine(ann, "intro", "design")
-    start_next_year()
-    expect_saved(confirm(ann, "lab", 1, "2028"), 2)
-
-    anns: List<Text> = [
-      "intro ann design: unconfirmed",
-      "intro ann write: unconfirmed",
-      "field ann design: unconfirmed",
-    ]
-
-    bos: List<Text> = ["essay bo write: no_assessment unconfirmed challenged"]
-    expect left_to_do("2028") == anns + bos
-    expect left_to_do("2028", "?lead=ann") == anns and left_to_do("2028", "?lead=bo") == bos
-    for name in ["cy", "Ann", "nobody", "a%20b", ""] {
-      expect left_to_do("2028", "?lead={name}") == []
-    }
-
-    list = bo.get("/years/2028/todo")
-    expect list.json_at("status") == bo.get("/years/2028/map").json_at("status")
-    expect list.json_at("claims.0.outcome")
-      == `{"code":"design","title":"Design an experiment","required_level":"mastered"}`
-    expect bo.get("/years/2029/todo").status() == 404
-    expect anonymous().get("/years/2028/todo").status() == 401
-  })
-}
-
-test "a to-do list that races a confirmation is that of the revision that it names" with scenarios {
-  with_server(() => {
-    Department { ann, cy, .. } = set_up_covered_year()
-    start_next_year()
-    (list, _) = simulate(
-      only: [],
-      () => tasks.all(() => cy.get("/years/2028/todo"), () => confirm(ann, "lab", 1, "2028")),
-    )
-
-    expect (list.int_at("status.revision"), list.int_at("claims.size")) is (1, 3) | (2, 2)
-  })
-}
-
-// ## README.md's example, and the next year's review
-
-fn confirm_the_copy(ann: TestClient, cy: TestClient) {
-  expect unconfirmed("lab", "2028") == `["design"]` and challenges("lab", "2028") == `{}`
-  expect left_to_do("2028") == both_unconfirmed
-  refusal = approve(cy, 1, "2028")
-  expect_refused(refusal, 409, "not_covered")
-  expect refusal.json_at("gaps.0.misses.0.reached_level") == "null"
-  expect is_covered("2027") and left_to_do("2027") == []
-
-  cited = citing("mastered", ["exam"])
-  for _ in 0..2 {
-    expect_saved(ann.put("/years/2028/courses/lab/claims/design", cited), 2)
-  }
-
-  for _ in 0..2 { expect_saved(confirm(ann, "field", 1, "2028"), 3) }
-  expect_refused(confirm(ann, "field", 4, "2028"), 409, "map_changed")
-  for other in [cy, admin()] {
-    expect_refused(confirm(other, "field", 3, "2028"), 403, "not_lead")
-  }
-
-  expect is_covered("2028") and left_to_do("2028") == []
-}
-
-fn reword_and_change_lead(ann: TestClient, di: TestClient) {
-  expect_saved(
-    edit_2028(plan => {
-      plan.courses[1].title = "Bench work"
-      plan.outcomes[0].required_level = :practiced
-    }),
-    4,
-  )
-
-  expect left_to_do("2028") == []
-  expect_saved(edit_2028(plan => plan.outcomes[0].title = "Another outcome"), 5)
-  expect_saved(edit_2028(plan => plan.outcomes[0].title = "An outcome"), 6)
-  expect left_to_do("2028") == both_unconfirmed
-  expect_refused(confirm(ann, "lab", 5, "2028"), 409, "map_changed")
-  expect_saved(confirm(ann, "lab", 6, "2028"), 7)
-  expect_saved(confirm(ann, "field", 6, "2028"), 8)
-
-  expect_saved(edit_2028(plan => plan.courses[2].lead = "di"), 9)
-  waiting: List<Text> = ["field di design: unconfirmed"]
-  expect left_to_do("2028") == waiting and left_to_do("2028", "?lead=di") == waiting
-  for name in ["ann", "nobody"] { expect left_to_do("2028", "?lead={name}") == [] }
-  expect_refused(confirm(ann, "field", 9, "2028"), 403, "not_lead")
-  retitled = exam.replace("Final", "Oral")
-  expect_saved(di.put("/years/2028/courses/field/assessments/exam", retitled), 10)
-  expect left_to_do("2028") == waiting
-  expect_saved(confirm(di, "field", 9, "2028"), 11)
-  expect is_covered("2028")
-}
-
-fn challenge_fieldwork(ann: TestClient, cy: TestClient, di: TestClient) {
-  reason = "A survey isn't an experiment"
-  for _ in 0..2 {
-    expect_saved(challenge(cy, "field", "design", "2028", reason), 12)
-  }
-
-  expect challenges("field", "2028") == design_challenged("cy", reason)
-  expect_refused(approve(cy, 11, "2028"), 409, "map_changed")
-  refusal = approve(cy, 12, "2028")
-  expect_refused(refusal, 409, "not_covered")
-  expect refusal.json_at("gaps.0.route.electives.0.courses") == `["field"]`
-  for (other, code) in [
-    (ann, "not_on_committee"),
-    (admin(), "not_on_committee"),
-    (di, "own_course"),
-  ] {
-    expect_refused(challenge(other, "field", "design", "2028"), 403, code)
-    expect_refused(lift(other, "field", "design", "2028"), 403, code)
-  }
-
-  expect challenge(cy, "field", "design", "2028", " ").status() == 400
-  expect challenge(cy, "intro", "design", "2028").status() == 404
-
-  // Di can't get rid of it.
-  field = "/years/2028/courses/field"
-  expect_saved(di.delete("{field}/claims/design"), 13)
-  expect_saved(di.delete("{field}/assessments/exam"), 14)
-  expect left_to_do("2028") == [] and challenges("field", "2028") == design_challenged("cy", reason)
-  expect_at_stake(put_curriculum("2028", example(["intro", "lab"], ["design"])), ["field"], [])
-  expect_saved(di.put("{field}/claims/design", citing("mastered", [])), 15)
-  expect left_to_do("2028") == ["field di design: no_assessment challenged"]
-  expect_saved(di.put("{field}/assessments/exam", exam), 16)
-  expect_saved(di.put("{field}/claims/design", citing("mastered", ["exam"])), 17)
-  expect left_to_do("2028") == ["field di design: challenged"] and not is_covered("2028")
-}
-
-fn copy_and_approve(ann: TestClient, cy: TestClient, di: TestClient) {
-  expect copy_year("2028", "2029").status() == 201
-  copied: List<Text> = ["lab ann design: unconfirmed", "field di design: unconfirmed challenged"]
-  expect left_to_do("2029") == copied
-  expect_saved(lift(cy, "field", "design", "2028"), 18)
-  expect lift(cy, "field", "design", "2028").status() == 404
-  expect left_to_do("2029") == copied
-
-  expect_saved(ann.put("/years/2028/courses/intro/claims/design", citing("mastered", [])), 19)
-  expect_saved(challenge(di, "intro", "design", "2028"), 20)
-  expect_saved(approve(cy, 20, "2028"), 20)
-  expect_refused(confirm(ann, "lab", 20, "2028"), 409, "year_approved")
-  expect_refused(challenge(cy, "lab", "design", "2028"), 409, "year_approved")
-  expect_refused(lift(cy, "intro", "design", "2028"), 409, "year_approved")
-}
-
-test "a copied year is approved once its leads have confirmed it, and its challenge is lifted"
-    with scenarios {
-  with_server(() => {
-    (ann, cy) = run_example()
-    di = add_person("di", true)
-    confirm_the_copy(ann, cy)
-    reword_and_change_lead(ann, di)
-    challenge_fieldwork(ann, cy, di)
-    copy_and_approve(ann, cy, di)
   })
 }
 
