@@ -78,7 +78,8 @@ pub fn edit_2028(change: fn(edit Curriculum)) -> Reply {
   put_curriculum("2028", json.encode(curriculum))
 }
 
-// Hands Ann's courses to Di, who confirms them. Returns the curriculum as it was fetched before.
+// Goes on from `start_example`: hands Ann's courses to Di, who confirms them, which takes 2027 to
+// revision 8. Returns the curriculum as it was fetched before.
 pub fn fetch_and_hand_over(di: TestClient) -> Text {
   old_copy = fetch_curriculum()
   expect old_copy == naming(example(["intro", "lab", "field"], ["design"]), 5)
