@@ -6,9 +6,9 @@ import ../main { with_server }
 import ../samples { biology }
 import ./requests {
   add_person, admin, approve, challenge, citing, confirm, exam, examine, expect_refused,
-  expect_saved, lift, naming, put_curriculum, revision_now, set_membership,
+  expect_saved, left_to_do, lift, naming, put_curriculum, revision_now, set_membership,
 }
-import ./setups { Department, set_up_covered_year, set_up_department }
+import ./setups { Department, set_up_covered_year, set_up_department, start_example }
 
 test "the committee sees the map, a route that falls short, and what it misses" with scenarios {
   with_server(() => {
@@ -56,6 +56,22 @@ test "approval is refused while one route falls short, and the refusal shows it"
 
     examine(ann, "lab", "design")
     expect approve(cy, revision_now()).text_at("approval.member") == "cy"
+  })
+}
+
+test "a year with no courses has one route, which misses its outcome" with scenarios {
+  with_server(() => {
+    (_, cy) = start_example()
+    design = `{"code":"design","title":"An outcome","required_level":"mastered"}`
+    no_courses = `{"outcomes":[` + design + `],"courses":[],"required":[],"electives":[]}`
+    expect_saved(put_curriculum("2030", no_courses), 1)
+
+    refusal = approve(cy, 1, "2030")
+    expect_refused(refusal, 409, "not_covered")
+    expect refusal.int_at("gaps.size") == 1
+    expect refusal.json_at("gaps.0.route") == `{"required":[],"electives":[]}`
+    expect refusal.json_at("gaps.0.misses") == `[{"outcome":` + design + `,"reached_level":null}]`
+    expect left_to_do("2030") == []
   })
 }
 

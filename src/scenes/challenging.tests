@@ -9,7 +9,7 @@ import ./requests {
   expect_bad_field, expect_refused, expect_saved, is_covered, lift, put_curriculum, set_membership,
   start_next_year, unconfirmed,
 }
-import ./setups { Department, set_up_covered_year }
+import ./setups { Department, set_up_covered_year, start_example }
 
 test "any member but the course's lead sets, replaces or lifts a challenge" with scenarios {
   with_server(() => {
@@ -46,6 +46,22 @@ test "any member but the course's lead sets, replaces or lifts a challenge" with
     expect_saved(challenge(cy, "lab", "design", reason: "x".repeat(500)), 10)
     expect_saved(lift(di, "lab", "design"), 11)
     expect challenges("lab") == `{}` and is_covered()
+  })
+}
+
+test "the refusals of a challenge and of a confirmation come in a fixed order" with scenarios {
+  with_server(() => {
+    (ann, cy) = start_example()
+    expect_bad_field(challenge(ann, "lab", "design", "1999", reason: ""), "reason")
+    expect_refused(challenge(ann, "lab", "design", "1999"), 403, "not_on_committee")
+    expect challenge(cy, "lab", "design", "1999").status() == 404
+
+    // A member may approve a year even if they lead all of it.
+    set_membership("ann", is_on_committee: true)
+    expect approve(ann, 5).text_at("approval.member") == "ann"
+    expect_refused(challenge(ann, "lab", "design"), 403, "own_course")
+    expect_refused(challenge(cy, "intro", "design"), 409, "year_approved")  // It has no claim.
+    expect_refused(confirm(cy, "lab", 5), 403, "not_lead")
   })
 }
 

@@ -9,7 +9,7 @@ import ./requests {
   expect_refused, put_curriculum, restart, revision_now, revoke, start_next_year,
   write_and_lose_power,
 }
-import ./setups { Department, set_up_covered_year, set_up_department }
+import ./setups { Department, set_up_covered_year, set_up_department, start_example }
 
 test "the next year starts as a copy, and editing it leaves the approved map alone" with scenarios {
   with_server(() => {
@@ -47,6 +47,19 @@ test "only the administrator copies a year, and never over another" with scenari
     expect_bad_field(copy_year("1999", "2028"), "copy_of")
     start_next_year()
     expect_refused(copy_year("2027", "2028"), 409, "year_exists")
+  })
+}
+
+test "a year that exists is refused before an unknown source, and no year is its own source"
+    with scenarios {
+  with_server(() => {
+    _ = start_example()
+    for source in ["2027", "1999"] {
+      expect_refused(copy_year(source, "2027"), 409, "year_exists")
+    }
+
+    expect_bad_field(copy_year("2028", "2028"), "copy_of")
+    expect admin().get("/years").body == `{"years":[{"year":"2027","revision":5,"approval":null}]}`
   })
 }
 

@@ -3,10 +3,10 @@ import tasks
 import server/scenarios
 import ../main { with_server }
 import ./requests {
-  admin, citing, exam, examine, expect_bad_field, expect_refused, no_evidence,
+  admin, citing, exam, examine, expect_bad_field, expect_refused, expect_saved, no_evidence,
   restart_after_power_loss, revision_now, write_and_lose_power,
 }
-import ./setups { Department, set_up_covered_year, set_up_department }
+import ./setups { Department, set_up_covered_year, set_up_department, start_example }
 
 test "only a course's lead gives or withdraws its evidence" with scenarios {
   with_server(() => {
@@ -55,6 +55,36 @@ test "a course has at most 50 assessments" with scenarios {
     for number in 1..=50 { expect ann.put("{path}/{number}", exam).status() == 200 }
     expect_refused(ann.put("{path}/51", exam), 409, "too_many_assessments")
     expect ann.put("{path}/50", exam).status() == 200
+  })
+}
+
+test "a claim cites at most 10 assessments" with scenarios {
+  with_server(() => {
+    (ann, _) = start_example()
+    lab = "/years/2027/courses/lab"
+    quizzes = List.filled_by(10, at => "quiz{at}")
+    for at, quiz in quizzes {
+      expect_saved(ann.put("{lab}/assessments/{quiz}", exam), 6 + at)
+    }
+
+    eleven = citing("mastered", quizzes + ["exam"])
+    expect_bad_field(ann.put("{lab}/claims/design", eleven), "assessments")
+    expect_saved(ann.put("{lab}/claims/design", citing("mastered", quizzes)), 16)
+  })
+}
+
+test "an assessment has a title of at most 500 bytes, a known kind and no other field"
+    with scenarios {
+  with_server(() => {
+    (ann, _) = start_example()
+    quiz = "/years/2027/courses/lab/assessments/quiz"
+    expect_bad_field(ann.put(quiz, exam.replace("Final exam", "é".repeat(251))), "title")
+    expect_bad_field(ann.put(quiz, `{"title":"A quiz","kind":"essay"}`), "kind")
+
+    weighted = ann.put(quiz, `{"title":"A quiz","kind":"exam","weight":1}`)
+    expect_refused(weighted, 400, "unknown_name")
+    expect_bad_field(weighted, "weight")
+    expect_saved(ann.put(quiz, exam.replace("Final exam", "é".repeat(250))), 6)
   })
 }
 

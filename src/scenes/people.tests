@@ -7,11 +7,11 @@ import ../curriculum { Course, Curriculum, Outcome }
 import ../main { admin_token, with_server }
 import ../samples { biology }
 import ./requests {
-  add_person, admin, approve, citing, copy_year, exam, expect_refused, new_token, profile,
-  put_curriculum, restart, reviewed, revision_now, revoke, set_membership, with_token,
-  write_and_lose_power,
+  add_person, admin, approve, citing, copy_year, exam, expect_refused, expect_saved, is_covered,
+  new_token, profile, put_curriculum, restart, reviewed, revision_now, revoke, set_membership,
+  with_token, write_and_lose_power,
 }
-import ./setups { Department, set_up_covered_year }
+import ./setups { Department, example, set_up_covered_year, start_example }
 
 test "only the administrator adds people, and their tokens outlast a crash" with scenarios {
   with_server(() => {
@@ -45,6 +45,25 @@ test "a token stops working once it's replaced or revoked" with scenarios {
     revoke("ann")
     expect second.get("/people").status() == 401
     expect admin().post("/people/bo/token", "").status() == 404
+  })
+}
+
+test "someone whose token is revoked is still known, and their claims still count" with scenarios {
+  with_server(() => {
+    _ = start_example()
+    for _ in 0..2 { revoke("ann") }
+    expect admin().get("/people").json_at("people.0")
+      == `{"name":"ann","is_on_committee":false,"has_token":false}`
+    expect is_covered()
+    expect_saved(put_curriculum("2030", example(["intro", "lab", "field"], ["design"])), 1)
+  })
+}
+
+test "no request replaces or revokes the administrator's token" with scenarios {
+  with_server(() => {
+    expect admin().post("/people/admin/token", "").status() == 404
+    expect admin().delete("/people/admin/token").status() == 404
+    expect admin().get("/people").status() == 200
   })
 }
 

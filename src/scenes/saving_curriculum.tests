@@ -2,7 +2,9 @@
 import json
 import tasks
 import server/scenarios { anonymous }
+import ../curriculum { Course, ElectiveGroup, Outcome }
 import ../main { with_server }
+import ../names { Code }
 import ../samples { biology }
 import ./requests {
   add_person, admin, approve, challenge, challenges, citing, design_challenged, drop_of, dropping,
@@ -60,6 +62,45 @@ test "a mistake in a curriculum is refused, and its field is named" with scenari
     no_outcomes = `{"outcomes":[],"courses":[],"required":[],"electives":[]}`
     expect_bad_field(put_curriculum("2028", no_outcomes), "outcomes")
     expect admin().get("/years").int_at("years.size") == 1
+  })
+}
+
+// A Curriculum can't hold too many of anything, so this has plain lists.
+data Unlimited is json.Json {
+  outcomes: List<Outcome>,
+  courses: List<Course>,
+  required: List<Code> = [],
+  electives: List<ElectiveGroup>,
+}
+
+// Each group picks a course of its own.
+fn curriculum_with(outcomes: Size, courses: Size, groups: Size) -> Text {
+  json.encode(Unlimited {
+    outcomes: List.filled_by(outcomes, at => Outcome {
+      code: "o{at}",
+      title: "An outcome",
+      required_level: :mastered,
+    }),
+    courses: List.filled_by(courses, at => Course {
+      code: "c{at}",
+      title: "A course",
+      lead: "ann",
+    }),
+    electives: List.filled_by(groups, at => ElectiveGroup {
+      code: "g{at}",
+      pick: 1,
+      courses: ["c{at}"],
+    }),
+  })
+}
+
+test "a year has at most 100 outcomes, 500 courses and 50 groups" with scenarios {
+  with_server(() => {
+    _ = start_example()
+    expect_bad_field(put_curriculum("2030", curriculum_with(101, 500, 50)), "outcomes")
+    expect_bad_field(put_curriculum("2030", curriculum_with(100, 501, 50)), "courses")
+    expect_bad_field(put_curriculum("2030", curriculum_with(100, 500, 51)), "electives")
+    expect_saved(put_curriculum("2030", curriculum_with(100, 500, 50)), 1)
   })
 }
 
