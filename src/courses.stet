@@ -179,7 +179,7 @@ fn save_change(
   var evidence = saved
   change(edit evidence, error.found(state.curricula.get(year)), status)
   if evidence != saved {
-    status = state.revise(year)
+    status = state.revise(year, :evidence)
     state.evidence.put((year, course), evidence)
   }
 

@@ -32,8 +32,9 @@ pub PersonIndexes is store.Indexes<Text, Person> {
 pub data Approval is Json { member: Text, time: Moment }
 
 // `revision` goes up with each change to the year's map, and only then. `curriculum_revision` is
-// the one at which the curriculum last changed. A year that was saved before that was kept is known
-// to have got one at revision 1.
+// the revision at which the curriculum last changed. Its default is only for data from before there
+// were confirmations, which doesn't have the field. All that's known of such a year is that it got
+// its first curriculum at revision 1.
 pub data Status { revision: Int, approval: Approval? = none, curriculum_revision: Int = 1 }
 
 // Fails unless the curriculum is still that of the revision that the caller has read.
@@ -127,18 +128,22 @@ fn map_changed(revision: Int) -> error.Error {
   error.conflict("the map is now at revision {revision}", code: "map_changed")
 }
 
-// Fails if the year is approved. Call this in every save, even one that would change nothing.
+// Fails if the year is approved. Call this in every save, even one that would change nothing. A
+// year that isn't set up yet is at revision 0.
 pub fn State.draft_status(self, year: Str) -> Status {
   if @is_approved(year) { fail already_approved() }
 
-  @years.get(year) else Status { revision: 0 }
+  @years.get(year) else Status { revision: 0, curriculum_revision: 0 }
 }
 
+// A change that has a new curriculum counts as `curriculum`, even if it changes evidence too.
+pub type MapChange = evidence | curriculum
+
 // Call this in every change to a year's map, and in no other. The first call creates the year.
-pub fn State.revise(edit self, year: Str, is_new_curriculum: Bool = false) -> Status {
+pub fn State.revise(edit self, year: Str, change: MapChange) -> Status {
   var status = @draft_status(year)
   status.revision += 1
-  if is_new_curriculum { status.curriculum_revision = status.revision }
+  if change is :curriculum { status.curriculum_revision = status.revision }
   @years.put(year, status)
   status
 }

@@ -45,7 +45,7 @@ fn set_up(edit state: State, year: Str) {
 }
 
 fn give_evidence(edit state: State, course: Str, evidence: Evidence) {
-  _ = state.revise("2027")
+  _ = state.revise("2027", :evidence)
   state.evidence.put(("2027", course), evidence)
 }
 
@@ -65,7 +65,7 @@ test "only the administrator sets up a year" {
     _ = state.set_curriculum("2027", Curriculum { ..biology(), required: [] }, Drop.nothing())
   }) == "only the administrator sets up a year"
 
-  expect broken_rule(State {}, "ann", state => { _ = state.revise("2027") })
+  expect broken_rule(State {}, "ann", state => { _ = state.revise("2027", :evidence) })
     == "only the administrator sets up a year"
 }
 
@@ -79,19 +79,19 @@ test "each change to a map gives it a new revision" {
 test "a revision rises only when its map changes" {
   rule = "a revision rises only when its map changes"
   same = examining(["design"], :mastered)
-  expect broken_rule(draft(), "ann", state => { _ = state.revise("2027") }) == rule
+  expect broken_rule(draft(), "ann", state => { _ = state.revise("2027", :evidence) }) == rule
   expect broken_rule(draft(), "ann", state => give_evidence(edit state, "intro", same)) == rule
   expect broken_rule(draft(), "ann", state => give_evidence(edit state, "lab", Evidence {})) == rule
   expect broken_rule(draft(), "ann", state => give_evidence(edit state, "lab", same)) is none
   expect broken_rule(draft(), "admin", state => {
     state.curricula.put("2027", biology())
-    _ = state.revise("2027")
+    _ = state.revise("2027", :curriculum)
   }) == rule
 
   // A change to another year's map doesn't count.
   expect broken_rule(draft(), "admin", state => {
     _ = state.copy_year("2027", "2028")
-    _ = state.revise("2027")
+    _ = state.revise("2027", :evidence)
   }) == rule
 }
 

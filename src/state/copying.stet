@@ -27,7 +27,7 @@ pub fn State.copy_year(edit self, source: Str, year: Str) -> Status {
   }
 
   check_has_route(map.curriculum)
-  status = @revise(year)
+  status = @revise(year, :curriculum)
   @curricula.insert(year, map.curriculum)
   prove if (old self).is_valid() {
     every course: Text { @evidence.row((year, course)) is none }

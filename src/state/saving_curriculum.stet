@@ -62,7 +62,7 @@ pub fn State.set_curriculum(
 
   @fit_evidence(year, new)
   @curricula.put(year, new)
-  :saved(@revise(year, is_new_curriculum: true))
+  :saved(@revise(year, :curriculum))
 }
 
 fn check_has_route(curriculum: Curriculum) {
