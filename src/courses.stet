@@ -5,7 +5,6 @@ import json { Json }
 import server/http { Request, Response, SignedIn }
 import server/saved_state { Tx }
 import server/verbs { Verbs }
-import ./curriculum { Curriculum }
 import ./evidence { Assessment, Challenge, Claim, Evidence }
 import ./names { Code, Title }
 import ./reads
@@ -38,6 +37,8 @@ fn show_evidence(_: SignedIn<Text>, request: Request, year: Code, course: Code) 
   })
 }
 
+// ## A lead's routes
+
 fn set_assessment(
   lead: SignedIn<Text>,
   request: Request,
@@ -46,13 +47,10 @@ fn set_assessment(
   code: Code,
   new: Assessment,
 ) -> Response {
-  change_evidence(
-    lead,
-    request,
-    year,
-    course,
-    (evidence, _, _) => evidence.set_assessment(code, new),
-  )
+  database.write(request, lead, (state, tx) => {
+    check_lead(state, tx, year, course)
+    change_evidence(edit state, year, course, evidence => evidence.set_assessment(code, new))
+  })
 }
 
 fn remove_assessment(
@@ -62,7 +60,10 @@ fn remove_assessment(
   course: Code,
   code: Code,
 ) -> Response {
-  change_evidence(lead, request, year, course, (evidence, _, _) => evidence.remove_assessment(code))
+  database.write(request, lead, (state, tx) => {
+    check_lead(state, tx, year, course)
+    change_evidence(edit state, year, course, evidence => evidence.remove_assessment(code))
+  })
 }
 
 fn set_claim(
@@ -73,9 +74,14 @@ fn set_claim(
   outcome: Code,
   new: Claim,
 ) -> Response {
-  change_evidence(lead, request, year, course, (evidence, curriculum, _) => {
-    if not curriculum.has_outcome(outcome) { fail error.not_found() }
-    evidence.set_claim(outcome, new)
+  database.write(request, lead, (state, tx) => {
+    check_lead(state, tx, year, course)
+    is_known = error.found(state.curricula.get(year)).has_outcome(outcome)
+    change_evidence(edit state, year, course, evidence => {
+      // It's refused here, to come after `year_approved`.
+      if not is_known { fail error.not_found() }
+      evidence.set_claim(outcome, new)
+    })
   })
 }
 
@@ -86,7 +92,10 @@ fn remove_claim(
   course: Code,
   outcome: Code,
 ) -> Response {
-  change_evidence(lead, request, year, course, (evidence, _, _) => evidence.remove_claim(outcome))
+  database.write(request, lead, (state, tx) => {
+    check_lead(state, tx, year, course)
+    change_evidence(edit state, year, course, evidence => evidence.remove_claim(outcome))
+  })
 }
 
 // The lead names the revision that they read, so that nobody confirms a wording they haven't seen.
@@ -101,27 +110,14 @@ fn confirm_claims(
 ) -> Response {
   claim before Evidence.confirm_all(_) { Status.check_same_curriculum(_, seen.revision) returned _ }
 
-  change_evidence(lead, request, year, course, (evidence, _, status) => {
-    status.check_same_curriculum(seen.revision)
-    evidence.confirm_all()
+  database.write(request, lead, (state, tx) => {
+    check_lead(state, tx, year, course)
+    state.draft_status(year).check_same_curriculum(seen.revision)
+    change_evidence(edit state, year, course, evidence => evidence.confirm_all())
   })
 }
 
-fn change_evidence(
-  caller: SignedIn<Text>,
-  request: Request,
-  year: Code,
-  course: Code,
-  change: pure fn(edit Evidence, Curriculum, Status) fails error.Error,
-) -> Response {
-  database.write(request, caller, (state, tx) => {
-    if error.found(state.lead_of(year, course)) != tx.user_id or tx.user_id == admin_name {
-      fail error.forbidden("only the course's lead can do this", code: "not_lead")
-    }
-
-    save_change(edit state, year, course, change)
-  })
-}
+// ## A member's routes
 
 data Objection is Json { reason: Title }
 
@@ -136,11 +132,11 @@ fn set_challenge(
   database.write(request, member, (state, tx) => {
     check_challenger(state, tx, year, course)
     challenge = Challenge { member: tx.user_id, reason: sent.reason }
-    save_change(
+    change_evidence(
       edit state,
       year,
       course,
-      (evidence, _, _) => evidence.set_challenge(outcome, challenge),
+      evidence => evidence.set_challenge(outcome, challenge),
     )
   })
 }
@@ -154,8 +150,20 @@ fn lift_challenge(
 ) -> Response {
   database.write(request, member, (state, tx) => {
     check_challenger(state, tx, year, course)
-    save_change(edit state, year, course, (evidence, _, _) => evidence.lift_challenge(outcome))
+    change_evidence(edit state, year, course, evidence => evidence.lift_challenge(outcome))
   })
+}
+
+// ## Who may
+
+// Both checks refuse `admin_name` only for the proofs' sake. Nobody can be added under that name,
+// so it never leads a course or sits on the committee. But a proof starts from any stored rows, and
+// has to show that the administrator adds no evidence and lifts no challenge.
+
+fn check_lead(state: State, tx: Tx, year: Str, course: Str) {
+  if error.found(state.lead_of(year, course)) != tx.user_id or tx.user_id == admin_name {
+    fail error.forbidden("only the course's lead can do this", code: "not_lead")
+  }
 }
 
 fn check_challenger(state: State, tx: Tx, year: Str, course: Str) {
@@ -168,16 +176,20 @@ fn check_challenger(state: State, tx: Tx, year: Str, course: Str) {
   }
 }
 
-fn save_change(
+// ## Saving
+
+// Every route above saves through this, once it has checked its caller. An approved year is refused
+// before `change` runs, and the revision rises only if the evidence comes out different.
+fn change_evidence(
   edit state: State,
   year: Code,
   course: Code,
-  change: pure fn(edit Evidence, Curriculum, Status) fails error.Error,
+  change: pure fn(edit Evidence) fails error.Error,
 ) -> Response {
   var status = state.draft_status(year)
   saved = state.evidence_for(year, course)
   var evidence = saved
-  change(edit evidence, error.found(state.curricula.get(year)), status)
+  change(edit evidence)
   if evidence != saved {
     status = state.revise(year, :evidence)
     state.evidence.put((year, course), evidence)

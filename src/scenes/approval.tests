@@ -105,6 +105,7 @@ test "an approved map refuses every change" with scenarios {
       ann.put("{lab}/claims/design", citing("mastered", ["exam"])),
       ann.put("{lab}/claims/write", citing("mastered", ["exam"])),
       ann.put("{lab}/claims/write", citing("mastered", ["nope"])),
+      ann.put("{lab}/claims/juggle", citing("mastered", ["exam"])),
       ann.delete("{lab}/claims/design"),
       ann.delete("{lab}/assessments/exam"),
       confirm(ann, "lab", revision_now()),
