@@ -11,8 +11,8 @@ import server/http
 import server/saved_state
 import server/verbs { Verbs }
 import ./courses
+import ./maps
 import ./people
-import ./review
 import ./state { admin_role, database }
 import ./todo_list
 import ./writes
@@ -25,7 +25,7 @@ fn add_routes(edit router: http.Router<Text>) {
   people.add_routes(edit router)
   years.add_routes(edit router)
   courses.add_routes(edit router)
-  review.add_routes(edit router)
+  maps.add_routes(edit router)
   todo_list.add_routes(edit router)
   router.health("/healthz", () => true)
 }

@@ -51,23 +51,23 @@ fn Matching.new(groups: [ElectiveGroup], unusable: Set<Code>) -> Matching {
 }
 
 // A group would give `course` to the group `to`, if it could get another in its place.
-data Handover { course: Size, to: Size }
+data Transfer { course: Size, to: Size }
 
 // Gives the group `needy` one more course, and returns none. If all of its courses are taken, it
 // asks their holders to find replacements, and so on. If none of them can, it returns the groups
 // that it searched.
 fn Matching.fill_place(edit self, needy: Size) -> List<Bool>? {
   var is_searched = List.filled(@options.size, false)
-  var handovers = List.filled<Handover?>(@options.size, none)
+  var transfers = List.filled<Transfer?>(@options.size, none)
   var queue = Deque<Size>()
   is_searched[needy] = true
   queue.push_back(needy)
   while queue.pop_front() is some(group) {
     if @options[group].first_where(course => @holders[course] is none) is some(free) {
-      var next: Handover? = Handover { course: free, to: group }
-      while next is some(handover) {
-        @holders[handover.course] = handover.to
-        next = handovers[handover.to]
+      var next: Transfer? = Transfer { course: free, to: group }
+      while next is some(transfer) {
+        @holders[transfer.course] = transfer.to
+        next = transfers[transfer.to]
       }
 
       return none
@@ -76,7 +76,7 @@ fn Matching.fill_place(edit self, needy: Size) -> List<Bool>? {
     for course in @options[group] {
       if @holders[course] is some(holder) and not is_searched[holder] {
         is_searched[holder] = true
-        handovers[holder] = Handover { course, to: group }
+        transfers[holder] = Transfer { course, to: group }
         queue.push_back(holder)
       }
     }

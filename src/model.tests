@@ -175,7 +175,7 @@ pub fn Department.set_up(
   edit map = @years.get_or_insert(year, YearMap { plan, leads: plan.leads() })
   if map.is_approved { return 409 }
   if not is_new and map.plan == plan and map.leads == plan.leads() { return 200 }
-  if not is_new and seen is some(named) and map.is_out_of_date(named) { return 409 }
+  if not is_new and seen is some(revision) and map.is_out_of_date(revision) { return 409 }
 
   at_stake = map.at_stake(plan)
   if at_stake.courses.any(course => not drop.courses.has(course)) { return 409 }

@@ -8,7 +8,7 @@ import ./curriculum { Course, Outcome }
 import ./evidence { Evidence }
 import ./names { Code }
 import ./reads
-import ./review { is_status_of }
+import ./maps { is_status_of }
 import ./state { State }
 import ./years { Summary }
 

@@ -81,8 +81,8 @@ Proposal is Json { null_is_none = false }
 data Refusal is Json { error: Text, message: Text, drop: Drop }
 
 fn set_curriculum(admin: Staff<Text>, request: Request, year: Code, sent: Proposal) -> Response {
-  claim before State.set_curriculum(_, changed, _, named, seen) {
-    changed == year and named == sent.drop and seen == sent.revision
+  claim before State.set_curriculum(_, changed, _, allowed_drop, seen) {
+    changed == year and allowed_drop == sent.drop and seen == sent.revision
   }
 
   Proposal { outcomes, courses, required, electives, drop, revision } = sent

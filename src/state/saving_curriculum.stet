@@ -55,7 +55,7 @@ pub fn State.set_curriculum(
   status = @draft_status(year)
   check_has_route(new)
   if @curricula.get(year) == new { return :saved(status) }
-  if seen is some(named) and @years.has(year) { status.check_same_curriculum(named) }
+  if seen is some(revision) and @years.has(year) { status.check_same_curriculum(revision) }
 
   at_stake = @at_stake(year, new)
   if not drop.names_all_of(at_stake) { return :would_drop(at_stake) }
@@ -151,9 +151,10 @@ fn State.fit_evidence(edit self, year: Str, curriculum: Curriculum) {
 
 // The year has another curriculum than `new`, and has got it since `seen` or hasn't reached `seen`.
 spec fn State.is_out_of_date(self, year: Str, new: Curriculum, seen: Int?) -> Bool {
-  named = seen else return false
+  revision = seen else return false
   status = @years.row(year) else return false
-  @curricula.row(year) != new and (status.curriculum_revision > named or named > status.revision)
+  @curricula.row(year) != new
+    and (status.curriculum_revision > revision or revision > status.revision)
 }
 
 spec fn State.is_course_at_stake(self, year: Str, new: Curriculum, code: Code) -> Bool {

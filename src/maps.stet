@@ -1,4 +1,4 @@
-// The routes for reviewing a year's map, and approving it.
+// The routes that show a year's map and its coverage, and the one that approves it.
 import error
 import json { Json }
 import server/http { Request, Response, SignedIn }
