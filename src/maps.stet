@@ -10,7 +10,7 @@ import ./names { Code }
 import ./reads
 import ./state { database, State }
 import ./writes
-import ./years { Summary }
+import ./years { is_status_of, Summary }
 
 pub fn add_routes(edit router: http.Router<Text>) {
   router.with(
@@ -39,14 +39,9 @@ fn map_reply(state: State, year: Str) -> MapReply {
       and state.has_map(year, YearMap { curriculum: result.curriculum, evidence: result.evidence })
   }
 
-  status = years.summary(year, error.found(state.years.get(year)))
+  status = years.find_summary(state, year)
   map = error.found(state.map_of(year))
   MapReply { status, curriculum: map.curriculum, evidence: map.evidence }
-}
-
-pub spec fn is_status_of(state: State, year: Str, shown: Summary) -> Bool {
-  status = state.years.row(year) else return false
-  shown.year == year and shown.revision == status.revision and shown.approval == status.approval
 }
 
 data Verdict { outcome: Outcome, is_covered: Bool }
@@ -69,7 +64,7 @@ fn coverage_reply(state: State, year: Str) -> CoverageReply {
       and any map: YearMap { state.has_map(year, map) and is_report_on(map, result) }
   }
 
-  status = years.summary(year, error.found(state.years.get(year)))
+  status = years.find_summary(state, year)
   map = error.found(state.map_of(year))
   gaps = coverage.find_gaps(map)
   outcomes = map.curriculum.outcomes.map(outcome => Verdict {

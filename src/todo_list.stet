@@ -8,9 +8,8 @@ import ./curriculum { Course, Outcome }
 import ./evidence { Evidence }
 import ./names { Code }
 import ./reads
-import ./maps { is_status_of }
 import ./state { State }
-import ./years { Summary }
+import ./years { is_status_of, Summary }
 
 pub fn add_routes(edit router: http.Router<Text>) {
   router.with(
@@ -42,7 +41,7 @@ fn todo_reply(state: State, year: Str, lead: Text?) -> TodoReply {
     }
   }
 
-  status = years.summary(year, error.found(state.years.get(year)))
+  status = years.find_summary(state, year)
   curriculum = error.found(state.curricula.get(year))
   var claims = List<Item>()
   for course in curriculum.courses {

@@ -35,6 +35,19 @@ pub fn summary(year: Str, status: Status) -> Summary {
   Summary { year, revision: status.revision, approval: status.approval }
 }
 
+// Fails with 404 if the year isn't set up.
+pub fn find_summary(state: State, year: Str) -> Summary {
+  claim succeeds == (state.years.row(year) is not none)
+  claim if succeeds { is_status_of(state, year, result) }
+
+  summary(year, error.found(state.years.get(year)))
+}
+
+pub spec fn is_status_of(state: State, year: Str, shown: Summary) -> Bool {
+  status = state.years.row(year) else return false
+  shown.year == year and shown.revision == status.revision and shown.approval == status.approval
+}
+
 data Years is Json { years: List<Summary> }
 
 fn list_years(_: SignedIn<Text>, request: Request) -> Response {
