@@ -1,6 +1,6 @@
 // What the administrator sets up for a year: the outcomes, the courses, and how students choose.
-import error
 import json { Json }
+import ./fields { bad_field, check_distinct }
 import ./names { Code, Title }
 
 pub table Level | rank: Int {
@@ -115,16 +115,4 @@ fn check_course_list(field: Str, codes: [Code], known: Set<Code>) {
   if codes.find_where(code => not known.has(code)) is some(at) {
     fail bad_field("{field}[{at}]", "isn't one of this year's courses")
   }
-}
-
-pub fn check_distinct(field: Str, codes: [Code]) {
-  var seen = Set<Code>()
-  for at, code in codes {
-    if seen.has(code) { fail bad_field("{field}[{at}]", "repeats an earlier code") }
-    seen.add(code)
-  }
-}
-
-pub fn bad_field(field: Str, take why: error.Sentence) -> error.Error {
-  error.with_field(error.bad_request(why), field)
 }

@@ -2,7 +2,8 @@
 // teaches. The committee's challenges of those claims are kept with them.
 import error
 import json { Json }
-import ./curriculum { bad_field, check_distinct, Level, Outcome }
+import ./curriculum { Level, Outcome }
+import ./fields { bad_field, check_distinct }
 import ./names { Code, Title }
 
 pub type AssessmentKind = exam | coursework | practical | project | presentation | other

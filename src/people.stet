@@ -6,7 +6,7 @@ import keys
 import server/auth
 import server/http { Created, Reply, Request, Response, Staff }
 import server/verbs { Verbs }
-import ./curriculum { bad_field }
+import ./fields { bad_field }
 import ./names { Code }
 import ./reads
 import ./state { admin_name, admin_role, check_admin, database, HandedYear, Person, State }

@@ -9,8 +9,9 @@ import json { Json }
 import server/saved_state { Tx }
 import server/store
 import ./coverage { Gap, YearMap }
-import ./curriculum { bad_field, Curriculum, Drop }
+import ./curriculum { Curriculum, Drop }
 import ./evidence { Claim, Evidence }
+import ./fields { bad_field }
 import ./graduation
 import ./names { Code }
 

@@ -4,7 +4,8 @@ import format { Flat }
 import json { Json }
 import server/http { Request, Response, SignedIn, Staff }
 import server/verbs { Verbs }
-import ./curriculum { bad_field, Codes, Courses, Curriculum, Drop, ElectiveGroups, Outcomes }
+import ./curriculum { Codes, Courses, Curriculum, Drop, ElectiveGroups, Outcomes }
+import ./fields { bad_field }
 import ./names { Code }
 import ./reads
 import ./state { Approval, check_admin, database, State, Status }
