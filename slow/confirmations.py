@@ -12,7 +12,7 @@ import time
 from concurrent.futures import ThreadPoolExecutor
 
 sys.path.insert(0, os.path.join(os.path.dirname(__file__), "..", "test"))
-from largest import ADMIN, add_member, call, start, timed
+from helpers import ADMIN, add_member, call, start, timed
 
 draw = random.Random(1)
 

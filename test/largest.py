@@ -4,19 +4,15 @@
 It needs the program's path in PROGRAM and a free port in PORT. With --full, every course also gets
 all the evidence and challenges that it can hold, which takes minutes.
 """
-import http.client
 import json
-import os
 import random
-import subprocess
 import sys
-import threading
 import time
 from concurrent.futures import ThreadPoolExecutor
 
-ADMIN = "the-administrators-token"
+from helpers import ADMIN, add_member, call, reconnect, send, start, timed
+
 TITLE = "\x01" * 500  # JSON takes six bytes for each of these, so no title makes a longer reply.
-connections = threading.local()
 
 
 def codes(prefix, count):
@@ -24,37 +20,6 @@ def codes(prefix, count):
 
 
 OUTCOMES, COURSES, GROUPS, EXAMS = codes("o", 100), codes("c", 500), codes("g", 50), codes("a", 50)
-
-
-def start():
-    environment = dict(os.environ, ADMIN_TOKEN=ADMIN)
-    server = subprocess.Popen([os.environ["PROGRAM"]], env=environment, stdout=subprocess.PIPE)
-    assert server.stdout.readline(), "the server didn't start"
-    connections.open = None
-    return server
-
-
-def send(token, method, path, body=None, status=200):
-    if getattr(connections, "open", None) is None:
-        connections.open = http.client.HTTPConnection("127.0.0.1", int(os.environ["PORT"]))
-    headers = {"authorization": f"Bearer {token}", "content-type": "application/json"}
-    connections.open.request(method, path, body and json.dumps(body), headers)
-    reply = connections.open.getresponse()
-    text = reply.read()
-    assert reply.status == status, (method, path, reply.status, text[:300])
-    return text
-
-
-def call(token, method, path, body=None, status=200):
-    return json.loads(send(token, method, path, body, status))
-
-
-def timed(token, method, path, body=None, status=200):
-    connections.open = None  # The server may have closed an idle one.
-    began = time.monotonic()
-    reply = call(token, method, path, body, status)
-    print(f"{time.monotonic() - began:6.2f} s  {status} {method} {path}", flush=True)
-    return reply
 
 
 def curriculum(groups):
@@ -86,13 +51,9 @@ def approve(member, year, status):
     return timed(member, "POST", f"/years/{year}/approval", {"revision": revision}, status)
 
 
-def add_member(name):
-    return call(ADMIN, "POST", "/people", {"name": name, "is_on_committee": True}, 201)["token"]
-
-
 def read_together(members, path):
     """All of the members read it at once, a few times over, and each gets what one alone would."""
-    connections.open = None
+    reconnect()
     alone = send(members[0], "GET", path)
     began = time.monotonic()
     with ThreadPoolExecutor(len(members)) as pool:

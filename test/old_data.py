@@ -3,22 +3,10 @@
 
 It needs the program's path in PROGRAM and a free port in PORT.
 """
-import http.client
-import json
 import os
 import subprocess
 
-ADMIN = "the-administrators-token"
-
-
-def call(token, method, path, body=None, status=200):
-    connection = http.client.HTTPConnection("127.0.0.1", int(os.environ["PORT"]))
-    headers = {"authorization": f"Bearer {token}", "content-type": "application/json"}
-    connection.request(method, path, body and json.dumps(body), headers)
-    reply = connection.getresponse()
-    text = reply.read()
-    assert reply.status == status, (method, path, reply.status, text)
-    return json.loads(text)
+from helpers import ADMIN, call, start
 
 
 def left_to_do(year):
@@ -56,10 +44,8 @@ def check_routes():
 archive = os.path.join(os.path.dirname(__file__), "data", "before_confirmations.tar.gz")
 subprocess.run(["tar", "-xzf", archive], check=True)
 os.chmod("data", 0o700)
-environment = dict(os.environ, ADMIN_TOKEN=ADMIN, DATA="data")
-server = subprocess.Popen([os.environ["PROGRAM"]], env=environment, stdout=subprocess.PIPE)
+server = start(DATA="data")
 try:
-    assert server.stdout.readline(), "the server didn't start"
     check_routes()
 finally:
     server.kill()
