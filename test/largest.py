@@ -3,11 +3,15 @@
 
 It needs the program's path in PROGRAM and a free port in PORT. With --full, every course also gets
 all the evidence and challenges that it can hold, which takes minutes.
+
+That's too slow to set up more than once, so the checks share one server, and run in the order of
+`main`. Each says what it needs from the earlier ones, and what it leaves for the later ones.
 """
 import json
 import random
 import sys
 import time
+from collections import namedtuple
 from concurrent.futures import ThreadPoolExecutor
 
 from helpers import ADMIN, add_member, call, reconnect, send, start, timed
@@ -21,8 +25,27 @@ def codes(prefix, count):
 
 OUTCOMES, COURSES, GROUPS, EXAMS = codes("o", 100), codes("c", 500), codes("g", 50), codes("a", 50)
 
+# A full course has every exam, and claims every outcome. Without --full, just the first is full, so
+# that one course's limits are still tried.
+IS_FULL_RUN = "--full" in sys.argv
+FULL_COURSES = COURSES if IS_FULL_RUN else COURSES[:1]
+
+# Each of the first 100 courses is the only one to master its outcome.
+MASTERED_IN = dict(zip(OUTCOMES, COURSES))
+
+
+def claimed_by(course):
+    """A course that isn't full claims just the outcome that it masters, if there is one."""
+    if course in FULL_COURSES:
+        return OUTCOMES
+    return [outcome for outcome in OUTCOMES if MASTERED_IN[outcome] == course]
+
+
+CLAIM_COUNT = sum(len(claimed_by(course)) for course in COURSES)
+
 
 def curriculum(groups):
+    """Ann leads every course. Each group is how many to pick, and the courses to pick from."""
     return {
         "outcomes": [{"code": code, "title": TITLE, "required_level": "mastered"} for code in OUTCOMES],
         "courses": [{"code": code, "title": TITLE, "lead": "ann"} for code in COURSES],
@@ -34,165 +57,198 @@ def curriculum(groups):
     }
 
 
-def give_evidence(lead, number, is_full):
-    """Each of the first 100 courses is the only one to master its outcome."""
-    path = f"/years/2027/courses/{COURSES[number]}"
-    exams = EXAMS if is_full else EXAMS[:1]
+def led_by(name, plan):
+    return dict(plan, courses=[dict(course, lead=name) for course in plan["courses"]])
+
+
+# A student leaves out just one course, so each outcome needs a route of its own.
+ALL_BUT_ONE = curriculum([(10, COURSES)] * 49 + [(9, COURSES)])
+
+# This is slow for the matching. Each place in the last group needs a search of all the others.
+HARD_TO_MATCH = curriculum([(1, COURSES[:274])] * 48 + [(226, COURSES[48:]), (226, COURSES[:274])])
+
+
+# ## Requests
+
+Person = namedtuple("Person", "name token")
+
+
+def add_with_longest_name(name):
+    padded = name.ljust(32, "_")
+    return Person(padded, add_member(padded))
+
+
+def for_each_course(work):
+    with ThreadPoolExecutor(8) as pool:
+        list(pool.map(work, COURSES))
+
+
+def give_evidence(lead, year, course):
+    path = f"/years/{year}/courses/{course}"
+    exams = EXAMS if course in FULL_COURSES else EXAMS[:1]
     for exam in exams:
-        call(lead, "PUT", f"{path}/assessments/{exam}", {"title": TITLE, "kind": "exam"})
-    for at, outcome in enumerate(OUTCOMES):
-        if at == number or is_full:
-            level = "mastered" if at == number else "practiced"
-            call(lead, "PUT", f"{path}/claims/{outcome}", {"level": level, "assessments": exams[-10:]})
+        call(lead.token, "PUT", f"{path}/assessments/{exam}", {"title": TITLE, "kind": "exam"})
+    for outcome in claimed_by(course):
+        level = "mastered" if MASTERED_IN[outcome] == course else "practiced"
+        call(lead.token, "PUT", f"{path}/claims/{outcome}", {"level": level, "assessments": exams[-10:]})
+
+
+def challenge_claims(member, year, course):
+    for outcome in claimed_by(course):
+        path = f"/years/{year}/courses/{course}/claims/{outcome}/challenge"
+        call(member.token, "PUT", path, {"reason": TITLE})
+
+
+def read_revision(person, year):
+    return timed(person.token, "GET", f"/years/{year}/coverage")["status"]["revision"]
+
+
+def confirm_year(lead, year, revision):
+    for course in COURSES:
+        send(lead.token, "POST", f"/years/{year}/courses/{course}/confirmation", {"revision": revision})
 
 
 def approve(member, year, status):
-    revision = timed(member, "GET", f"/years/{year}/coverage")["status"]["revision"]
-    return timed(member, "POST", f"/years/{year}/approval", {"revision": revision}, status)
+    return timed(member.token, "POST", f"/years/{year}/approval", {"revision": read_revision(member, year)}, status)
+
+
+def expect_todo(person, path, reasons):
+    """The to-do list at this path has every claim, each for just these reasons. Returns them."""
+    claims = timed(person.token, "GET", path)["claims"]
+    assert len(claims) == CLAIM_COUNT
+    assert all(claim["reasons"] == reasons for claim in claims)
+    return claims
+
+
+def expect_handover(giver, heir, years, approved_years=()):
+    """It moves every course of just these years, and passes over the approved ones."""
+    reply = timed(ADMIN, "POST", f"/people/{giver.name}/handover", {"to": heir.name})
+    assert [changed["year"] for changed in reply["years"]] == years
+    assert all(changed["courses"] == COURSES for changed in reply["years"])
+    assert reply["approved_years"] == list(approved_years)
+
+
+def expect_handover_too_large(giver, heir):
+    before = timed(ADMIN, "GET", "/years")
+    timed(ADMIN, "POST", f"/people/{giver.name}/handover", {"to": heir.name}, 413)
+    assert call(ADMIN, "GET", "/years") == before
 
 
 def read_together(members, path):
     """All of the members read it at once, a few times over, and each gets what one alone would."""
     reconnect()
-    alone = send(members[0], "GET", path)
+    alone = send(members[0].token, "GET", path)
     began = time.monotonic()
     with ThreadPoolExecutor(len(members)) as pool:
-        assert all(pool.map(lambda member: send(member, "GET", path) == alone, members * 3))
+        assert all(pool.map(lambda member: send(member.token, "GET", path) == alone, members * 3))
     print(f"{time.monotonic() - began:6.2f} s  200 GET {path}, {3 * len(members)} times", flush=True)
 
 
-def crowd(token, method, path, body=None, status=200):
+def crowd(member, method, path, body=None, status=200):
     """Sends this 60 times at once, which is more than a server of four cores keeps running if
     they're slow. It would then turn other people's away too."""
     began = time.monotonic()
     with ThreadPoolExecutor(60) as pool:
-        list(pool.map(lambda _: send(token, method, path, body, status), range(60)))
+        list(pool.map(lambda _: send(member.token, method, path, body, status), range(60)))
     print(f"{time.monotonic() - began:6.2f} s  {status} {method} {path}, 60 at once", flush=True)
 
 
-def check_crowds(member, year):
-    """Draws curricula that leave from a few gaps to many, and crowds both ways to search them."""
+def crowd_search(member, year, revision):
+    """Crowds both ways to search the routes of a year that isn't covered."""
+    crowd(member, "POST", f"/years/{year}/approval", {"revision": revision}, 409)
+    crowd(member, "GET", f"/years/{year}/coverage")
+
+
+# ## The checks
+
+
+def check_gaps(ann, committee):
+    """Leaves 2027 a draft with all of its evidence, in which Ann leads every course."""
+    timed(ADMIN, "PUT", "/years/2027/curriculum", ALL_BUT_ONE)
+    for_each_course(lambda course: give_evidence(ann, "2027", course))
+    gaps = approve(ann, "2027", 409)["gaps"]
+    assert [[miss["outcome"]["code"] for miss in gap["misses"]] for gap in gaps] == [[code] for code in OUTCOMES]
+    for page in ["curriculum", f"courses/{COURSES[0]}", "map", "coverage"]:
+        read_together(committee, f"/years/2027/{page}")
+
+
+def check_crowds(member):
+    """Needs the draft of 2027, and leaves it other electives. They're drawn to have from a few gaps
+    to many."""
+    crowd(member, "GET", "/years/2027/coverage")
     draw = random.Random(1)
     for left_out in [1, 2, 5, 50]:
         cuts = [0] + sorted(draw.sample(range(1, 500 - left_out), draw.randint(1, 49))) + [500 - left_out]
         groups = [(end - begin, draw.sample(COURSES, 500)) for begin, end in zip(cuts, cuts[1:])]
-        saved = timed(ADMIN, "PUT", f"/years/{year}/curriculum", curriculum(groups))
-        crowd(member, "POST", f"/years/{year}/approval", {"revision": saved["revision"]}, 409)
-        crowd(member, "GET", f"/years/{year}/coverage")
+        saved = timed(ADMIN, "PUT", "/years/2027/curriculum", curriculum(groups))
+        crowd_search(member, "2027", saved["revision"])
 
 
-def check_dropping(year, whole):
-    """Leaves out one outcome, and then every course and outcome that's left."""
-    path = f"/years/{year}/curriculum"
-    fewer = dict(whole, outcomes=whole["outcomes"][1:], drop={"courses": [], "outcomes": OUTCOMES[:1]})
-    assert timed(ADMIN, "PUT", path, fewer) == timed(ADMIN, "PUT", path, fewer)
-
-    renamed = json.loads(json.dumps(whole).replace('"c0', '"C0').replace('"o0', '"O0'))
-    drop = timed(ADMIN, "PUT", path, renamed, 409)["drop"]
-    assert drop == {"courses": COURSES, "outcomes": OUTCOMES[1:]}
-
-    # Codes that name nothing fill the rest of the largest body.
-    drop["courses"] = [f"{number:x}" for number in range(135_000)] + drop["courses"]
-    timed(ADMIN, "PUT", path, dict(renamed, drop=drop))
-    assert call(ADMIN, "GET", f"/years/{year}/map")["evidence"] == {}
+def check_approval(ann):
+    """Needs the draft of 2027, and leaves it approved. Returns its map."""
+    timed(ADMIN, "PUT", "/years/2027/curriculum", HARD_TO_MATCH)
+    assert approve(ann, "2027", 200)["approval"]["member"] == "ann"
+    return timed(ann.token, "GET", "/years/2027/map")
 
 
-def challenge_claims(member, year, number, is_full):
-    """Challenges all that `give_evidence` claimed."""
-    for at, outcome in enumerate(OUTCOMES):
-        if at == number or is_full:
-            path = f"/years/{year}/courses/{COURSES[number]}/claims/{outcome}/challenge"
-            call(member, "PUT", path, {"reason": TITLE})
-
-
-def check_review(lead, committee, whole, is_full):
-    """Challenges every claim in the copy, 2028, which makes the largest map and to-do list."""
-    member = committee[0]
-    with ThreadPoolExecutor(8) as pool:
-        list(pool.map(lambda number: challenge_claims(member, "2028", number, is_full or number == 0), range(500)))
-    listed = timed(lead, "GET", "/years/2028/todo")["claims"]
-    assert len(listed) == (50_000 if is_full else 199)
-    assert all(claim["reasons"] == ["unconfirmed", "challenged"] for claim in listed)
+def check_challenges(ann, challenger, committee):
+    """Needs 2027. Leaves 2028 and 2029, which are copies of it with every claim unconfirmed and
+    challenged. That makes the largest map and to-do list."""
+    timed(ADMIN, "POST", "/years", {"year": "2028", "copy_of": "2027"}, 201)
+    for_each_course(lambda course: challenge_claims(challenger, "2028", course))
+    listed = expect_todo(ann, "/years/2028/todo", ["unconfirmed", "challenged"])
     for page in [f"courses/{COURSES[0]}", "map", "todo", "todo?lead=ann", "coverage"]:
         read_together(committee, f"/years/2028/{page}")
-    revision = timed(member, "GET", "/years/2028/coverage")["status"]["revision"]
-    crowd(member, "POST", "/years/2028/approval", {"revision": revision}, 409)
-    crowd(member, "GET", "/years/2028/coverage")
+    crowd_search(challenger, "2028", read_revision(challenger, "2028"))
 
-    # Each of these writes every course's evidence.
     timed(ADMIN, "POST", "/years", {"year": "2029", "copy_of": "2028"}, 201)
-    assert timed(lead, "GET", "/years/2029/todo")["claims"] == listed
-    reworded = dict(whole, outcomes=[dict(outcome, title=TITLE[1:] + "!") for outcome in whole["outcomes"]])
-    handed_over = dict(reworded, courses=[dict(course, lead=codes("m", 8)[1]) for course in whole["courses"]])
-    for changed in [reworded, handed_over]:
-        for course in COURSES:
-            send(lead, "POST", f"/years/2028/courses/{course}/confirmation", {"revision": revision})
-        assert all(claim["reasons"] == ["challenged"] for claim in call(lead, "GET", "/years/2028/todo")["claims"])
+    assert timed(ann.token, "GET", "/years/2029/todo")["claims"] == listed
+
+
+def check_unconfirming(ann, new_lead):
+    """Needs the challenged 2028, which Ann leads, and leaves all of it to the new lead. Claims are
+    confirmed first, so that each curriculum has to write every course's evidence."""
+    outcomes = [dict(outcome, title=TITLE[1:] + "!") for outcome in ALL_BUT_ONE["outcomes"]]
+    reworded = dict(ALL_BUT_ONE, outcomes=outcomes)
+    revision = read_revision(ann, "2028")
+    for changed in [reworded, led_by(new_lead.name, reworded)]:
+        confirm_year(ann, "2028", revision)
+        expect_todo(ann, "/years/2028/todo", ["challenged"])
         revision = timed(ADMIN, "PUT", "/years/2028/curriculum", changed)["revision"]
-        reasons = [claim["reasons"] for claim in timed(lead, "GET", "/years/2028/todo")["claims"]]
-        assert reasons == [claim["reasons"] for claim in listed]
-
-    course = f"/years/2029/courses/{COURSES[0]}"
-    timed(lead, "POST", f"{course}/confirmation", {"revision": 1})
-    timed(member, "DELETE", f"{course}/claims/{OUTCOMES[0]}/challenge")
-    timed(member, "PUT", f"{course}/claims/{OUTCOMES[0]}/challenge", {"reason": TITLE})
+        expect_todo(ann, "/years/2028/todo", ["unconfirmed", "challenged"])
 
 
-def hand_over(name, to, status=200):
-    """Returns each year that changed, if it's saved. A refusal has to leave the revisions alone."""
-    before = timed(ADMIN, "GET", "/years")
-    reply = timed(ADMIN, "POST", f"/people/{name}/handover", {"to": to}, status)
-    if status != 200:
-        assert call(ADMIN, "GET", "/years") == before
-        return None
-    assert reply["approved_years"] == (["2027"] if name == "ann" else [])
-    assert all(changed["courses"] == COURSES for changed in reply["years"])
-    return [changed["year"] for changed in reply["years"]]
+def check_one_course(ann, challenger):
+    """Needs 2029 as it was copied, and leaves every claim still challenged."""
+    course = f"/years/2029/courses/{FULL_COURSES[0]}"
+    timed(ann.token, "POST", f"{course}/confirmation", {"revision": 1})
+    timed(challenger.token, "DELETE", f"{course}/claims/{OUTCOMES[0]}/challenge")
+    timed(challenger.token, "PUT", f"{course}/claims/{OUTCOMES[0]}/challenge", {"reason": TITLE})
 
 
-def confirm_year(lead, year):
-    revision = timed(lead, "GET", f"/years/{year}/coverage")["status"]["revision"]
-    for course in COURSES:
-        send(lead, "POST", f"/years/{year}/courses/{course}/confirmation", {"revision": revision})
-
-
-def check_handovers(ann, committee, is_full):
-    """Ann leads all of 2029 and of the approved 2027, and the second member all of 2028. Claims are
-    confirmed first, so that a handover has to write every course's evidence."""
-    names = codes("m", 8)
-    confirm_year(ann, "2029")
-    assert hand_over("ann", names[1]) == ["2029"]
-    listed = timed(ann, "GET", f"/years/2029/todo?lead={names[1]}")["claims"]
-    assert len(listed) == (50_000 if is_full else 199)
-    assert all(claim["reasons"] == ["unconfirmed", "challenged"] for claim in listed)
+def check_handovers(ann, second_lead, third_lead):
+    """Needs Ann to lead the approved 2027 and the challenged 2029, and the second lead 2028. Leaves
+    both drafts to the third. Claims are confirmed first, so that a handover has to write every
+    course's evidence."""
+    confirm_year(ann, "2029", read_revision(ann, "2029"))
+    expect_handover(ann, second_lead, ["2029"], approved_years=["2027"])
+    expect_todo(ann, f"/years/2029/todo?lead={second_lead.name}", ["unconfirmed", "challenged"])
 
     for year in ["2028", "2029"]:
-        confirm_year(committee[1], year)
-    if is_full:
-        # Two are too much to save at once, so one has to be given its new lead by itself.
-        hand_over(names[1], names[2], 413)
-        moved = call(ADMIN, "GET", "/years/2028/curriculum")
-        moved["courses"] = [dict(course, lead=names[2]) for course in moved["courses"]]
-        timed(ADMIN, "PUT", "/years/2028/curriculum", moved)
-    assert hand_over(names[1], names[2]) == (["2029"] if is_full else ["2028", "2029"])
-
-
-def check_many_drafts(largest):
-    """Even with no evidence, only so many of the largest curricula can be saved at once."""
-    first, second = codes("m", 8)[3:5]
-    years = codes("y", 60)
-    led = dict(largest, courses=[dict(course, lead=first) for course in largest["courses"]])
-    timed(ADMIN, "PUT", f"/years/{years[0]}/curriculum", led)
-    for year in years[1:50]:
-        send(ADMIN, "POST", "/years", {"year": year, "copy_of": years[0]}, 201)
-    assert hand_over(first, second) == years[:50]
-    for year in years[50:]:
-        send(ADMIN, "POST", "/years", {"year": year, "copy_of": years[0]}, 201)
-    hand_over(second, first, 413)
+        confirm_year(second_lead, year, read_revision(second_lead, year))
+    if IS_FULL_RUN:
+        # Two full years are too much to save at once, so one has to be given its new lead by itself.
+        expect_handover_too_large(second_lead, third_lead)
+        fetched = call(ADMIN, "GET", "/years/2028/curriculum")
+        timed(ADMIN, "PUT", "/years/2028/curriculum", led_by(third_lead.name, fetched))
+        expect_handover(second_lead, third_lead, ["2029"])
+    else:
+        expect_handover(second_lead, third_lead, ["2028", "2029"])
 
 
 def check_departed_leads():
-    """Gives each course of 2029 a lead of its own who has no token, and copies that year."""
+    """Needs the draft of 2029. Gives each course a lead of its own who has no token, and copies
+    that year to 2030."""
     leads = codes("l", 500)[::-1]
     fetched = timed(ADMIN, "GET", "/years/2029/curriculum")
     changed = dict(fetched, courses=[dict(course, lead=lead) for course, lead in zip(fetched["courses"], leads)])
@@ -204,49 +260,68 @@ def check_departed_leads():
     assert timed(ADMIN, "POST", "/years", {"year": "2030", "copy_of": "2029"}, 201)["leads_without_token"] == leads
 
 
-def check_routes():
-    ann = add_member("ann")
-    committee = [add_member(name) for name in codes("m", 8)]
-
-    # A student leaves out just one course, so each outcome needs a route of its own.
-    all_but_one = curriculum([(10, COURSES)] * 49 + [(9, COURSES)])
-    timed(ADMIN, "PUT", "/years/2027/curriculum", all_but_one)
-    is_full = "--full" in sys.argv
-    with ThreadPoolExecutor(8) as pool:
-        list(pool.map(lambda number: give_evidence(ann, number, is_full or number == 0), range(500)))
-    gaps = approve(ann, "2027", 409)["gaps"]
-    assert [[miss["outcome"]["code"] for miss in gap["misses"]] for gap in gaps] == [[code] for code in OUTCOMES]
-    for page in ["curriculum", f"courses/{COURSES[0]}", "map", "coverage"]:
-        read_together(committee, f"/years/2027/{page}")
-    if is_full:
-        crowd(ann, "GET", "/years/2027/coverage")
-        check_crowds(ann, "2027")
-
-    # This is slow for the matching. Each place in the last group needs a search of all the others.
-    crowded = [(1, COURSES[:274])] * 48 + [(226, COURSES[48:]), (226, COURSES[:274])]
-    timed(ADMIN, "PUT", "/years/2027/curriculum", curriculum(crowded))
-    assert approve(ann, "2027", 200)["approval"]["member"] == "ann"
-
-    approved = timed(ann, "GET", "/years/2027/map")
-    timed(ADMIN, "POST", "/years", {"year": "2028", "copy_of": "2027"}, 201)
-    check_review(ann, committee, all_but_one, is_full)
-    check_handovers(ann, committee, is_full)
-    check_departed_leads()
-    check_many_drafts(all_but_one)
-    check_dropping("2028", all_but_one)
-    return ann, approved, call(ann, "GET", "/years/2029/map")
+def check_many_drafts():
+    """Even with no evidence, 50 of the largest curricula can be saved at once, and 60 can't. This
+    has its own people and years."""
+    first, second = add_with_longest_name("first"), add_with_longest_name("second")
+    years = codes("y", 60)
+    timed(ADMIN, "PUT", f"/years/{years[0]}/curriculum", led_by(first.name, ALL_BUT_ONE))
+    for year in years[1:50]:
+        send(ADMIN, "POST", "/years", {"year": year, "copy_of": years[0]}, 201)
+    expect_handover(first, second, years[:50])
+    for year in years[50:]:
+        send(ADMIN, "POST", "/years", {"year": year, "copy_of": years[0]}, 201)
+    expect_handover_too_large(second, first)
 
 
-if __name__ == "__main__":
+def check_dropping():
+    """Needs the draft of 2028 with its evidence, and leaves it none. It drops one outcome, and then
+    every course and outcome that's left."""
+    path = "/years/2028/curriculum"
+    fewer = dict(ALL_BUT_ONE, outcomes=ALL_BUT_ONE["outcomes"][1:], drop={"courses": [], "outcomes": OUTCOMES[:1]})
+    assert timed(ADMIN, "PUT", path, fewer) == timed(ADMIN, "PUT", path, fewer)
+
+    renamed = json.loads(json.dumps(ALL_BUT_ONE).replace('"c0', '"C0').replace('"o0', '"O0'))
+    drop = timed(ADMIN, "PUT", path, renamed, 409)["drop"]
+    assert drop == {"courses": COURSES, "outcomes": OUTCOMES[1:]}
+
+    # Codes that name nothing fill the rest of the largest body.
+    drop["courses"] = [f"{number:x}" for number in range(135_000)] + drop["courses"]
+    timed(ADMIN, "PUT", path, dict(renamed, drop=drop))
+    assert call(ADMIN, "GET", "/years/2028/map")["evidence"] == {}
+
+
+def main():
     server = start()
     try:
-        ann, approved, challenged = check_routes()
+        ann = Person("ann", add_member("ann"))
+        challenger, second_lead, third_lead = map(add_with_longest_name, ["cy", "bo", "di"])
+        readers = [add_with_longest_name(f"reader{number}") for number in range(5)]
+        committee = [challenger, second_lead, third_lead] + readers
+
+        check_gaps(ann, committee)
+        if IS_FULL_RUN:
+            check_crowds(ann)
+        approved = check_approval(ann)
+        check_challenges(ann, challenger, committee)
+        check_unconfirming(ann, second_lead)
+        check_one_course(ann, challenger)
+        check_handovers(ann, second_lead, third_lead)
+        check_departed_leads()
+        check_many_drafts()
+        check_dropping()
+
+        challenged = call(ann.token, "GET", "/years/2029/map")
         server.kill()
         server.wait()
         server = start()
-        assert timed(ann, "GET", "/years/2027/map") == approved, "the approved map has changed"
-        assert timed(ann, "GET", "/years/2029/map") == challenged, "the challenged map has changed"
+        assert timed(ann.token, "GET", "/years/2027/map") == approved, "the approved map has changed"
+        assert timed(ann.token, "GET", "/years/2029/map") == challenged, "the challenged map has changed"
         server.terminate()
         assert server.wait(20) == 0, "the server didn't stop cleanly"
     finally:
         server.kill()
+
+
+if __name__ == "__main__":
+    main()
