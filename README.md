@@ -1,16 +1,28 @@
 # Course outcome coverage map
 
-An HTTP service where course leads map assessments to a degree's learning outcomes, and a committee
-can lock the year's map only when every route to graduation covers them.
+A university department promises that its graduates achieve certain outcomes, such as designing an
+experiment. But students choose their own electives, so some could graduate without ever being
+assessed on one. This HTTP service keeps the evidence for each year, and lets a committee approve
+the year only when every way to graduate covers every outcome.
 
-A **route** is all the required courses, plus the set number from each elective group. A course
-fills one place on a route, however many lists it's on, so a student can't count it twice. The
-levels are `introduced`, `practiced` and `mastered`. A route reaches an outcome if one of its
-courses claims it at the required level or above, and that claim **counts**: it cites an assessment,
-its lead has confirmed it, and it isn't challenged. Routes are checked by bipartite matching, so the
-answer is exact however many there are, even if the groups' lists overlap.
+- The **administrator** adds people, and sets up each year's **curriculum**. That has the outcomes,
+  the required courses, and the elective groups, from each of which a student picks a set number.
+- A course's **lead** lists its assessments, such as exams. They **claim** that the course teaches
+  an outcome at some level, and cite those assessments as evidence.
+- A **committee member** reviews the year's **map**, which is its curriculum and all of that
+  evidence, and approves it. Until then the year is a **draft**, and each change to its map gives
+  it a new **revision** number.
+
+A **route** is one way to graduate: all the required courses, plus the set number from each group.
+A course fills one place on a route, however many lists it's on. A route reaches an outcome if one
+of its courses claims it at the required level or above, and that claim **counts**: it cites an
+assessment, its lead has confirmed it, and it isn't challenged. The levels are `introduced`,
+`practiced` and `mastered`, and they don't add up across courses. A year is **covered** when every
+route reaches every outcome, and that answer is exact however many routes there are.
 
 ## Running it
+
+Build the server and start it, from this folder:
 
     stet build
     export ADMIN_TOKEN=$(head -c 24 /dev/urandom | base64)
@@ -19,13 +31,18 @@ answer is exact however many there are, even if the groups' lists overlap.
 
 The last line waits until the server answers. `ADMIN_TOKEN` is the administrator's token, of at
 least 16 bytes. One that ends in a space or a newline can't be used to sign in. The server listens
-on `HOST` and `PORT` (127.0.0.1:8080), and keeps its data in the folder `DATA` (data/). In the same
-shell:
+on `HOST` and `PORT` (127.0.0.1:8080), and keeps its data in the folder `DATA` (data/).
+
+The rest of this example runs in the same shell. First add Ann, who will lead the courses, and Cy,
+who is on the committee. Each gets a token to sign in with:
 
     call() { curl -s -H "Authorization: Bearer $1" -X "$2" "127.0.0.1:8080$3" ${4:+--json} ${4:+"$4"}; echo; }
     token() { sed 's/.*"token":"\([^"]*\)".*/\1/'; }
     ANN=$(call $ADMIN_TOKEN POST /people '{"name": "ann", "is_on_committee": false}' | token)
     CY=$(call $ADMIN_TOKEN POST /people '{"name": "cy", "is_on_committee": true}' | token)
+
+Set up 2027, in which everyone takes an introduction and then picks the laboratory or fieldwork.
+Ann gives her evidence for the laboratory, and Cy tries to approve the map at that revision:
 
     call $ADMIN_TOKEN PUT /years/2027/curriculum '{
       "outcomes": [{"code": "design", "title": "Design an experiment", "required_level": "mastered"}],
@@ -45,7 +62,9 @@ That's refused with 409, because a student may pick fieldwork:
       "misses": [{"outcome": {"code": "design", "title": "Design an experiment", "required_level": "mastered"},
                   "reached_level": null}]}]}
 
-Close the gap, approve the map, and start the next year from it:
+Each **gap** is a route that falls short, with what it misses. You're shown enough of them to see
+every outcome that isn't covered, and not every such route. Now Ann closes the gap, Cy approves the
+map, and the administrator starts the next year from it:
 
     call $ANN PUT /years/2027/courses/field/assessments/survey '{"title": "A survey", "kind": "project"}'
     call $ANN PUT /years/2027/courses/field/claims/design '{"level": "mastered", "assessments": ["survey"]}'
@@ -63,15 +82,35 @@ another lead. So 2028 isn't covered yet, and its to-do list says why:
       {"course": "lab", "lead": "ann", "reasons": ["unconfirmed"],
        "outcome": {"code": "design", "title": "Design an experiment", "required_level": "mastered"}}, …]}
 
-The `reasons` are any of `no_assessment`, `unconfirmed` and `challenged`. A lead confirms one claim
-by saving it, or all of a course's by naming the revision that they read. A member who doubts a
-claim challenges it, and it then counts for nothing until a member lifts the challenge:
+The `reasons` are any of `no_assessment`, `unconfirmed` and `challenged`. A claim whose level is too
+low isn't listed, so an empty list doesn't mean that the year is covered.
+
+A lead confirms one claim by saving it, or all of a course's by naming the revision that they read.
+A member who doubts a claim challenges it, and it then counts for nothing until a member lifts the
+challenge:
 
     call $ANN POST /years/2028/courses/lab/confirmation '{"revision": 1}'
     call $CY PUT /years/2028/courses/field/claims/design/challenge '{"reason": "Not an experiment"}'
 
-Data from before there were confirmations opens with every claim confirmed. Take a
-[backup](#backups) first, since the older build may refuse the data once this one has changed a map.
+## Changing a curriculum
+
+To edit a curriculum, fetch it and send it back with the `revision` that it came with. If the
+curriculum has changed since, as by a handover, or the revision is above the current one, it gets
+409 `map_changed` and changes nothing, so fetch it again. Other changes to the map don't matter. Nor
+does the revision, if the year isn't set up yet or already has exactly that curriculum. The field
+isn't saved. **A curriculum with no `revision` isn't checked,** and can undo any change to the
+curriculum, even a handover.
+
+A curriculum that leaves out a course or an outcome deletes its evidence and challenges, but only if
+you say so. Otherwise nothing changes, and the 409 lists everything at stake:
+
+    {"error": "would_drop_evidence", "message": "this would delete evidence that `drop` doesn't name",
+     "drop": {"courses": ["field"], "outcomes": ["design"]}}
+
+To go ahead, send the curriculum again with that `drop` as one more field. It isn't saved as part of
+the curriculum. It deletes all that those courses and outcomes have at that moment, **even what was
+added since you were refused.** You're refused again only if another course or outcome has come to
+be at stake.
 
 ## When a lead leaves
 
@@ -88,6 +127,10 @@ courses that moved. They keep their evidence and challenges, and their claims wa
 them. **An approved year never changes,** so 2027 still names Ann. `approved_years` has each such
 year, in the same order, whoever `to` is. If you copy one of those, send the handover again too.
 
+**A handover can't be undone by sending it back,** since that would move the new lead's own courses
+too. Keep the reply, which says which courses to put back by hand. A handover doesn't change
+anyone's token or place on the committee, so revoke the token of someone who has left.
+
 A copy names the same leads as its source. Its reply's `leads_without_token` has each of them whose
 token is revoked, once, in the order of their first course. The copy is made all the same:
 
@@ -95,13 +138,6 @@ token is revoked, once, in the order of their first course. The copy is made all
     call $ADMIN_TOKEN POST /years '{"year": "2029", "copy_of": "2027"}'
 
     {"year": "2029", "revision": 1, "approval": null, "leads_without_token": ["ann"]}
-
-A handover is saved whole or not at all, and **may rewrite 64 MiB.** That counts the curriculum of
-each year that changes, and the evidence of each moved course that has a confirmed claim. One year
-that's at every limit fits, at about 62 MiB, but two don't. With no evidence, 50 of the largest
-curricula fit, and 60 don't. A handover that's too large gets 413 `too_large`, or 413 `over_memory`
-if it first uses up a request's 256 MiB, and one that computes for 10 seconds gets 422. Nothing has
-changed then, so change the lead in some years' curricula yourself, and send it again for the rest.
 
 ## Backups
 
@@ -138,6 +174,9 @@ The data that it replaces is kept beside it, in a folder such as data.old-…, u
 any that you had revoked or replaced. Revisions are used again, so members have to review afresh,
 leads have to read again before they confirm, and you have to fetch a curriculum again.
 
+Data from before there were confirmations opens with every claim confirmed. Take a backup before you
+open it, since the older build may refuse the data once this one has changed a map.
+
 ## The API
 
 Each save to a year replies with its `year`, `revision` and `approval`. One that changes nothing
@@ -165,23 +204,7 @@ save.
 | | `GET /years/:year/coverage` | Shows the `status`, whether each outcome is covered, and the gaps |
 | | `GET /years/:year/todo` | Shows the `status`, and the `claims` that count for nothing. `?lead=NAME` keeps one lead's |
 
-To edit a curriculum, fetch it and send it back with the `revision` that it came with. If the
-curriculum has changed since, as by a handover, or the revision is above the current one, it gets
-409 `map_changed` and changes nothing, so fetch it again. Other changes to the map don't matter. Nor
-does the revision, if the year isn't set up yet or already has exactly that curriculum. The field
-isn't saved. **A curriculum with no `revision` isn't checked,** and can undo any change to the
-curriculum, even a handover.
-
-A curriculum that leaves out a course or an outcome deletes its evidence and challenges, but only if
-you say so. Otherwise nothing changes, and the 409 lists everything at stake:
-
-    {"error": "would_drop_evidence", "message": "this would delete evidence that `drop` doesn't name",
-     "drop": {"courses": ["field"], "outcomes": ["design"]}}
-
-To go ahead, send the curriculum again with that `drop` as one more field. It isn't saved as part of
-the curriculum. It deletes all that those courses and outcomes have at that moment, **even what was
-added since you were refused.** You're refused again only if another course or outcome has come to
-be at stake.
+## Limits
 
 A year may have 100 outcomes, 500 courses and 50 elective groups. A course may have 50 assessments,
 a claim may cite 10, and a challenge's reason may have 500 bytes. With all of those at their limits,
@@ -192,112 +215,81 @@ JSON, and its to-do list 160 MB. With several such years stored, any save may no
 0.3 seconds, while it does part of rewriting the store's files. A save may compute for 10
 seconds.
 
-## What's proved, and what isn't
+A handover is saved whole or not at all, and **may rewrite 64 MiB.** That counts the curriculum of
+each year that changes, and the evidence of each moved course that has a confirmed claim. One year
+that's at every limit fits, at about 62 MiB, but two don't. With no evidence, 50 of the largest
+curricula fit, and 60 don't. A handover that's too large gets 413 `too_large`, or 413 `over_memory`
+if it first uses up a request's 256 MiB, and one that computes for 10 seconds gets 422. Nothing has
+changed then, so change the lead in some years' curricula yourself, and send it again for the rest.
 
-The numbers are those of the rules in NOTES.md. The proofs trust the library that stores the rows.
+## What's proved, and what's only tested
 
-**Proved of every change that any request can make:**
-- (1, 2, 10, 11) A year is approved only if every route reaches every outcome, going by that year's
-  stored evidence. A claim counts for nothing if it cites none of its course's assessments, is
-  unconfirmed or is challenged. No curriculum is saved that has no route at all.
-- (4) An approved year's curriculum, evidence, confirmations, challenges and approval never change.
-- (5, 9) A year's revision never names two different maps. It rises with each change to the map and
-  only then, and is never lowered or removed. An approval changes neither the map nor its revision.
-- (6) Only the administrator manages people and sets up years. No person is removed, or added under
-  the administrator's name. An approval is in the name of the caller, who is on the committee.
-- (6) Only a course's lead adds to its assessments and claims, with one exception: the administrator
-  may start a new year with what the same courses have in one other year, unconfirmed. Only the lead
-  and the administrator can remove any.
-- (11) A challenge is set, replaced or lifted only by a member who doesn't lead that course, and is
-  set in that member's name. The administrator can only copy one into a new year, or end it by
-  leaving out its course or outcome.
-- A year has assessments, claims and challenges only for its own courses and outcomes.
-- (10) Only a request from the course's lead makes a claim confirmed in a year. A claim is never
-  still confirmed after its outcome is reworded or its lead changes, and nothing else unconfirms it.
-- A year remembers the revision at which its curriculum last changed.
+When something is **proved**, the compiler has checked that it holds in every possible case. When
+it's **tested**, we've tried it on many cases and it held, but there could be one that we missed.
 
-**Proved of the function that does each job:**
-- (1, 5) A member who names the current revision of a draft gets it approved if it's covered, and
-  otherwise gets the gaps in that year's map. Any other request for approval fails. A refusal
-  changes nothing.
-- (3) There are no gaps exactly when the map is covered. Each gap is a permitted route, with just
-  the outcomes that it misses and the highest level that it reaches in each. Every uncovered outcome
-  is in some gap.
-- (3, 5) The map and the coverage report are those of the revision that they name. The report lists
-  each outcome, and calls it covered exactly when every route reaches it.
-- (12) The to-do list has each claim that counts for nothing at the revision that it names, and no
-  other, for one lead or for all. Each has its course's lead, and just the reasons that apply. A
-  claim whose level is too low still counts, so an empty list doesn't mean that the year is covered.
-- A new curriculum keeps all the evidence and challenges for the courses and outcomes that it lists,
-  and drops the rest. It's refused if the year is approved or nobody could graduate, or if it would
-  replace another and its `revision` is older than that one or above the current one. Otherwise it's
-  saved exactly when `drop` names everything at stake, and the refusal lists just that, in the saved
-  order. A refusal changes nothing, and nor does the curriculum that's already there.
-- (15) A fetched curriculum comes with the year's revision at that moment. One that names a revision
-  can only replace the curriculum that the year had at that revision, whatever was done in between.
-- (8, 11) A new curriculum deletes evidence and challenges only for the courses and outcomes in
-  `drop`. It leaves other years' evidence alone.
-- Any year can be copied to a new one. The copy has just the curriculum, the evidence and the
-  challenges of its source, with every claim unconfirmed.
-- (14) A handover changes just the drafts in which the old lead has a course. In each, those courses
-  get the new lead, the rest of the curriculum stays as it was, and the revision rises by one.
-  Nobody's token or place on the committee changes.
-- (14) A handover's reply has just the years that changed, each with its new revision and the
-  courses that moved, in the curriculum's order.
-- (16) A handover's `approved_years` are just the approved years in which the person leads a course.
-  A copy's `leads_without_token` are just the year's leads who have no token, each once.
-- (10, 11, 14) A course that's handed over keeps its assessments, claims and challenges, and its
-  claims become unconfirmed. Every other course keeps its lead, evidence, challenges and
-  confirmations.
-- Setting or removing an assessment, a claim or a challenge changes that one, and nothing else in
-  the course's evidence, except that a claim that's saved or withdrawn is no longer unconfirmed.
-- (10) A course's claims are confirmed together only after a check of the revision that was sent. It
-  passes exactly when that revision is no older than the curriculum, and not above the current one.
-- The check at the start of a change refuses a person's token exactly when it's no longer theirs.
+### What's proved
 
-**Where the proofs stop:**
-- They take the caller from sign-in. The administrator issues every token, and so could act as
-  anyone.
-- They assume that the stored data began as a new store, and was changed only under these rules.
-  The server doesn't check the data that it opens against them. Data from before confirmations
-  doesn't say when its curriculum last changed, so a `revision` isn't checked against the changes
-  that were made back then.
-- They end at the value that a function returns. Reading a request, passing it to that function,
-  loading and saving what a lead or a member edits, and writing the reply are only tested. So it's
-  only tested that a handover goes to the `to` that was sent, that both people have to be known,
-  that a copy lists the new year's leads, and that a confirmation is checked against its own year's
-  revisions. It is proved that an approval uses the year and the revision that were sent, a
-  curriculum the year, the `drop` and the `revision`, and a handover the person in its path.
-- They know an outcome or a course by its code. The administrator can change a course's title or an
-  outcome's required level, and its claims stay confirmed. A lead who saves one claim names no
-  revision, so that confirms it for the wording at that moment, whichever one they read.
-- They don't cover putting back a backup, which undoes later changes and uses revisions again.
-- They don't promise that a request finishes. It could panic, run out of time or memory, or be too
-  large to save, as a handover of two of the largest years is.
+No request can break these rules:
 
-**Checked as it runs:** the matching itself isn't proved. All that's said above about routes rests
-on a proved check of each of its answers, which is made on every call. A wrong answer would fail the
-request, even for a covered map, and approve nothing.
+- A year is approved only if every route reaches every outcome, by claims that count. No curriculum
+  is saved from which nobody could graduate.
+- An approved year never changes.
+- A revision always means the same map. It goes up when the map changes, and at no other time.
+- Only the administrator manages people and sets up years. Only a committee member approves a year,
+  and the approval is in their own name.
+- Only a course's lead adds to its assessments and claims, or confirms a claim. The administrator
+  can only delete them, or copy them unconfirmed into a new year.
+- A confirmed claim becomes unconfirmed when its outcome is reworded or its course gets another
+  lead, and at no other time.
+- Only a member who doesn't lead a course sets or lifts its challenges. The administrator can only
+  copy one into a new year, or delete it along with its course or outcome.
 
-**Only tested:**
-- That the matching's answers pass their check, against a model that tries every route.
-- That requests save what was sent, and get the right status, against a plain model of the server.
-  That includes the 200 for a save that changes nothing, and that `unconfirmed` lists only claims,
-  in the curriculum's order. That a curriculum with a repeated or unknown code is refused, and which
-  refusal comes first, by examples.
-- That the to-do list, a handover's `years` and `approved_years` and a copy's `leads_without_token`
-  are in order, and that the first three list nothing twice.
-- (10) That data from before confirmations opens with its claims confirmed, by test/old_data.py.
-- That the steps for backups work as they're shown, by test/backup.py.
-- Signing in, and that a request saves nothing if its token is revoked while it waits to write.
-- That no token is saved or logged, and that what a member is sent doesn't depend on someone else's.
-- That edits, confirmations, challenges, approvals, new curricula, copies, handovers and a
-  revocation are right when they race.
-- (7, 13) That what was acknowledged survives crashes, power losses and disk faults, and that a
-  change is saved whole or not at all. That's tried on an approval, a copy, a claim that's sent once
-  or twice, a curriculum that drops evidence or rewords an outcome, a challenge, a handover of two
-  years, and a revoked or replaced token.
-- The limits. test/largest.py runs the largest curriculum through the built server, and
-  slow/fullest.sh does that with the most evidence and challenges too, and with 60 reports or
-  approvals at once. Both hand over the largest year, and more than can be saved at once.
-  slow/confirmations.py makes 50,000 confirmations with three of the fullest years stored.
+The code that does each of these jobs is proved to do it right:
+
+- **Approving.** A member who names a draft's current revision gets it approved if it's covered, and
+  is otherwise shown its gaps. Any other revision is refused.
+- **Reporting.** Each gap is a route that a student could really take, with exactly what it misses,
+  and every outcome that isn't covered is in some gap. The to-do list has exactly the claims that
+  count for nothing. A map, a coverage report or a to-do list belongs to the revision that it names.
+- **Saving a curriculum.** It deletes evidence only for the courses and outcomes in `drop`. If it
+  names a revision, it can only replace the curriculum that the year had at that revision.
+- **Copying a year.** The copy has the same curriculum, evidence and challenges, with every claim
+  unconfirmed. The list of a year's leads who have no token is exact.
+- **Handing over.** It moves all of that person's courses in the drafts, with their evidence, and
+  nobody else's. Its lists of those courses and of the approved years are exact.
+
+The search for a route that falls short isn't itself proved. Instead, **each of its answers is
+checked every time,** by code that is proved. A wrong answer would make the request fail, even for
+a covered map, and would approve nothing.
+
+### What's only tested
+
+- Signing in is only tested, and so is keeping tokens secret and refusing one that's been revoked.
+- So is the way from a request to the proved code and back: that what you sent is what gets saved,
+  that a mistake gets the right refusal, and that a reply shows each thing once and in order. This
+  includes that a handover goes to the person you named, that a confirmation is checked against its
+  own year, and that a copy lists its own leads. We also compare the server with a second, simpler
+  version on random requests.
+- We test that the search's answers pass their check, and compare them with trying every route.
+- We test that people who act at the same moment get the right results.
+- We simulate crashes, power cuts and failing disks, to test that what you were told is saved stays
+  saved, and that a change is saved whole or not at all.
+- We run the steps for backups as they're shown above, open data from before there were
+  confirmations, and try the largest years that the limits allow.
+
+### Where the proofs stop
+
+- They can't tell whether an assessment really shows an outcome. That's for the committee to judge.
+- They trust that a token's holder is who it says. The administrator issues every token, and so
+  could act as anyone.
+- They trust the library that stores the data, and that nothing but this program has changed that
+  data, under these rules. The server doesn't check that when it starts. They don't cover putting
+  back a backup, which can undo even an approval.
+- Data from before there were confirmations doesn't say when its curriculum last changed. So a
+  revision from back then isn't checked against the changes that were made back then. Only one
+  that's typed in by hand could be so old, since a fetched curriculum has the current revision.
+- A claim stays confirmed if the administrator changes its course's title or its outcome's required
+  level. And a lead who saves one claim confirms it for the wording at that moment, even if they
+  read an earlier one.
+- They don't promise that a request finishes. It could hit a bug, run out of time or memory, or be
+  too large to save.
